@@ -1,0 +1,144 @@
+// When people work, and which times they share.
+import time
+import zone
+
+pub const chat_length = 30m
+const days_in_round = 14
+
+// A run of days, including both ends.
+pub data Period { first: time.Date, last: time.Date } where first <= last
+
+// A stretch of time, up to but not including `end`.
+pub data Span { start: Moment, end: Moment }
+
+// A working day by the local clock. If `end` is before `start`, it ends on the next day.
+pub data Hours { start: time.TimeOfDay, end: time.TimeOfDay } where start != end
+
+pub type Weekday = mon | tue | wed | thu | fri | sat | sun
+pub type Absence = indefinite | during(List<Period>)
+pub data Schedule { zone: zone.Zone, hours: Hours, days: List<Weekday>, away: Absence }
+
+// Returns none if the calendar ends before the round does.
+pub fn round_from(first: time.Date) -> Period? {
+  last = try first.plus_days(days_in_round - 1)
+  _ = try last.plus_days(1)  // A night shift on the last day needs a next day to end on.
+  Period { first, last }
+}
+
+pub fn Period.has(self, day: time.Date) -> Bool { @first <= day <= @last }
+
+pub fn Span.has_chat_at(self, start: Moment) -> Bool {
+  @start <= start and start + chat_length <= @end
+}
+
+// Reads "09:00-17:00".
+pub fn parse_hours(text: Str) -> Hours? {
+  (first, rest) = text.cut('-')
+  start = try parse_clock(first)
+  end = try parse_clock(try rest)
+  if start == end { none } else { Hours { start, end } }
+}
+
+// Spreadsheets often drop the zero from 09:00.
+fn parse_clock(text: Str) -> time.TimeOfDay? {
+  clock = text.trim().pad_start(5, '0')
+  if clock.size == 5 { time.TimeOfDay.parse(clock) } else { none }
+}
+
+// Reads days and ranges of days, such as "mon-wed fri" or "sun-thu". Blank is Monday to Friday.
+pub fn parse_days(text: Str) -> List<Weekday>? {
+  if text.is_blank() { return [:mon, :tue, :wed, :thu, :fri] }
+  var days = List<Weekday>()
+  for word in text.lower_ascii().words() {
+    (from, to) = word.cut('-')
+    first = Int(try Weekday.from_name(from))
+    last = Int(try Weekday.from_name(to else from))
+    for step in 0..=(last - first).floor_mod(7) {
+      days.push_unique(Weekday.all[(first + step) % 7])
+    }
+  }
+
+  days
+}
+
+// Reads "yes", or dates and ranges of dates, such as "2027-01-11 2027-02-01..2027-02-12".
+pub fn parse_absence(text: Str) -> Absence? {
+  if text.equals_no_case_ascii("yes") { return :indefinite }
+  var periods = List<Period>()
+  for word in text.words() {
+    (from, to) = word.cut_text("..")
+    first = try time.Date.parse(from)
+    last = try time.Date.parse(to else from)
+    if last < first { return none }
+    periods.push(Period { first, last })
+  }
+
+  :during(periods)
+}
+
+fn Schedule.works_on(self, day: time.Date) -> Bool {
+  match @away {
+    :indefinite => false
+    :during(periods) =>
+      @days.has(Weekday.all[day.weekday() - 1]) and not periods.any(period => period.has(day))
+  }
+}
+
+// Where the clocks change, a local time has two readings. Returns the earlier and the later.
+fn Schedule.readings(self, date: time.Date, clock: time.TimeOfDay) -> (Moment, Moment) {
+  match @zone.to_moment(zone.LocalTime { date, time: clock }) {
+    :unique(moment) => (moment, moment)
+    :ambiguous(earlier, later) | :skipped(earlier, later) => (earlier, later)
+  }
+}
+
+// Returns the shifts that begin on the period's days and are long enough for a chat, in order.
+pub fn Schedule.shifts(self, period: Period) -> List<Span> {
+  is_overnight = @hours.end.ms_since_midnight() < @hours.start.ms_since_midnight()
+  var shifts = List<Span>()
+  for day in period.first.through(period.last) {
+    if not @works_on(day) { continue }
+    next_day = day.plus_days(1) else panic("a round ends before the calendar does")
+
+    // The narrower reading is inside working hours however the person reads their clock.
+    start = @readings(day, @hours.start).1
+    end = @readings(if is_overnight { next_day } else { day }, @hours.end).0
+    if start + chat_length <= end { shifts.push(Span { start, end }) }
+  }
+
+  shifts
+}
+
+// Returns the part that two spans share, if a chat fits in it.
+fn overlap(a: Span, b: Span) -> Span? {
+  shared = Span { start: max(a.start, b.start), end: min(a.end, b.end) }
+  if shared.has_chat_at(shared.start) { shared } else { none }
+}
+
+pub fn have_shared_time(ours: [Span], theirs: [Span]) -> Bool {
+  ours.any(a => theirs.any(b => overlap(a, b) is not none))
+}
+
+// Returns the stretches that are in both lists, and are long enough for a chat.
+pub fn shared_time(ours: [Span], theirs: [Span]) -> List<Span> {
+  ours.flat_map(a => theirs.filter_map(b => overlap(a, b)))
+}
+
+// Returns what's left of the spans from `earliest` on.
+pub fn remaining(spans: [Span], earliest: Moment) -> List<Span> {
+  spans.filter_map(span => overlap(span, Span { start: earliest, end: span.end }))
+}
+
+// Returns the starts of back-to-back chats that fill the spans.
+pub fn chat_times(spans: [Span]) -> List<Moment> {
+  var times = List<Moment>()
+  for span in spans {
+    var start = span.start
+    while span.has_chat_at(start) {
+      times.push(start)
+      start += chat_length
+    }
+  }
+
+  times
+}

@@ -1,0 +1,69 @@
+import tzdata
+import ./helpers { at, day, fortnight }
+
+fn shifts(
+  place: Str,
+  hours: Str,
+  days: Str = "",
+  away: Str = "",
+  from: Str = "2027-01-11",
+) -> List<Span> {
+  schedule = Schedule {
+    zone: tzdata.load(place) else panic("that's a zone"),
+    hours: parse_hours(hours) else panic("those are hours"),
+    days: parse_days(days) else panic("those are days"),
+    away: parse_absence(away) else panic("that's an absence"),
+  }
+
+  schedule.shifts(fortnight(from))
+}
+
+fn span(start: Str, end: Str) -> Span { Span { start: at(start), end: at(end) } }
+
+expect fortnight("2027-01-11").last == day("2027-01-24")
+expect round_from(day("9999-12-18")) is none
+expect parse_hours("9:00 - 17:30") == parse_hours("09:00-17:30")
+expect parse_days("Sat-mon wed") == [:sat, :sun, :mon, :wed]
+
+test "malformed cells are refused" {
+  expect parse_hours(each("", "9-17", "09:00", "09:00-09:00", "09:00-25:00", "09:00:30-17:00"))
+    is none
+  expect parse_days(each("monday", "mon-", "mon,tue")) is none
+  expect parse_absence(each("no", "2027-02-30", "2027-01-12..2027-01-11", "2027-01-12..")) is none
+}
+
+test "shifts follow the local clock, and skip days off" {
+  expect shifts("UTC", "09:00-17:00").size == 10
+  expect shifts("UTC", "09:00-17:00", away: "yes").is_empty()
+  expect shifts("UTC", "09:00-09:29").is_empty()
+  expect shifts("Asia/Kolkata", "09:00-17:00", "mon tue", "2027-01-01..2027-01-12 2027-01-19")
+    == [span("2027-01-18T03:30", "2027-01-18T11:30")]
+}
+
+test "a night shift ends on the next day" {
+  expect shifts("UTC", "22:00-06:00", "sun")[1] == span("2027-01-24T22:00", "2027-01-25T06:00")
+}
+
+test "shifts move when the clocks change during a round" {
+  expect shifts("Europe/London", "09:00-17:00", "mon", from: "2027-03-22")
+    == [span("2027-03-22T09:00", "2027-03-22T17:00"), span("2027-03-29T08:00", "2027-03-29T16:00")]
+}
+
+test "people share time only if a whole chat fits, on the same day" {
+  mornings = shifts("UTC", "09:00-12:00", "mon")
+  expect chat_times(shared_time(mornings, shifts("UTC", "11:30-17:00")))
+    == [at("2027-01-11T11:30"), at("2027-01-18T11:30")]
+  expect not have_shared_time(mornings, shifts("UTC", "11:31-17:00"))
+  expect not have_shared_time(mornings, shifts("UTC", "09:00-12:00", "tue"))
+}
+
+test "Monday in Los Angeles is Tuesday in Sydney" {
+  monday = shifts("America/Los_Angeles", "09:00-17:00", "mon")
+  expect have_shared_time(monday, shifts("Australia/Sydney", "09:00-17:00", "tue"))
+  expect not have_shared_time(monday, shifts("Australia/Sydney", "09:00-17:00", "mon"))
+}
+
+test "time that has gone is left out" {
+  expect remaining(shifts("UTC", "09:00-12:00", "mon"), at("2027-01-18T11:00"))
+    == [span("2027-01-18T11:00", "2027-01-18T12:00")]
+}
