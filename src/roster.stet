@@ -1,0 +1,75 @@
+// The people who take part. The roster holds no exclusions, so invitations can be written from it.
+import smtp
+import tzdata
+import ./schedule { Period, Schedule }
+import ./sheet
+
+// What the history, the exclusions and the commands call a person. It also names their invitation's
+// file. It's in lower case, so that nobody has two spellings.
+pub type Id = Text where is_id(it)
+
+pub data Person { id: Id, name: Text, email: Text, team: Text, schedule: Schedule }
+pub type Roster { pub readonly people: List<Person>, positions: Map<Text, Size> }
+
+const max_id_bytes = 200  // This leaves room for the rest of a file's name.
+
+fn is_id(text: Str) -> Bool {
+  1 <= text.size <= max_id_bytes
+    and text[0] is 'a'..='z' | '0'..='9'
+    and text.bytes.all(byte => byte is 'a'..='z' | '0'..='9' | '.' | '_' | '-')
+}
+
+pub fn parse_id(text: Str) -> Id? { Id.of(text.lower_ascii()) }
+
+pub fn parse(text: Str) -> Roster {
+  var people = List<Person>(), positions = Map<Text, Size>(), emails = Set<Text>()
+  for row in sheet.read(text, [
+    "id", "name", "email", "team", "timezone", "hours", "days", "away",
+  ]) {
+    person = parse_person(row)
+    if positions.has(person.id) { fail row.problem("the id {person.id} is used twice") }
+
+    // A second row for one person would get around their exclusions.
+    if not emails.add(person.email.lower_ascii()) {
+      fail row.problem("the email {person.email} is used twice")
+    }
+
+    positions[person.id] = people.size
+    people.push(person)
+  }
+
+  Roster { people, positions }
+}
+
+fn parse_person(row: sheet.Row) -> Person {
+  [id, name, email, team, place, hours, days, away] = row.cells else panic("a cell for each column")
+  if name.is_empty() or name.char_list().any(c => c is '\n' | '\t' or c.is_unsafe_to_print()) {
+    fail row.problem("the name should be one line of text")
+  }
+
+  if smtp.Address.parse_international(email) is none {
+    fail row.problem("the email should be like ann@example.com")
+  }
+
+  schedule = Schedule {
+    zone: tzdata.load(place) else fail row.problem("the timezone should be like Europe/London"),
+    hours: schedule.parse_hours(hours) else fail row.problem("hours should be like 09:00-17:00"),
+    days: schedule.parse_days(days) else fail row.problem("days should be like mon-wed fri"),
+    away: schedule.parse_absence(away)
+      else fail row.problem("away should be blank, yes, or like 2027-01-11 2027-02-01..2027-02-12"),
+  }
+
+  Person {
+    id: parse_id(id)
+      else fail row.problem("the id should be letters and digits, like ann or a.lee2"),
+    name,
+    email,
+    team,
+    schedule,
+  }
+}
+
+pub fn Roster.find(self, id: Str) -> read Person? { @people[try @positions.get(id)] }
+
+// A person is available if they work at some time in the round.
+pub fn Person.is_available(self, period: Period) -> Bool { not @schedule.shifts(period).is_empty() }

@@ -1,0 +1,60 @@
+import ./helpers { fortnight, roster_header, roster_of, row, rows }
+
+fn refusal(text: Str) -> Text {
+  _ = parse(text) catch problem { return problem.message }
+  "accepted"
+}
+
+test "a spreadsheet's export is read, whatever its column order, case and spacing" {
+  people = parse(
+    "\u{feff}Name;ID;Desk;Email;Team;Timezone;Hours;Days;Away\r\n"
+      + "Lee, Zoë; Zoe ;4;zoe@example.com;Design;Europe/Paris;9:00-17:00;;\r\n;;;;;;;;\r\n"
+  )
+
+  expect people.people.size == 1
+  expect people.find("zoe")?.name == "Lee, Zoë"
+  expect people.find("ann") is none
+}
+
+test "someone is available if they work on any day of the round" {
+  people = roster_of(
+    row("ann", away: "2027-01-11..2027-01-21") + row("bob", away: "2027-01-11..2027-01-22")
+  )
+
+  expect people.people.map(person => person.is_available(fortnight("2027-01-11"))) == [true, false]
+}
+
+test "nobody can be listed twice" {
+  expect refusal(roster_header + rows("ann bob ANN")) == "line 4: the id ann is used twice"
+  expect refusal(roster_header + row("ann") + "al,Al,Ann@example.com,,UTC,09:00-17:00,,\n")
+    == "line 3: the email Ann@example.com is used twice"
+}
+
+test "a bad cell is refused with its line" {
+  (good, bad, message) = each(
+    ("ann,", "../ann,", "the id"),
+    ("ANN", "", "the name"),
+    ("ANN", "\"A\nBcc: x\"", "the name"),
+    ("@", " at ", "the email"),
+    ("UTC", "Mars/Olympus", "the timezone"),
+    ("09:00", "nine", "hours"),
+    ("mon", "someday", "days"),
+    ("yes", "soon", "away"),
+  )
+
+  line = row("ann", days: "mon", away: "yes").replace(good, bad)
+  expect refusal(roster_header + line).starts_with("line 2: {message} should be")
+}
+
+test "a missing column or cell is refused" {
+  expect refusal("").starts_with("there's no column id.")
+  expect refusal(roster_header.replace("away", "awya")).starts_with("there's no column away.")
+  expect refusal("{roster_header}ann,Ann\n").starts_with("line 2: ")
+}
+
+test "a damaged roster is read or refused, and never crashes" (position: u8, damage: Text) {
+  line = row("ann", "Sales", days: "mon-fri", away: "2027-01-12..2027-01-13")
+  cut = Int(position) % line.size
+  people = roster_of("{line[..cut]}{damage}{line[cut + 1..]}") catch _ { return }
+  for person in people.people { _ = person.is_available(fortnight("2027-01-11")) }
+}

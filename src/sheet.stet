@@ -1,0 +1,31 @@
+// Reads the CSV files that the office manager keeps in a spreadsheet.
+import csv
+import unicode
+import ./problem { Problem }
+
+// A row's cells, trimmed, in the order that their columns were asked for.
+pub data Row { line: Int, cells: List<Text> }
+
+// Every column has to be there, so that a misspelled heading can't hide its cells. Other columns
+// and blank rows are ignored.
+pub fn read(text: Str, columns: [Str]) -> List<Row> {
+  {
+    var reader = csv.named_reader(text, csv.guess_separator(text))
+    reader.rename_columns(name => name.trim().lower_ascii())
+    if columns.first_where(column => not reader.names.any(name => name == column)) is some(column) {
+      fail Problem("there's no column {column}. The first line should be: {columns.join(",")}")
+    }
+
+    var rows = List<Row>()
+    while reader.next() {
+      cells = columns.map(column => copy unicode.trim(reader.get(column) else panic("it's there")))
+      if cells.any(cell => not cell.is_empty()) { rows.push(Row { line: reader.line, cells }) }
+    }
+
+    rows
+  } catch csv.ParseError(e) {
+    fail Problem("line {e.line}: {e.kind.message()}")
+  }
+}
+
+pub fn Row.problem(self, message: Str) -> Problem { Problem("line {@line}: {message}") }
