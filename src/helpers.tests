@@ -1,6 +1,7 @@
 // Helpers that several modules' tests share.
 import time
-import ./roster { Roster }
+import ./roster { Id, Roster }
+import ./rounds { Attendance, Group, Round, Unmatched }
 import ./schedule { Period }
 
 pub fn day(text: Str) -> time.Date { time.Date.parse(text) else panic("that's a date") }
@@ -27,3 +28,25 @@ pub fn row(
 pub fn rows(ids: Str) -> Text { ids.words().map(id => row(id)).join("") }
 
 pub fn roster_of(lines: Str) -> Roster { roster.parse("{roster_header}{lines}") }
+
+pub fn ids(words: Str) -> List<Id> {
+  words.words().map(word => Id.of(word) else panic("that's an id"))
+}
+
+pub fn group(
+  members: Str,
+  attendance: Attendance = :unknown,
+  time: Str = "2027-01-20T10:00",
+) -> Group {
+  Group { members: ids(members), time: at(time), attendance }
+}
+
+pub fn met(members: Str) -> Group { group(members, :met(ids(members))) }
+
+pub fn round_of(first: Str, groups: [Group], unmatched: Str = "") -> Round {
+  Round {
+    period: fortnight(first),
+    groups: copy groups,
+    unmatched: ids(unmatched).map(id => Unmatched { id, reason: :no_place }),
+  }
+}
