@@ -1,5 +1,7 @@
 // Helpers that several modules' tests share.
 import time
+import ./exclusions { Exclusions }
+import ./pool { Pool }
 import ./roster { Id, Roster }
 import ./rounds { Attendance, Group, Round, Unmatched }
 import ./schedule { Period }
@@ -49,4 +51,20 @@ pub fn round_of(first: Str, groups: [Group], unmatched: Str = "") -> Round {
     groups: copy groups,
     unmatched: ids(unmatched).map(id => Unmatched { id, reason: :no_place }),
   }
+}
+
+pub fn exclusions_of(lines: Str, people: Roster) -> Exclusions {
+  exclusions.parse("person,avoid\n{lines}", people)
+}
+
+// Returns the pool for a round that starts on 7 June 2027, numbered in the roster's order.
+pub fn pool_of(lines: Str, excluded: Str = "", earlier: [Round] = []) -> Pool {
+  people = roster_of(lines)
+  Pool(
+    people.people,
+    exclusions_of(excluded, people),
+    earlier,
+    fortnight("2027-06-07"),
+    Moment.epoch(),
+  )
 }
