@@ -1,4 +1,5 @@
 // Helpers that several modules' tests share.
+import random
 import time
 import ./exclusions { Exclusions }
 import ./pool { Pool }
@@ -67,4 +68,42 @@ pub fn pool_of(lines: Str, excluded: Str = "", earlier: [Round] = []) -> Pool {
     fortnight("2027-06-07"),
     Moment.epoch(),
   )
+}
+
+// Returns rows for up to `max_size` people named p0, p1 and so on, with mixed teams and days.
+pub fn random_rows(edit rng: random.Rng, max_size: Int) -> List<Text> {
+  days = ["mon tue", "tue wed", "wed mon", "mon", "thu", "", "", ""]
+  variety = rng.below(days.size) + 1
+  List.filled_by(rng.below(max_size + 1), number => {
+    row("p{number}", "team {rng.below(3)}", days: days[days.size - 1 - rng.below(variety)])
+  })
+}
+
+// Returns exclusions among that many people, from none of their pairs to most of them.
+pub fn random_exclusions(edit rng: random.Rng, size: Size) -> Text {
+  density = rng.below(9)
+  var lines = ""
+  for a in 0..size {
+    for b in 0..a {
+      if rng.below(10) < density { lines.add("p{a},p{b}\n") }
+    }
+  }
+
+  lines
+}
+
+// Returns a small pool, some of whom have met or sat out.
+pub fn random_pool(seed: Int) -> Pool {
+  var rng = random.new(seed)
+  lines = random_rows(edit rng, 11)
+  excluded = random_exclusions(edit rng, lines.size)
+  var earlier = List<Round>()
+  for first in ["2027-01-11", "2027-05-10", "2027-05-24"] {
+    var names = List.filled_by(11, number => "p{number}")
+    rng.shuffle(edit names)
+    groups = names[..8].chunks(2).map(pair => met(pair.join(" ")))
+    earlier.push(round_of(first, groups, names[8..].join(" ")))
+  }
+
+  pool_of(lines.join(""), excluded, earlier)
 }
