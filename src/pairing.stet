@@ -114,6 +114,34 @@ fn Pairing.shift(edit self, chains: Chains, end: Size) {
   }
 }
 
+// Shifts partners along a chain, so that the root has one and this spare person doesn't.
+pub fn Pairing.leave_out(edit self, chains: Chains, person: Size) {
+  if @partners[person].take() is some(partner) { @shift(chains, partner) }
+}
+
+// Returns the pairing of everyone else once three spare people are taken out, or none if that would
+// leave someone without a partner. No chain from the root may have an end.
+pub fn Pairing.without_trio(self, people: Pool, chains: Chains, trio: [Size]) -> Pairing? {
+  var rest = copy self
+  rest.leave_out(chains, trio[0])
+  var abandoned = List<Size>()
+  for member in trio {
+    rest.settled[member] = true
+    if rest.partners[member].take() is some(partner) {
+      rest.partners[partner] = none
+      if not trio.has(partner) { abandoned.push(partner) }
+    }
+  }
+
+  // There are two of them or none, and a chain from one can only end at the other.
+  if abandoned.first() is some(root) {
+    mending = rest.search(people, root, pool.any_cost)
+    rest.shift(mending, try mending.end)
+  }
+
+  rest
+}
+
 fn Chains.taker_of(self, person: Size) -> Size {
   @previous[person] else panic("every chain leads back to the root")
 }

@@ -97,6 +97,7 @@ fn Pool.forbid(edit self, a: Size, b: Size) {
 }
 
 pub fn Pool.size(self) -> Size { @people.size }
+pub fn Pool.everyone(self) -> List<Size> { List.filled_by(@size(), person => person) }
 pub fn Pool.cost(self, a: Size, b: Size) -> Cost { @costs[a][b] }
 pub fn Pool.can_pair(self, a: Size, b: Size) -> Bool { @costs[a][b] != forbidden }
 
