@@ -2,7 +2,7 @@
 import ./pairing { Chains, Pairing }
 import ./pool { Pool, any_cost }
 
-// Returns the groups' members. Where someone has to sit out, it's whoever did so longest ago.
+// Returns the groups' members. Where someone has to sit out, it's whoever has least priority.
 pub fn build(people: Pool) -> List<List<Size>> {
   var pairs = pairing.pair_up(people), trios = List<List<Size>>()
   for person in left_over(people, pairs) {
@@ -16,7 +16,7 @@ pub fn build(people: Pool) -> List<List<Size>> {
   for person in left_over(people, pairs) {
     chains = pairs.search(people, person, any_cost)
     next_in_turn =
-      chains.spare.min_by(spare => people.people[spare].sat_out) else panic("the root is spare")
+      chains.spare.min_by(spare => people.people[spare].priority) else panic("the root is spare")
     pairs.leave_out(chains, next_in_turn)
   }
 

@@ -23,7 +23,7 @@ test "two people who can't meet take turns at sitting out" {
   expect sorted(build(people)) == [[number, 2]]
 }
 
-// Less is better: how many sit out, how recently they sat out before, and how many trios there are.
+// Less is better: how many sit out, how much priority they have, and how many trios there are.
 type Score = (Int, Int, Int)
 
 // Tries every way to group these people.
@@ -31,7 +31,7 @@ fn best_score(people: Pool, waiting: [Size]) -> Score {
   first = waiting.first() else return (0, 0, 0)
   others = waiting[1..]
   alone = best_score(people, others)
-  var best = (alone.0 + 1, alone.1 + people.people[first].sat_out, alone.2)
+  var best = (alone.0 + 1, alone.1 + people.people[first].priority, alone.2)
   for at, second in others {
     if not people.can_meet([first, second]) { continue }
     best = min(best, best_score(people, others.filter(other => other != second)))
@@ -55,7 +55,7 @@ test "no grouping places more people, takes fairer turns or needs fewer trios" {
     expect groups.all(group => people.can_meet(group)) and Set.of(placed).size == placed.size
 
     out = everyone.filter(person => not placed.has(person))
-    turns = out.sum(person => people.people[person].sat_out)
+    turns = out.sum(person => people.people[person].priority)
     expect (out.size, turns, groups.count(group => group.size == 3)) == best_score(people, everyone)
   }
 }

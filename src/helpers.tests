@@ -107,3 +107,8 @@ pub fn random_pool(seed: Int) -> Pool {
 
   pool_of(lines.join(""), excluded, earlier)
 }
+
+// Returns each group's ids, as in ["ann bob", "cat dan"].
+pub fn memberships(round: Round) -> List<Text> {
+  round.groups.map(group => group.members.join(" ")).sorted()
+}

@@ -96,12 +96,19 @@ pub fn unconfirmed_pairs(earlier: [Round]) -> Set<Pair> {
   pairs
 }
 
-// Returns the number of the latest round that each person sat out, counting from 1.
-pub fn last_sat_out(earlier: [Round]) -> Map<Text, Int> {
-  var latest = Map<Text, Int>()
-  for index, round in earlier {
-    for person in round.unmatched { latest[person.id] = index + 1 }
+// Ranks those who have ever sat out, from 1 up. Whoever did so more recently ranks higher, and a
+// tie goes by the time before that, so that a long wait can't go on for ever.
+pub fn priorities(earlier: [Round]) -> Map<Text, Int> {
+  var sat_out = Map<Text, List<Int>>()
+  for number, round in reverse earlier {
+    for person in round.unmatched { sat_out.get_or_insert(person.id, []).push(number) }
   }
 
-  latest
+  ranked = sat_out.values().sorted()
+  var ranks = Map<Text, Int>()
+  for id, numbers in sat_out {
+    ranks[id] = 1 + ranked.partition_point(other => other < numbers)
+  }
+
+  ranks
 }

@@ -17,7 +17,7 @@ test "a later meeting replaces an earlier one, but a missed one doesn't" {
   expect last_meetings(earlier).get(("a", "b")) == day("2027-01-25")
 }
 
-test "the latest round that someone sat out is remembered" {
-  earlier = [round_of("2027-01-11", [], "a b"), round_of("2027-01-25", [], "b")]
-  expect last_sat_out(earlier) == Map.of_pairs([("a", 1), ("b", 2)])
+test "sitting out lately counts most, and earlier rounds break a tie" {
+  earlier = [round_of("2027-01-11", [], "a b"), round_of("2027-01-25", [], "b c d")]
+  expect priorities(earlier) == Map.of_pairs([("a", 1), ("c", 2), ("d", 2), ("b", 4)])
 }

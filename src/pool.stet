@@ -26,8 +26,8 @@ pub const cost_limits: [Cost; 6] = [
 
 pub const any_cost: Cost = forbidden - 1
 
-// `sat_out` is the number of the latest round that they sat out, or 0.
-pub data Candidate { id: Id, free: List<Span>, sat_out: Int }
+// `priority` comes from sitting out, and is 0 for someone who never has.
+pub data Candidate { id: Id, free: List<Span>, priority: Int }
 
 // `costs` has a row for each person, and a column for each person.
 pub type Pool { pub readonly people: List<Candidate>, costs: List<List<Cost>> }
@@ -48,11 +48,11 @@ pub fn Pool.new(
   period: Period,
   earliest: Moment,
 ) -> Pool {
-  sat_out = memory.last_sat_out(earlier)
+  priorities = memory.priorities(earlier)
   candidates = people.map(person => Candidate {
     id: person.id,
     free: schedule.remaining(person.schedule.shifts(period), earliest),
-    sat_out: sat_out.get(person.id) else 0,
+    priority: priorities.get(person.id) else 0,
   })
 
   var costs = team_costs(people)

@@ -1,0 +1,72 @@
+import ./helpers { at, day, exclusions_of, ids, memberships, roster_of, round_of, row, rows }
+
+fn planned(
+  lines: Str,
+  excluded: Str = "",
+  now: Str = "2027-01-06T09:00",
+  earlier: [Round] = [],
+) -> Round {
+  people = roster_of(lines)
+  plan(people, exclusions_of(excluded, people), earlier, day("2027-01-11"), at(now))
+}
+
+fn reasons(round: Round) -> List<Text> {
+  round.unmatched.map(entry => "{entry.id} {entry.reason.name}")
+}
+
+test "each unmatched person has their own reason" {
+  expect reasons(planned(row("a") + row("b", away: "yes"))) == ["a alone"]
+  expect reasons(planned(rows("a b") + row("c", hours: "17:00-23:00"))) == ["c no_shared_hours"]
+  expect reasons(planned(rows("a b c"), "c,a\nb,c\n")) == ["c excluded"]
+  expect planned(rows("a b c"), "a,b\n").unmatched.map(entry => entry.reason) == [:no_place]
+}
+
+test "someone who's away isn't unmatched" {
+  round = planned(rows("a b") + row("c", away: "2027-01-01..2027-01-31"))
+  expect memberships(round) == ["a b"] and round.unmatched.is_empty() and round.away == ids("c")
+}
+
+test "an empty roster gives an empty round" { expect planned("") == round_of("2027-01-11", []) }
+
+test "the order of the roster's rows makes no difference" {
+  expect planned(rows("a b c d e f g")) == planned(rows("g c a f b e d"))
+}
+
+test "a round that's planned late only has times that give an hour's notice" {
+  expect planned(rows("a b"), now: "2027-01-22T15:01").groups[0].time == at("2027-01-22T16:30")
+  expect planned(rows("a b"), now: "2027-01-22T15:31").groups.is_empty()
+}
+
+test "a round can't be in the past, or overlap or come before the latest" {
+  expect planned("", now: "2027-01-25T00:00") fails Problem { .. }
+  expect planned("", earlier: [
+    round_of(each("2026-12-29", "2027-01-11", "2027-03-01"), []),
+  ]) fails Problem { .. }
+  expect planned("", earlier: [round_of("2026-12-28", [])]).groups.is_empty()
+}
+
+// Plans rounds one after another, in which everyone comes.
+fn season(lines: Str, excluded: Str, count: Int) -> List<Round> {
+  people = roster_of(lines)
+  var played = List<Round>()
+  for number in 0..count {
+    first = day("2027-01-11").plus_days(14 * number) else panic("that's a date")
+    var round = plan(people, exclusions_of(excluded, people), played, first, Moment.epoch())
+    for edit group in round.groups { group.attendance = :met(group.members) }
+    played.push(round)
+  }
+
+  played
+}
+
+test "two teams of six meet across teams for six rounds with no repeat" {
+  lines = List.filled_by(12, n => row(if n < 6 { "a{n}" } else { "b{n}" }, "team {n / 6}")).join("")
+  pairs = season(lines, "", 6).flat_map(round => memberships(round))
+  expect Set.of(pairs).size == 36
+    and pairs.all(pair => pair.starts_with("a") and pair.contains(" b"))
+}
+
+test "three who can only meet one colleague take it in turns" {
+  pairs = season(rows("a b c hub"), "a,b\nb,c\na,c\n", 6).flat_map(round => memberships(round))
+  expect pairs[..3].sorted() == ["a hub", "b hub", "c hub"] and pairs[3..] == pairs[..3]
+}
