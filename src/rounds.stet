@@ -31,3 +31,5 @@ pub data Round {
 pub data History { rounds: List<Round> = [] }
 
 pub History is Json { is_saved = true }
+
+pub fn Group.is_upcoming(self, now: Moment) -> Bool { @attendance is :unknown and @time > now }

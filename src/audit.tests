@@ -1,0 +1,45 @@
+import random
+import ./helpers {
+  at, day, exclusions_of, group, ids, met, random_exclusions, random_rows, roster_of, round_of, row,
+  rows,
+}
+import ./planning
+
+fn is_approved(groups: [Group], unmatched: Str = "", away: Str = "f") -> Bool {
+  people = roster_of(rows("a b c d e") + row("f", away: "yes"))
+  round = Round { ..round_of("2027-01-11", groups, unmatched), away: ids(away) }
+  approves(round, people, exclusions_of("e,a\n", people), at("2027-01-06T09:00"))
+}
+
+expect is_approved([group("a b"), group("c d e")])
+expect is_approved([group("a b"), group("c d")], "e")
+
+test "someone forgotten, placed twice or wrongly called away is caught" {
+  expect not is_approved([group("a b"), group("c d")])
+  expect not is_approved([group("a b c"), group("c d e")])
+  expect not is_approved([group("a a b"), group("c d e")])
+  expect not is_approved([group("a b"), group("c d e")], "e")
+  expect not is_approved([group("a b"), group("c d")], away: "e f")
+}
+
+test "an excluded pair is caught, even in a trio, unless it's already history" {
+  expect not is_approved([group("a e"), group("b c d")])
+  expect not is_approved([group("a b e"), group("c d")])
+  expect is_approved([met("a e"), group("b c d")])
+}
+
+test "a time outside someone's hours is caught" {
+  time = each("2027-01-20T16:45", "2027-01-16T10:00", "2027-01-25T10:00")
+  expect not is_approved([group("a b", time: time), group("c d e")])
+  expect not is_approved([group("a b f"), group("c d e")], away: "")
+}
+
+test "every plan is approved" (seed: Int) {
+  var rng = random.new(seed)
+  lines = random_rows(edit rng, 30)
+  people = roster_of(lines.join(""))
+  exclusions = exclusions_of(random_exclusions(edit rng, lines.size), people)
+  now = at("2027-01-06T09:00") + 1h * rng.below(18 * 24)
+  round = planning.plan(people, exclusions, [], day("2027-01-11"), now)
+  expect approves(round, people, exclusions, now)
+}
