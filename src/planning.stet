@@ -17,6 +17,12 @@ pub fn earliest_chat(now: Moment) -> Moment {
   Moment.from_ms((now + notice).ms().round_up(chat_length.ms()))
 }
 
+// On a Monday, that's today.
+pub fn coming_monday(now: Moment) -> time.Date {
+  today = time.date(now)
+  today.plus_days((8 - today.weekday()) % 7) else fail Problem("there are no Mondays left")
+}
+
 // Ties and times are drawn by lot, so that no name or weekday is always first. The lots depend only
 // on the round, so the same files give the same plan.
 pub fn lots_for(period: Period) -> random.Rng { random.new(period.first.day_number()) }

@@ -1,5 +1,7 @@
 // What's saved: each round's groups, who was left out, and who came.
 import json { Json }
+import time
+import ./problem { Problem }
 import ./roster { Id }
 import ./schedule { Period }
 
@@ -27,9 +29,32 @@ pub data Round {
   away: List<Id> = [],
 }
 
-// The rounds are in order, and don't overlap.
 pub data History { rounds: List<Round> = [] }
+  where are_in_order(rounds), "the rounds have to be in order, and can't overlap"
 
 pub History is Json { is_saved = true }
 
 pub fn Group.is_upcoming(self, now: Moment) -> Bool { @attendance is :unknown and @time > now }
+
+fn are_in_order(rounds: [Round]) -> Bool {
+  every at in 1..rounds.size { rounds[at - 1].period.last < rounds[at].period.first }
+}
+
+// Replaces the round that has the same days, or else adds this one as the latest.
+pub fn History.with_round(take self, take round: Round) -> History {
+  var rounds = take @rounds
+  match rounds.find_where(saved => saved.period == round.period) {
+    some(at) => rounds[at] = round
+    none => rounds.push(round)
+  }
+
+  History { rounds }
+}
+
+// Returns the position of the round that has this day in it, or of the latest if there's no day.
+pub fn History.choose(self, day: time.Date?) -> Size {
+  if @rounds.is_empty() { fail Problem("no round has been planned yet") }
+  wanted = day else return @rounds.size - 1
+  @rounds.find_where(round => round.period.has(wanted))
+    else fail Problem("no round includes {wanted}")
+}

@@ -1,0 +1,2 @@
+person,avoid
+ann,dan
