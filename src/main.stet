@@ -29,6 +29,20 @@ data Which {
 Options is cli.Cli { now as "--now TIME", command as "COMMAND" }
 Which is cli.Cli { round as "--round DATE" }
 
+// Invitations are only written for a round that passed the audit, against the exclusions as they
+// were last read. There's no other way to write a file, apart from the history.
+claim before office.write_invitations(round, people, now) {
+  last office.read_exclusions(people) returned exclusions
+    and audit.approves(round, people, exclusions, now) returned true
+}
+
+claim never uses files except [
+  files.read,
+  office.lock,
+  office.save_history,
+  office.write_invitations,
+]
+
 fn main() -> u8 {
   options = cli.read<Options>("coffee") catch e { return cli.report(e) }
   output = run(options.command, options.now else Clock.now()) catch failure {
@@ -61,7 +75,7 @@ fn plan(first_day: time.Date, now: Moment) -> Text {
   history = office.read_history()
   round = planning.plan(people, exclusions, history.rounds, first_day, now)
   publish(history, round, people, exclusions, now)
-  report.describe(round)
+  "{report.describe(round)}Send the messages in {office.invitation_folder(round)}\n"
 }
 
 fn show(day: time.Date?) -> Text {
@@ -85,5 +99,7 @@ fn publish(
     panic("the round broke a rule, so nothing was saved")
   }
 
+  // The history comes last, so a command that's cut short can simply be run again.
+  office.write_invitations(round, people, now)
   office.save_history(history.with_round(round))
 }

@@ -1,5 +1,5 @@
 // These tests run the real main on a simulated machine.
-import server/scenarios { CommandResult, read_file, remove_file, run_command, write_file }
+import server/scenarios { check_all_or_nothing, read_file, remove_file, run_command, write_file }
 import ./helpers { roster_header, row, rows }
 
 // Ann and Bob can't meet each other, Eve shares no hours with anyone, and Fay is away.
@@ -43,7 +43,7 @@ const first_round = """
 test "a round is planned, saved and shown" with scenarios {
   with_office(() => {
     expect refusal("show") == "no round has been planned yet"
-    expect output("plan {friday}") == first_round
+    expect output("plan {friday}") == "{first_round}Send the messages in invitations/2027-01-11\n"
     expect output("show") == first_round
     expect refusal("plan {friday}")
       == "the round of 2027-01-11 runs to 2027-01-24, so start after that"
@@ -80,4 +80,31 @@ test "a wrong command line exits with 2" with scenarios {
     expect run_command(each("", "brew", "plan 2027-02-30")).exit_code == 2
     expect output("--help").contains("usage")
   })
+}
+
+fn message_to(id: Str) -> Text? { read_file("invitations/2027-01-11/{id}.txt") }
+
+test "everyone who's available gets a message, which names only their own group" with scenarios {
+  with_office(() => {
+    _ = output("plan {friday}")
+    expect message_to("ann") is some(text) and text.contains("DAN") and not text.contains("BOB")
+    expect message_to("eve") is some(note) and note.contains("We don't have a coffee chat for you")
+    expect message_to("fay") is none
+  })
+}
+
+test "sitting out for an exclusion reads just like sitting out for your hours" with scenarios {
+  with_office(() => {
+    _ = output("plan {friday}")
+    for_hours = message_to("eve")
+    remove_file("history.json")
+    write_file("roster.csv", roster_header + rows("ann bob eve"))
+    write_file("exclusions.csv", "person,avoid\neve,ann\nbob,eve\n")
+    expect output("plan {friday}").contains("eve  exclusions rule out")
+    expect message_to("eve") == for_hours
+  })
+}
+
+test "a plan that's cut short is saved whole or not at all" with scenarios {
+  with_office(() => check_all_or_nothing("plan {friday}", reads: ["show"]))
 }

@@ -1,10 +1,13 @@
 // The files in the working folder.
+import file_trees
 import io
 import json
+import system
 import ./exclusions { Exclusions }
+import ./invitations
 import ./problem { Problem }
 import ./roster { Roster }
-import ./rounds { History }
+import ./rounds { History, Round }
 
 // Commands that change anything hold this throughout, so they take turns.
 pub fn lock() -> io.Lock { io.lock("./") }
@@ -32,4 +35,23 @@ pub fn read_history() -> History {
 
 pub fn save_history(history: History) {
   io.save("history.json", "{json.pretty(json.encode(history))}\n")
+}
+
+pub fn invitation_folder(round: Round) -> Text { "invitations/{round.period.first}" }
+
+// Replaces the round's whole folder at once, so it never has an outdated message beside a new one.
+pub fn write_invitations(round: Round, people: Roster, now: Moment) {
+  messages = invitations.messages(round, people, now)
+  options = system.TreeOptions {
+    max_total_bytes: Size.largest(),
+    mode: 0o666,
+    replace_target: true,
+  }
+
+  io.make_folders("invitations")
+  file_trees.save_tree_with("invitations/{round.period.first}", options, (edit tree) => {
+    for message in messages { tree.add_file("{message.to}.txt", add => add(message.text)) }
+  }) catch e {
+    fail Problem("{invitation_folder(round)} couldn't be written: {e}")
+  }
 }

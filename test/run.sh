@@ -18,3 +18,5 @@ expect_text() {
 coffee 2027-01-08 plan
 expect_text out 'Round of 2027-01-11 to 2027-01-24'
 expect_text out 'kai  shares no half hour'
+expect_text invitations/2027-01-11/eve.txt 'Hello Eve Müller,'
+test ! -e invitations/2027-01-11/fay.txt
