@@ -3,13 +3,14 @@ import cli
 import io
 import system
 import time
+import ./attendance { Outcome }
 import ./audit
 import ./exclusions { Exclusions }
 import ./office
 import ./planning
 import ./problem { Problem }
 import ./report
-import ./roster { Roster }
+import ./roster { Id, Roster }
 import ./rounds { History, Round }
 
 // Pairs colleagues for coffee, from roster.csv and exclusions.csv in this folder.
@@ -21,13 +22,22 @@ data Options {
 type Command =
   | plan(first_day: time.Date?)  // plan two weeks from that day, or from the coming Monday
   | show(Which)                  // print a round's groups, and who is unmatched
+  // record whether these people's groups met
+  | attendance(outcome: Outcome, ids: List<Text>, Attendance)
 
 data Which {
   round: time.Date?,  // any day of the round that you mean
 }
 
+data Attendance {
+  rest: Bool,           // also every group whose time has come, and that has no attendance yet
+  without: List<Text>,  // a member who didn't come
+  round: time.Date?,    // any day of the round that you mean
+}
+
 Options is cli.Cli { now as "--now TIME", command as "COMMAND" }
 Which is cli.Cli { round as "--round DATE" }
+Attendance is cli.Cli { without as "--without ID", round as "--round DATE" }
 
 // Invitations are only written for a round that passed the audit, against the exclusions as they
 // were last read. There's no other way to write a file, apart from the history.
@@ -65,7 +75,12 @@ fn run(command: Command, now: Moment) -> Text {
   match command {
     :plan(first_day) => plan(first_day else planning.coming_monday(now), now)
     :show(which) => show(which.round)
+    :attendance(outcome, ids, options) => take_attendance(outcome, parse_ids(ids), options, now)
   }
+}
+
+fn parse_ids(words: [Text]) -> List<Id> {
+  words.map(word => roster.parse_id(word) else fail Problem("\"{word}\" isn't an id"))
 }
 
 fn plan(first_day: time.Date, now: Moment) -> Text {
@@ -75,12 +90,29 @@ fn plan(first_day: time.Date, now: Moment) -> Text {
   history = office.read_history()
   round = planning.plan(people, exclusions, history.rounds, first_day, now)
   publish(history, round, people, exclusions, now)
-  "{report.describe(round)}Send the messages in {office.invitation_folder(round)}\n"
+  report.describe(round)
+    + report.attendance_reminder(history.rounds, now)
+    + "Send the messages in {office.invitation_folder(round)}\n"
 }
 
 fn show(day: time.Date?) -> Text {
   history = office.read_history()
   report.describe(history.rounds[history.choose(day)])
+}
+
+fn take_attendance(outcome: Outcome, ids: [Id], options: Attendance, now: Moment) -> Text {
+  if ids.is_empty() and not options.rest {
+    fail Problem("name one member of each group, or add --rest")
+  }
+
+  _lock = office.lock()
+  history = office.read_history()
+  var round = history.rounds[attendance.choose_round(history, options.round, now)]
+  var chosen = attendance.groups_of(round, ids)
+  if options.rest { chosen.append(attendance.overdue_groups(round, now)) }
+  attendance.record(edit round, chosen, outcome, parse_ids(options.without))
+  office.save_history(history.with_round(round))
+  report.describe(round)
 }
 
 // Every command that makes or changes groups ends here.

@@ -108,3 +108,42 @@ test "sitting out for an exclusion reads just like sitting out for your hours" w
 test "a plan that's cut short is saved whole or not at all" with scenarios {
   with_office(() => check_all_or_nothing("plan {friday}", reads: ["show"]))
 }
+
+// The first round's last working day is over.
+const afterward = "--now 2027-01-23T09:00:00Z"
+
+test "attendance is recorded, and can be corrected" with scenarios {
+  with_office(() => {
+    _ = output("plan {friday}")
+    expect output("attendance missed Bob {afterward}").contains("16:30 UTC  missed\n")
+    expect output("attendance met --rest {afterward}")
+      == first_round
+        .replace("16:30 UTC", "16:30 UTC  missed")
+        .replace("09:00 UTC", "09:00 UTC  met")
+    _ = output("attendance unknown ann cat {afterward}")
+    expect output("show") == first_round
+    expect refusal("attendance met ann eve {afterward}")
+      == "eve has no group in the round of 2027-01-11"
+    expect refusal("attendance met {afterward}") == "name one member of each group, or add --rest"
+  })
+}
+
+test "a pair who missed their chat are still strangers, unlike a pair who met" with scenarios {
+  with_office(() => {
+    // These teams make ann with dan, and bob with cat, the best pairs until they've met.
+    teams = row("ann", "x") + row("bob", "y") + row("cat", "x") + row("dan", "y")
+    write_file("roster.csv", roster_header + teams)
+    expect output("plan {friday}").contains("ann, dan")
+    (outcome, next_pair) = each(("missed", "ann, dan"), ("met", "ann, cat"))
+    _ = output("attendance {outcome} --rest {afterward}")
+    next = output("plan {afterward}")
+    expect next.contains(next_pair) and not next.contains("Attendance is still missing")
+  })
+}
+
+test "planning points out attendance that was never taken" with scenarios {
+  with_office(() => {
+    _ = output("plan {friday}")
+    expect output("plan {afterward}").contains("Attendance is still missing for 2027-01-11, so")
+  })
+}

@@ -1,6 +1,7 @@
 // What the office manager sees. Unlike an invitation, it may say that exclusions played a part.
 import unicode
 import zone
+import ./attendance
 import ./rounds { Group, Round }
 
 pub fn describe(round: Round) -> Text {
@@ -12,7 +13,26 @@ pub fn describe(round: Round) -> Text {
 }
 
 fn group_row(group: Group) -> List<Text> {
-  [group.members.join(", "), zone.format("%a %F %H:%M UTC", group.time)]
+  [group.members.join(", "), zone.format("%a %F %H:%M UTC", group.time), status(group)]
+}
+
+fn status(group: Group) -> Text {
+  match group.attendance {
+    :unknown => ""
+    :missed => "missed"
+    :met(came) => {
+      absent = group.members.filter(id => not came.has(id))
+      if absent.is_empty() { "met" } else { "met without {absent.join(", ")}" }
+    }
+  }
+}
+
+// Points out chats that may have happened, but that won't count until they're recorded.
+pub fn attendance_reminder(earlier: [Round], now: Moment) -> Text {
+  waiting = earlier.filter(round => not attendance.overdue_groups(round, now).is_empty())
+  if waiting.is_empty() { return "" }
+  days = waiting.map(round => "{round.period.first}").join(", ")
+  "Attendance is still missing for {days}, so those chats don't count as met.\n"
 }
 
 fn section(title: Str, rows: [List<Text>]) -> Text {

@@ -58,3 +58,13 @@ pub fn History.choose(self, day: time.Date?) -> Size {
   @rounds.find_where(round => round.period.has(wanted))
     else fail Problem("no round includes {wanted}")
 }
+
+// Returns the position of the one likely round. If there are several, the user has to say which.
+pub fn History.choose_among(self, likely: [Round], otherwise: Round) -> Size {
+  if likely.size > 1 {
+    days = likely.map(round => "{round.period.first}").join(" or ")
+    fail Problem("that could be the round of {days}. Choose one with --round")
+  }
+
+  @choose(likely.first()?.period.first else otherwise.period.first)
+}

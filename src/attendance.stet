@@ -1,0 +1,69 @@
+// Records which chats happened.
+import time
+import ./problem { Problem }
+import ./roster { Id }
+import ./rounds { Attendance, History, Members, Round }
+
+pub type Outcome = met | missed | unknown
+
+// Returns the position of the round that's waiting for its attendance, or else of the latest to
+// have begun. It won't guess between two, since on a new round's first day it's often the old one.
+pub fn choose_round(history: History, day: time.Date?, now: Moment) -> Size {
+  if day is not none or history.rounds.is_empty() { return history.choose(day) }
+  begun = history.rounds.filter(round => round.period.first <= time.date(now))
+  latest = begun.last() else fail Problem("no round has begun yet. Choose one with --round")
+  waiting = begun.filter(round => round.groups.any(group => group.attendance is :unknown))
+  history.choose_among(waiting, otherwise: latest)
+}
+
+// Returns the positions of the groups that these people are in.
+pub fn groups_of(round: Round, ids: [Id]) -> List<Size> {
+  ids.map(id => {
+    round.groups.find_where(group => group.members.has(id))
+      else fail Problem("{id} has no group in the round of {round.period.first}")
+  })
+}
+
+// Returns the positions of the groups whose time has come, and that have no attendance yet.
+pub fn overdue_groups(round: Round, now: Moment) -> List<Size> {
+  var overdue = List<Size>()
+  for at, group in round.groups {
+    if group.attendance is :unknown and group.time <= now { overdue.push(at) }
+  }
+
+  overdue
+}
+
+pub fn record(edit round: Round, chosen: [Size], outcome: Outcome, absent: [Id]) {
+  for id in absent {
+    if not chosen.any(at => round.groups[at].members.has(id)) {
+      fail Problem("{id} isn't in any of those groups")
+    }
+  }
+
+  for at in chosen {
+    round.groups[at].attendance = attendance_of(round.groups[at].members, outcome, absent)
+  }
+}
+
+fn attendance_of(members: Members, outcome: Outcome, absent: [Id]) -> Attendance {
+  // Nobody is put down as having met unless their group did, and they were there.
+  claim if result is :met(came) {
+    outcome is :met and every id in came { members.has(id) and not absent.has(id) }
+  }
+
+  // A chat counts for all who came, as long as two did.
+  claim if outcome is :met and members.count(id => not absent.has(id)) >= 2 {
+    result is :met(came) and every id in members { absent.has(id) or came.has(id) }
+  }
+
+  match outcome {
+    :met => if Members.of(members.filter(id => not absent.has(id))) is some(came) {
+      :met(came)
+    } else {
+      :missed
+    }
+    :missed => :missed
+    :unknown => :unknown
+  }
+}

@@ -1,0 +1,40 @@
+import ./helpers { at, day, group, ids, met, round_of }
+
+fn recorded(names: Str, outcome: Outcome, absent: Str = "") -> List<Attendance> {
+  var round = round_of("2027-01-11", [met("a b"), group("c d e")], "f")
+  record(edit round, groups_of(round, ids(names)), outcome, ids(absent))
+  round.groups.map(group => group.attendance)
+}
+
+test "one member stands for their group, and a mistake can be corrected" {
+  expect recorded("d", :met) == [:met(ids("a b")), :met(ids("c d e"))]
+  expect recorded("b c", :missed) == [:missed, :missed]
+  expect recorded("a", :unknown) == [:unknown, :unknown]
+}
+
+test "a trio meets without one member, but a pair doesn't" {
+  expect recorded("a c", :met, absent: "b d") == [:missed, :met(ids("c e"))]
+}
+
+test "someone outside the groups is refused" {
+  expect recorded(each("f", "a zed"), :met) fails Problem { .. }
+  expect recorded("c", :met, absent: "a") fails Problem { .. }
+}
+
+test "the rest are only those whose time has come" {
+  groups = [group("a b", :missed), group("c d"), group("e f", time: "2027-01-22T10:00")]
+  expect overdue_groups(round_of("2027-01-11", groups), at("2027-01-21T09:00")) == [1]
+}
+
+test "the round is chosen only if there's no doubt" {
+  next = round_of("2027-01-25", [group("a b")])
+  waiting = History { rounds: [round_of("2027-01-11", [group("a b")]), next] }
+  expect choose_round(waiting, none, at("2027-01-10T09:00")) fails Problem { .. }
+  expect choose_round(waiting, none, at("2027-01-24T09:00")) == 0
+  expect choose_round(waiting, none, at("2027-01-25T09:00")) fails Problem { .. }
+  expect choose_round(waiting, day("2027-01-12"), at("2027-01-25T09:00")) == 0
+
+  taken = History { rounds: [round_of("2027-01-11", [met("a b")]), next] }
+  expect choose_round(taken, none, at("2027-01-24T09:00")) == 0
+  expect choose_round(taken, none, at("2027-01-25T09:00")) == 1
+}
