@@ -8,7 +8,7 @@ pub fn approves(round: Round, people: Roster, exclusions: Exclusions, now: Momen
   // Nobody who's available is forgotten, passed off as away, or booked twice.
   claim if result {
     every person in people.people {
-      if person.is_available(round.period) {
+      if person.is_available(round.period) and not round.dropped.has(person.id) {
         round.groups.sum(group => group.members.count(id => id == person.id))
             + round.unmatched.count(entry => entry.id == person.id)
           == 1
@@ -39,7 +39,9 @@ pub fn approves(round: Round, people: Roster, exclusions: Exclusions, now: Momen
 fn has_one_place(round: Round, person: Person) -> Bool {
   places = round.groups.sum(group => group.members.count(id => id == person.id))
     + round.unmatched.count(entry => entry.id == person.id)
-  if round.away.has(person.id) {
+  if round.dropped.has(person.id) {
+    places == 0
+  } else if round.away.has(person.id) {
     places == 0 and not person.is_available(round.period)
   } else {
     places == 1

@@ -5,9 +5,14 @@ import ./helpers {
 }
 import ./planning
 
-fn is_approved(groups: [Group], unmatched: Str = "", away: Str = "f") -> Bool {
+fn is_approved(groups: [Group], unmatched: Str = "", away: Str = "f", dropped: Str = "") -> Bool {
   people = roster_of(rows("a b c d e") + row("f", away: "yes"))
-  round = Round { ..round_of("2027-01-11", groups, unmatched), away: ids(away) }
+  round = Round {
+    ..round_of("2027-01-11", groups, unmatched),
+    away: ids(away),
+    dropped: ids(dropped),
+  }
+
   approves(round, people, exclusions_of("e,a\n", people), at("2027-01-06T09:00"))
 }
 
@@ -20,6 +25,11 @@ test "someone forgotten, placed twice or wrongly called away is caught" {
   expect not is_approved([group("a a b"), group("c d e")])
   expect not is_approved([group("a b"), group("c d e")], "e")
   expect not is_approved([group("a b"), group("c d")], away: "e f")
+}
+
+test "someone who dropped out has no place" {
+  expect is_approved([group("a b"), group("c d")], dropped: "e")
+  expect not is_approved([group("a b"), group("c d e")], dropped: "e")
 }
 
 test "an excluded pair is caught, even in a trio, unless it's already history" {

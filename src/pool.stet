@@ -96,6 +96,14 @@ fn Pool.forbid(edit self, a: Size, b: Size) {
   @costs[b][a] = forbidden
 }
 
+// Returns the pool of just these people, numbered in this order.
+pub fn Pool.only(self, chosen: [Size]) -> Pool {
+  Pool {
+    people: chosen.map(person => @people[person]),
+    costs: chosen.map(a => chosen.map(b => @costs[a][b])),
+  }
+}
+
 pub fn Pool.size(self) -> Size { @people.size }
 pub fn Pool.everyone(self) -> List<Size> { List.filled_by(@size(), person => person) }
 pub fn Pool.cost(self, a: Size, b: Size) -> Cost { @costs[a][b] }

@@ -27,6 +27,8 @@ pub data Round {
   groups: List<Group> = [],
   unmatched: List<Unmatched> = [],
   away: List<Id> = [],
+  dropped: List<Id> = [],
+  canceled: List<Members> = [],  // Groups that were planned, and then broken up by a repair.
 }
 
 pub data History { rounds: List<Round> = [] }

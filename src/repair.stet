@@ -1,0 +1,162 @@
+// Mends a round after a dropout, or a change to the roster or the exclusions. People have already
+// been invited, so it disturbs as few groups as it can, and makes no swaps between them.
+import random
+import ./exclusions { Exclusions }
+import ./planning
+import ./pool { Pool }
+import ./roster { Id, Roster }
+import ./rounds { Group, Round }
+import ./schedule { Period }
+
+type Repair {
+  period: Period,
+  dropped: [Id],
+  people: read Roster,
+  exclusions: read Exclusions,
+  now: Moment,
+  pool: Pool,                // Everyone who's available and hasn't dropped out, in a group or not.
+  numbers: Map<Text, Size>,  // Where each of them is in the pool.
+  lots: random.Rng,
+  groups: List<Group> = [],
+}
+
+pub fn repair(
+  round: Round,
+  people: Roster,
+  exclusions: Exclusions,
+  earlier: [Round],
+  now: Moment,
+) -> Round {
+  var lots = planning.lots_for(round.period)
+  present = planning.available(people, round.period, edit lots)
+    .filter(person => not round.dropped.has(person.id))
+  pool = Pool(present, exclusions, earlier, round.period, planning.earliest_chat(now))
+  var numbers = Map<Text, Size>()
+  for number, person in present { numbers[person.id] = number }
+
+  var work = Repair {
+    period: round.period,
+    dropped: round.dropped,
+    people,
+    exclusions,
+    now,
+    pool,
+    numbers,
+    lots,
+  }
+
+  for group in round.groups {
+    if work.salvage(group) is some(kept) { work.groups.push(kept) }
+  }
+
+  work.group_the_rest()
+
+  // Splits come before joins, or a pair could gain a third and then lose one of its own.
+  for person in work.ungrouped() { work.split_trio_for(person) }
+  for person in work.ungrouped() { work.join_pair(person) }
+
+  away = people.people.map(person => person.id).filter(id => {
+    not (work.numbers.has(id)
+      or round.dropped.has(id)
+      or work.groups.any(group => group.members.has(id)))
+  })
+
+  broken = round.groups.filter(was => {
+    not work.groups.any(group => was.members.all(id => group.members.has(id)))
+  })
+
+  Round {
+    ..round,
+    groups: work.groups.sorted_by(group => group.time),
+    unmatched: planning.explain(work.pool, work.ungrouped()),
+    away,
+    canceled: round.canceled + broken.map(group => group.members),
+  }
+}
+
+// Returns as much of the group as can still meet, at the same time if that's possible.
+fn Repair.salvage(edit self, group: Group) -> Group? {
+  if group.attendance is not :unknown { return group }
+  if @reschedule(group.members, group.time) is some(whole) { return whole }
+  if group.members.size == 2 { return none }
+  pairs = group.members.map(leaver => group.members.filter(id => id != leaver))
+  for pair in pairs.sorted_by(pair => not @can_stand(pair, group.time)) {
+    if @reschedule(pair, group.time) is some(kept) { return kept }
+  }
+
+  none
+}
+
+// Returns these people's group at this time, or at a new one, or none if they can't meet.
+fn Repair.reschedule(edit self, members: [Id], time: Moment) -> Group? {
+  if @can_stand(members, time) { return Group { members: copy members, time } }
+  numbers = members.filter_map(id => @numbers.get(id))
+  if numbers.size < members.size or not @pool.can_meet(numbers) { return none }
+  Group { members: copy members, time: planning.arrange(@pool, numbers, edit @lots).time }
+}
+
+// A chat whose time has passed may have happened, so later changes to the roster don't undo it.
+fn Repair.can_stand(self, members: [Id], time: Moment) -> Bool {
+  members.all(a => not @dropped.has(a) and members.all(b => not @exclusions.forbids(a, b)))
+    and (time <= @now or members.all(id => @is_working(id, time)))
+}
+
+fn Repair.is_working(self, id: Str, time: Moment) -> Bool {
+  person = @people.find(id) else return false
+  person.schedule.shifts(@period).any(shift => shift.has_chat_at(time))
+}
+
+// Returns those in the pool who have no group, with the highest priority first.
+fn Repair.ungrouped(self) -> List<Size> {
+  grouped = Set.of(@groups.flat_map(group => copy group.members[..]))
+  @pool.everyone()
+    .filter(person => not grouped.has(@pool.people[person].id))
+    .sorted_by(person => -@pool.people[person].priority)
+}
+
+fn Repair.group_the_rest(edit self) {
+  rest = @pool.only(@ungrouped())
+  for members in planning.best_groups(rest) {
+    @groups.push(planning.arrange(rest, members, edit @lots))
+  }
+}
+
+// Returns the position and the members of each group of this size that can be told of a change in
+// time.
+fn Repair.open_groups(self, size: Int) -> List<(Size, List<Size>)> {
+  var open = List<(Size, List<Size>)>()
+  for at, group in @groups {
+    if group.members.size != size or not group.is_upcoming(@now) { continue }
+    if group.time < planning.earliest_chat(@now) { continue }
+    open.push((at, group.members.map(id => @numbers.get(id) else panic("they're working then"))))
+  }
+
+  open
+}
+
+// Turns a trio and this person into two pairs, if there's a trio that allows it.
+fn Repair.split_trio_for(edit self, person: Size) {
+  // A tie goes to the last member, who's the one that joined if the trio began as a pair.
+  (at, partner) = @open_groups(3)
+      .flat_map(((at, members)) => members.reversed().map(member => (at, member)))
+      .filter(((_, member)) => @pool.can_pair(person, member))
+      .min_by(((_, member)) => @pool.cost(person, member))
+    else return
+
+  @groups[at].members = @groups[at].members.filter(id => id != @pool.people[partner].id)
+  @groups.push(planning.arrange(@pool, [person, partner], edit @lots))
+}
+
+// Adds this person to the pair that suits them best, and then to one that can keep its time.
+fn Repair.join_pair(edit self, person: Size) {
+  id = @pool.people[person].id
+  (at, _) = @open_groups(2)
+      .filter(((_, pair)) => @pool.can_meet(pair + [person]))
+      .min_by(((at, pair)) => {
+        (pair.sum(member => Int(@pool.cost(person, member))), not @is_working(id, @groups[at].time))
+      })
+    else return
+
+  @groups[at] =
+    @reschedule(@groups[at].members + [id], @groups[at].time) else panic("they can meet")
+}
