@@ -19,6 +19,15 @@ pub proof fn reasons_are_hidden(a: Round, b: Round, people: Roster, now: Moment)
   claim messages(a, people, now) == messages(b, people, now)
 }
 
+// Returns those whose earlier message, if they had one, is wrong now that the round has changed.
+pub fn outdated(before: Round, after: Round, now: Moment) -> List<Id> {
+  regrouped = after.groups
+    .filter(group => group.is_upcoming(now) and not before.groups.has(group))
+    .flat_map(group => copy group.members[..])
+  left_out = after.unmatched.map(entry => entry.id).filter(id => not before.is_unmatched(id))
+  (regrouped + left_out).sorted()
+}
+
 fn compose(
   period: Period,
   groups: [Group],

@@ -6,9 +6,11 @@ import time
 import ./attendance { Outcome }
 import ./audit
 import ./exclusions { Exclusions }
+import ./invitations
 import ./office
 import ./planning
 import ./problem { Problem }
+import ./repair
 import ./report
 import ./roster { Id, Roster }
 import ./rounds { History, Round }
@@ -24,6 +26,11 @@ type Command =
   | show(Which)                  // print a round's groups, and who is unmatched
   // record whether these people's groups met
   | attendance(outcome: Outcome, ids: List<Text>, Attendance)
+  | drop(ids: Names, Which)  // take people out of the round, and regroup their partners
+  | rejoin(ids: Names, Which)  // bring back people who dropped out
+  | repair(Which)  // bring the round and its messages up to date with the roster and exclusions
+
+type Names = List<Text> where it.size > 0
 
 data Which {
   round: time.Date?,  // any day of the round that you mean
@@ -76,6 +83,9 @@ fn run(command: Command, now: Moment) -> Text {
     :plan(first_day) => plan(first_day else planning.coming_monday(now), now)
     :show(which) => show(which.round)
     :attendance(outcome, ids, options) => take_attendance(outcome, parse_ids(ids), options, now)
+    :drop(ids, which) => mend(which.round, now, leaving: parse_ids(ids))
+    :rejoin(ids, which) => mend(which.round, now, returning: parse_ids(ids))
+    :repair(which) => mend(which.round, now)
   }
 }
 
@@ -113,6 +123,27 @@ fn take_attendance(outcome: Outcome, ids: [Id], options: Attendance, now: Moment
   attendance.record(edit round, chosen, outcome, parse_ids(options.without))
   office.save_history(history.with_round(round))
   report.describe(round)
+}
+
+fn mend(day: time.Date?, now: Moment, leaving: [Id] = [], returning: [Id] = []) -> Text {
+  _lock = office.lock()
+  people = office.read_roster()
+  exclusions = office.read_exclusions(people)
+  history = office.read_history()
+  chosen = repair.choose_round(history, day, now)
+  var round = copy history.rounds[chosen]
+  for id in leaving { repair.drop_out(edit round, id, people) }
+  for id in returning { repair.rejoin(edit round, id, people) }
+  round = repair.repair(round, people, exclusions, history.rounds[..chosen], now)
+  publish(history, round, people, exclusions, now)
+
+  outdated = invitations.outdated(history.rounds[chosen], round, now)
+  report.describe(round)
+    + if outdated.is_empty() {
+      "Nobody needs a new message.\n"
+    } else {
+      "Send the new messages in {office.invitation_folder(round)} to: {outdated.join(", ")}\n"
+    }
 }
 
 // Every command that makes or changes groups ends here.

@@ -1,5 +1,7 @@
 // These tests run the real main on a simulated machine.
-import server/scenarios { check_all_or_nothing, read_file, remove_file, run_command, write_file }
+import server/scenarios {
+  check_all_or_nothing, check_concurrent, read_file, remove_file, run_command, write_file,
+}
 import ./helpers { roster_header, row, rows }
 
 // Ann and Bob can't meet each other, Eve shares no hours with anyone, and Fay is away.
@@ -35,7 +37,7 @@ const first_round = """
     bob, cat  Tue 2027-01-19 16:30 UTC
     ann, dan  Fri 2027-01-22 09:00 UTC
   Unmatched:
-    eve  shares no half hour of working time with anyone available
+    eve  has no half hour of work left in common with anyone available
   Away: fay
 
   """
@@ -145,5 +147,80 @@ test "planning points out attendance that was never taken" with scenarios {
   with_office(() => {
     _ = output("plan {friday}")
     expect output("plan {afterward}").contains("Attendance is still missing for 2027-01-11, so")
+  })
+}
+
+// The first round has begun, and both its chats are still to come.
+const tuesday = "--now 2027-01-12T09:00:00Z"
+
+test "a dropout's partner is regrouped, and only those affected get a new message" with scenarios {
+  with_office(() => {
+    _ = output("plan {friday}")
+    expect output("drop bob {tuesday}") == """
+      Round of 2027-01-11 to 2027-01-24
+      Groups:
+        ann, dan, cat  Fri 2027-01-22 09:00 UTC
+      Unmatched:
+        eve  has no half hour of work left in common with anyone available
+      Away: fay
+      Dropped out: bob
+      Send the new messages in invitations/2027-01-11 to: ann, cat, dan
+
+      """
+    expect message_to("bob") is none and message_to("ann") is some(text) and text.contains("CAT")
+    expect output("{each("drop bob", "repair")} {tuesday}")
+      .ends_with("Nobody needs a new message.\n")
+
+    rejoined = output("rejoin bob {tuesday}")
+    expect rejoined.contains("ann, dan  Fri") and rejoined.contains("bob, cat")
+    expect not rejoined.contains("Dropped")
+  })
+}
+
+test "a pair parted by a new exclusion is told just what a dropout's partner is" with scenarios {
+  with_office(() => {
+    write_file("roster.csv", roster_header + rows("ann bob"))
+    write_file("exclusions.csv", "person,avoid\n")
+    _ = output("plan {friday}") + output("drop bob {tuesday}")
+    after_dropout = message_to("ann")
+    _ = output("rejoin bob {tuesday}")
+    write_file("exclusions.csv", "person,avoid\nbob,ann\n")
+    expect output("repair {tuesday}").ends_with("to: ann, bob\n")
+    expect message_to("ann") == after_dropout
+  })
+}
+
+test "a dropout that can't be right is refused" with scenarios {
+  with_office(() => {
+    _ = output("plan {friday}") + output("attendance met bob {tuesday}")
+    expect refusal("{each("drop", "rejoin")} ann zed {tuesday}") == "zed isn't on the roster"
+    expect refusal("drop bob {tuesday}").starts_with("bob's chat has its attendance.")
+    expect refusal("drop ann --now 2027-01-25T09:00:00Z") == "the round of 2027-01-11 is over"
+    _ = output("plan 2027-01-25 {tuesday}")
+    expect refusal("drop ann {tuesday}")
+      == "that could be the round of 2027-01-11 or 2027-01-25. Choose one with --round"
+    expect output("drop ann --round 2027-01-25 {tuesday}").starts_with("Round of 2027-01-25")
+  })
+}
+
+table Change | arguments: Str {
+  plan       | "plan 2027-01-25"
+  drop       | "drop bob --round 2027-01-11"
+  attendance | "attendance met ann"
+}
+
+test "two commands at once act as if one ran after the other" with scenarios {
+  (first, second) = (each(Change.all), each(Change.all))
+  with_office(() => {
+    _ = output("plan {friday}")
+    check_concurrent("{first.arguments} {tuesday}", "{second.arguments} {tuesday}")
+  })
+}
+
+test "a change that's cut short is saved whole or not at all" with scenarios {
+  change = each(Change.drop, Change.attendance)
+  with_office(() => {
+    _ = output("plan {friday}")
+    check_all_or_nothing("{change.arguments} {tuesday}", reads: ["show"])
   })
 }

@@ -1,11 +1,13 @@
 // Mends a round after a dropout, or a change to the roster or the exclusions. People have already
 // been invited, so it disturbs as few groups as it can, and makes no swaps between them.
 import random
+import time
 import ./exclusions { Exclusions }
 import ./planning
 import ./pool { Pool }
+import ./problem { Problem }
 import ./roster { Id, Roster }
-import ./rounds { Group, Round }
+import ./rounds { Group, History, Round }
 import ./schedule { Period }
 
 type Repair {
@@ -18,6 +20,37 @@ type Repair {
   numbers: Map<Text, Size>,  // Where each of them is in the pool.
   lots: random.Rng,
   groups: List<Group> = [],
+}
+
+// Returns the position of the round to repair, which can't be one that's over.
+pub fn choose_round(history: History, day: time.Date?, now: Moment) -> Size {
+  var chosen = history.choose(day)
+  if day is none {
+    open = history.rounds.filter(round => not round.is_over(now))
+    chosen = history.choose_among(open, otherwise: history.rounds[chosen])
+  }
+
+  round = history.rounds[chosen]
+  if round.is_over(now) { fail Problem("the round of {round.period.first} is over") }
+  chosen
+}
+
+// Marks someone as out of the round, which then needs a repair.
+pub fn drop_out(edit round: Round, id: Id, people: Roster) {
+  if round.group_of(id) is some(group) {
+    if group.attendance is not :unknown {
+      fail Problem("{id}'s chat has its attendance. To plan it again, first set that to unknown")
+    }
+  } else if people.find(id) is none {
+    fail Problem("{id} isn't on the roster")
+  }
+
+  round.dropped.push_unique(id)
+}
+
+pub fn rejoin(edit round: Round, id: Id, people: Roster) {
+  if people.find(id) is none { fail Problem("{id} isn't on the roster") }
+  round.dropped.retain(other => other != id)
 }
 
 pub fn repair(
@@ -88,22 +121,22 @@ fn Repair.salvage(edit self, group: Group) -> Group? {
 }
 
 // Returns these people's group at this time, or at a new one, or none if they can't meet.
-fn Repair.reschedule(edit self, members: [Id], time: Moment) -> Group? {
-  if @can_stand(members, time) { return Group { members: copy members, time } }
+fn Repair.reschedule(edit self, members: [Id], start: Moment) -> Group? {
+  if @can_stand(members, start) { return Group { members: copy members, time: start } }
   numbers = members.filter_map(id => @numbers.get(id))
   if numbers.size < members.size or not @pool.can_meet(numbers) { return none }
   Group { members: copy members, time: planning.arrange(@pool, numbers, edit @lots).time }
 }
 
 // A chat whose time has passed may have happened, so later changes to the roster don't undo it.
-fn Repair.can_stand(self, members: [Id], time: Moment) -> Bool {
+fn Repair.can_stand(self, members: [Id], start: Moment) -> Bool {
   members.all(a => not @dropped.has(a) and members.all(b => not @exclusions.forbids(a, b)))
-    and (time <= @now or members.all(id => @is_working(id, time)))
+    and (start <= @now or members.all(id => @is_working(id, start)))
 }
 
-fn Repair.is_working(self, id: Str, time: Moment) -> Bool {
+fn Repair.is_working(self, id: Str, start: Moment) -> Bool {
   person = @people.find(id) else return false
-  person.schedule.shifts(@period).any(shift => shift.has_chat_at(time))
+  person.schedule.shifts(@period).any(shift => shift.has_chat_at(start))
 }
 
 // Returns those in the pool who have no group, with the highest priority first.

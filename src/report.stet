@@ -9,6 +9,7 @@ pub fn describe(round: Round) -> Text {
   text += section("Groups", round.groups.map(group => group_row(group)))
   text += section("Unmatched", round.unmatched.map(entry => [entry.id, entry.reason.explanation]))
   if not round.away.is_empty() { text += "Away: {round.away.join(", ")}\n" }
+  if not round.dropped.is_empty() { text += "Dropped out: {round.dropped.join(", ")}\n" }
   text
 }
 

@@ -15,7 +15,7 @@ pub data Group { members: Members, time: Moment, attendance: Attendance = :unkno
 // These are for the office manager, and never go in an invitation.
 pub table Reason  | explanation: Str {
   alone           | "nobody else is available"
-  no_shared_hours | "shares no half hour of working time with anyone available"
+  no_shared_hours | "has no half hour of work left in common with anyone available"
   excluded        | "exclusions rule out everyone who shares their hours"
   no_place        | "everyone they could meet is in a group that can't take them"
 }
@@ -37,6 +37,13 @@ pub data History { rounds: List<Round> = [] }
 pub History is Json { is_saved = true }
 
 pub fn Group.is_upcoming(self, now: Moment) -> Bool { @attendance is :unknown and @time > now }
+
+pub fn Round.group_of(self, id: Id) -> read Group? {
+  @groups.first_where(group => group.members.has(id))
+}
+
+pub fn Round.is_unmatched(self, id: Id) -> Bool { @unmatched.any(entry => entry.id == id) }
+pub fn Round.is_over(self, now: Moment) -> Bool { @period.last < time.date(now) }
 
 fn are_in_order(rounds: [Round]) -> Bool {
   every at in 1..rounds.size { rounds[at - 1].period.last < rounds[at].period.first }

@@ -17,6 +17,15 @@ expect_text() {
 
 coffee 2027-01-08 plan
 expect_text out 'Round of 2027-01-11 to 2027-01-24'
-expect_text out 'kai  shares no half hour'
+expect_text out 'kai  has no half hour'
 expect_text invitations/2027-01-11/eve.txt 'Hello Eve Müller,'
 test ! -e invitations/2027-01-11/fay.txt
+
+coffee 2027-01-08 drop ann
+expect_text out 'Dropped out: ann'
+test ! -e invitations/2027-01-11/ann.txt
+
+coffee 2027-01-23 attendance missed bob
+coffee 2027-01-23 attendance met --rest
+expect_text out '  missed'
+expect_text out '  met'
