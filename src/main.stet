@@ -29,6 +29,7 @@ type Command =
   | drop(ids: Names, Which)  // take people out of the round, and regroup their partners
   | rejoin(ids: Names, Which)  // bring back people who dropped out
   | repair(Which)  // bring the round and its messages up to date with the roster and exclusions
+  | history(id: Text?)  // list every round, or what happened to one person
 
 type Names = List<Text> where it.size > 0
 
@@ -86,12 +87,15 @@ fn run(command: Command, now: Moment) -> Text {
     :drop(ids, which) => mend(which.round, now, leaving: parse_ids(ids))
     :rejoin(ids, which) => mend(which.round, now, returning: parse_ids(ids))
     :repair(which) => mend(which.round, now)
+    :history(id) => show_history(id)
   }
 }
 
-fn parse_ids(words: [Text]) -> List<Id> {
-  words.map(word => roster.parse_id(word) else fail Problem("\"{word}\" isn't an id"))
+fn parse_id(word: Str) -> Id {
+  roster.parse_id(word) else fail Problem("\"{word}\" isn't an id")
 }
+
+fn parse_ids(words: [Text]) -> List<Id> { words.map(word => parse_id(word)) }
 
 fn plan(first_day: time.Date, now: Moment) -> Text {
   _lock = office.lock()
@@ -108,6 +112,12 @@ fn plan(first_day: time.Date, now: Moment) -> Text {
 fn show(day: time.Date?) -> Text {
   history = office.read_history()
   report.describe(history.rounds[history.choose(day)])
+}
+
+fn show_history(person: Text?) -> Text {
+  history = office.read_history()
+  id = parse_id(person else return report.overview(history.rounds))
+  report.personal_history(history.rounds, id) else fail Problem("{id} hasn't been in any round")
 }
 
 fn take_attendance(outcome: Outcome, ids: [Id], options: Attendance, now: Moment) -> Text {

@@ -2,6 +2,7 @@
 import unicode
 import zone
 import ./attendance
+import ./roster { Id }
 import ./rounds { Group, Round }
 
 pub fn describe(round: Round) -> Text {
@@ -35,6 +36,55 @@ pub fn attendance_reminder(earlier: [Round], now: Moment) -> Text {
   days = waiting.map(round => "{round.period.first}").join(", ")
   "Attendance is still missing for {days}, so those chats don't count as met.\n"
 }
+
+// Returns a line of totals for each round.
+pub fn overview(all: [Round]) -> Text {
+  headings: List<Text> = ["round", "met", "missed", "unknown", "called off", "sat out"]
+  totals = all.map(round => {
+    counts = [
+      round.groups.count(group => group.attendance is :met(_)),
+      round.groups.count(group => group.attendance is :missed),
+      round.groups.count(group => group.attendance is :unknown),
+      round.canceled.size,
+      round.unmatched.size,
+    ]
+    ["{round.period.first}"] + counts.map(count => "{count}")
+  })
+
+  unicode.format_table([headings] + totals, [])
+}
+
+// Returns what happened to one person in each round, or none if no round mentions them.
+pub fn personal_history(all: [Round], id: Id) -> Text? {
+  rows: List<List<Text>> = all.flat_map(round => {
+    events(round, id).map(event => ["{round.period.first}", event])
+  })
+
+  if rows.is_empty() { none } else { unicode.format_table(rows, []) }
+}
+
+fn events(round: Round, id: Id) -> List<Text> {
+  var found = round.canceled
+    .filter(members => members.has(id))
+    .map(members => "chat with {others(members, id)} called off")
+  if round.group_of(id) is some(group) {
+    found.push(match group.attendance {
+      :unknown => "chat with {others(group.members, id)} planned"
+      :met(came) if came.has(id) => "met {others(came, id)}"
+      :met(_) | :missed => "chat with {others(group.members, id)} missed"
+    })
+  }
+
+  for entry in round.unmatched {
+    if entry.id == id { found.push("sat out: {entry.reason.explanation}") }
+  }
+
+  if round.away.has(id) { found.push("away") }
+  if round.dropped.has(id) { found.push("dropped out") }
+  found
+}
+
+fn others(members: [Id], id: Id) -> Text { members.filter(other => other != id).join(" and ") }
 
 fn section(title: Str, rows: [List<Text>]) -> Text {
   if rows.is_empty() { return "" }
