@@ -30,6 +30,7 @@ type Command =
   | rejoin(ids: Names, Which)  // bring back people who dropped out
   | repair(Which)  // bring the round and its messages up to date with the roster and exclusions
   | history(id: Text?)  // list every round, or what happened to one person
+  | discard(day: time.Date)  // forget a round that was planned by mistake
 
 type Names = List<Text> where it.size > 0
 
@@ -59,6 +60,7 @@ claim never uses files except [
   office.lock,
   office.save_history,
   office.write_invitations,
+  office.remove_invitations,
 ]
 
 fn main() -> u8 {
@@ -88,6 +90,7 @@ fn run(command: Command, now: Moment) -> Text {
     :rejoin(ids, which) => mend(which.round, now, returning: parse_ids(ids))
     :repair(which) => mend(which.round, now)
     :history(id) => show_history(id)
+    :discard(day) => discard(day)
   }
 }
 
@@ -154,6 +157,19 @@ fn mend(day: time.Date?, now: Moment, leaving: [Id] = [], returning: [Id] = []) 
     } else {
       "Send the new messages in {office.invitation_folder(round)} to: {outdated.join(", ")}\n"
     }
+}
+
+fn discard(day: time.Date) -> Text {
+  _lock = office.lock()
+  var history = office.read_history()
+  round = history.rounds.remove(history.choose(day))
+  if round.groups.any(group => group.attendance is not :unknown) {
+    fail Problem("the round of {round.period.first} has attendance, so it's kept")
+  }
+
+  office.remove_invitations(round)
+  office.save_history(history)
+  "The round of {round.period.first} and its messages are gone.\n"
 }
 
 // Every command that makes or changes groups ends here.

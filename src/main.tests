@@ -207,6 +207,7 @@ table Change | arguments: Str {
   plan       | "plan 2027-01-25"
   drop       | "drop bob --round 2027-01-11"
   attendance | "attendance met ann"
+  discard    | "discard 2027-01-11"
 }
 
 test "two commands at once act as if one ran after the other" with scenarios {
@@ -218,7 +219,7 @@ test "two commands at once act as if one ran after the other" with scenarios {
 }
 
 test "a change that's cut short is saved whole or not at all" with scenarios {
-  change = each(Change.drop, Change.attendance)
+  change = each(Change.drop, Change.attendance, Change.discard)
   with_office(() => {
     _ = output("plan {friday}")
     check_all_or_nothing("{change.arguments} {tuesday}", reads: ["show"])
@@ -246,5 +247,15 @@ test "the history tells who met, who sat out and which chats never happened" wit
     expect output("history eve").starts_with("2027-01-11  sat out: has no half hour")
     expect output("history fay") == "2027-01-11  away\n2027-01-25  away\n"
     expect refusal("history zed") == "zed hasn't been in any round"
+  })
+}
+
+test "a round can be discarded until it has attendance" with scenarios {
+  with_office(() => {
+    _ = output("plan {friday}") + output("plan 2072-01-25 {friday}")
+    expect output("discard 2072-01-25") == "The round of 2072-01-25 and its messages are gone.\n"
+    expect output("show") == first_round and read_file("invitations/2072-01-25/ann.txt") is none
+    _ = output("attendance missed ann {tuesday}")
+    expect refusal("discard 2027-01-11") == "the round of 2027-01-11 has attendance, so it's kept"
   })
 }

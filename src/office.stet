@@ -55,3 +55,5 @@ pub fn write_invitations(round: Round, people: Roster, now: Moment) {
     fail Problem("{invitation_folder(round)} couldn't be written: {e}")
   }
 }
+
+pub fn remove_invitations(round: Round) { io.remove_tree("invitations/{round.period.first}") }
