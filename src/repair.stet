@@ -54,7 +54,7 @@ pub fn rejoin(edit round: Round, id: Id, people: Roster) {
 }
 
 pub fn repair(
-  round: Round,
+  take round: Round,
   people: Roster,
   exclusions: Exclusions,
   earlier: [Round],
@@ -176,7 +176,7 @@ fn Repair.split_trio_for(edit self, person: Size) {
       .min_by(((_, member)) => @pool.cost(person, member))
     else return
 
-  @groups[at].members = @groups[at].members.filter(id => id != @pool.people[partner].id)
+  @groups[at].members.retain(id => id != @pool.people[partner].id)
   @groups.push(planning.arrange(@pool, [person, partner], edit @lots))
 }
 
@@ -190,6 +190,6 @@ fn Repair.join_pair(edit self, person: Size) {
       })
     else return
 
-  @groups[at] =
-    @reschedule(@groups[at].members + [id], @groups[at].time) else panic("they can meet")
+  trio = [@groups[at].members[0], @groups[at].members[1], id]
+  @groups[at] = @reschedule(trio, @groups[at].time) else panic("they can meet")
 }

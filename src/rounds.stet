@@ -57,7 +57,7 @@ pub fn History.with_round(take self, take round: Round) -> History {
     none => rounds.push(round)
   }
 
-  History { rounds }
+  History { rounds }  // allow(slow-guard): the order is tested once for each command.
 }
 
 // Returns the position of the round that has this day in it, or of the latest if there's no day.
