@@ -41,12 +41,16 @@ pub fn parse(text: Str) -> Roster {
   Roster { people, positions }
 }
 
+// Names and teams go into messages as they are.
+fn is_one_line(text: Str) -> Bool { not text.char_list().any(c => c.is_unsafe_to_print()) }
+
 fn parse_person(row: sheet.Row) -> Person {
   [id, name, email, team, place, hours, days, away] = row.cells else panic("a cell for each column")
-  if name.is_empty() or name.char_list().any(c => c is '\n' | '\t' or c.is_unsafe_to_print()) {
+  if name.is_empty() or not is_one_line(name) {
     fail row.problem("the name should be one line of text")
   }
 
+  if not is_one_line(team) { fail row.problem("the team should be one line of text") }
   if smtp.Address.parse_international(email) is none {
     fail row.problem("the email should be like ann@example.com")
   }

@@ -35,6 +35,7 @@ test "a bad cell is refused with its line" {
     ("ann,", "../ann,", "the id"),
     ("ANN", "", "the name"),
     ("ANN", "\"A\nBcc: x\"", "the name"),
+    ("Sales", "\"Sales\nand more\"", "the team"),
     ("@", " at ", "the email"),
     ("UTC", "Mars/Olympus", "the timezone"),
     ("09:00", "nine", "hours"),
@@ -42,7 +43,7 @@ test "a bad cell is refused with its line" {
     ("yes", "soon", "away"),
   )
 
-  line = row("ann", days: "mon", away: "yes").replace(good, bad)
+  line = row("ann", "Sales", days: "mon", away: "yes").replace(good, bad)
   expect refusal(roster_header + line).starts_with("line 2: {message} should be")
 }
 
