@@ -22,15 +22,22 @@ data Options {
 }
 
 type Command =
-  | plan(first_day: time.Date?)  // plan two weeks from that day, or from the coming Monday
-  | show(Which)                  // print a round's groups, and who is unmatched
-  // record whether these people's groups met
+  // plan two weeks from that day, or from the coming Monday
+  | plan(first_day: time.Date?)
+  // print a round's groups, and who is unmatched
+  | show(Which)
+  // record these people's groups as met, missed or unknown
   | attendance(outcome: Outcome, ids: List<Text>, Attendance)
-  | drop(ids: Names, Which)  // take people out of the round, and regroup their partners
-  | rejoin(ids: Names, Which)  // bring back people who dropped out
-  | repair(Which)  // bring the round and its messages up to date with the roster and exclusions
-  | history(id: Text?)  // list every round, or what happened to one person
-  | discard(day: time.Date)  // forget a round that was planned by mistake
+  // take people out of the round, and regroup their partners
+  | drop(ids: Names, Which)
+  // bring back people who dropped out
+  | rejoin(ids: Names, Which)
+  // update the round after a change to the roster or the exclusions
+  | repair(Which)
+  // list every round, or what happened to one person
+  | history(id: Text?)
+  // forget a round that was planned by mistake
+  | discard(day: time.Date)
 
 type Names = List<Text> where it.size > 0
 
@@ -49,7 +56,7 @@ Which is cli.Cli { round as "--round DATE" }
 Attendance is cli.Cli { without as "--without ID", round as "--round DATE" }
 
 // Invitations are only written for a round that passed the audit, against the exclusions as they
-// were last read. There's no other way to write a file, apart from the history.
+// were last read. The next claim rules out any other way to write them.
 claim before office.write_invitations(round, people, now) {
   last office.read_exclusions(people) returned exclusions
     and audit.approves(round, people, exclusions, now) returned true
