@@ -19,3 +19,41 @@
 5. Nobody is invited to a time outside their working hours, or on a day when they're away.
 6. When someone drops out, a pair that can still meet is never separated.
 7. A crash, or two commands at once, never damages or loses the history.
+
+## Other rules
+Planning
+- A round lasts 14 days. It has to start after the latest one ends, and can't be over already.
+  "Today" is the date in UTC.
+- Someone is available if they work for half an hour on any day of the round. Being away or dropping
+  out isn't sitting out, and earns no priority.
+- Placing everyone comes before meeting someone new, so a pair repeats rather than sit out.
+- If someone has to sit out, it's whoever did so longest ago or never. Earlier rounds break a tie.
+- A chat's time is drawn by lot from the hours its members share, with at least an hour's notice.
+  The same files give the same plan, as long as the round hasn't begun.
+- An unmatched person gets a short note, in the same words whatever the reason.
+
+The roster and the exclusions
+- Ids, emails and teams are compared without regard to case. No id or email can appear twice.
+- An exclusion that names someone who isn't on the roster is refused, since it may be a typo. When a
+  person leaves, remove their exclusions too, or keep their row with `away` set to `yes`.
+- A night shift belongs to the day that it begins on, for `days` and `away`.
+
+Repairs
+- A trio that loses a member carries on as a pair. A group keeps its time if that still suits.
+- Those without a group, including newcomers and the unmatched, are first grouped with each other,
+  even if they've met lately. Anyone left takes one member of a trio, or else joins a pair. So a
+  repair can leave someone unmatched whom a fresh plan would have placed.
+- A group with attendance is never changed, and its members can't drop out.
+- Nobody joins a group whose time has passed or is within the notice. A group whose time has passed
+  may have met, so only a dropout or a new exclusion breaks it up. Take its attendance first.
+- A group that loses a member is remembered as called off.
+- The folder of invitations only has messages for upcoming chats and for the unmatched.
+- Someone is listed for a new message if their group or time changed. A corrected name or email
+  reaches the files, but lists nobody.
+- A round that's over can't be repaired.
+
+Attendance
+- It can be taken or corrected for any round, at any time. A chat counts if at least two came.
+- Without `--round`, it's for the one round that has begun and is still missing some, or else for
+  the latest that has begun.
+- Missing attendance doesn't hold up the next plan, which prints a reminder.
