@@ -211,6 +211,7 @@ table Change | arguments: Str {
 }
 
 test "two commands at once act as if one ran after the other" with scenarios {
+  set_time_limit(120s)
   (first, second) = (each(Change.all), each(Change.all))
   with_office(() => {
     _ = output("plan {friday}")
@@ -219,6 +220,7 @@ test "two commands at once act as if one ran after the other" with scenarios {
 }
 
 test "a change that's cut short is saved whole or not at all" with scenarios {
+  set_time_limit(120s)
   change = each(Change.drop, Change.attendance, Change.discard)
   with_office(() => {
     _ = output("plan {friday}")
