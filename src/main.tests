@@ -1,8 +1,11 @@
 // These tests run the real main on a simulated machine.
+import json
 import server/scenarios {
-  check_all_or_nothing, check_concurrent, read_file, remove_file, run_command, write_file,
+  check_all_or_nothing, check_concurrent, main_host, read_file, remove_file, run_command,
+  write_file,
 }
-import ./helpers { roster_header, row, rows }
+import ./helpers { group, ids, roster_header, round_of, row, rows }
+import ./rounds { Group }
 
 // Ann and Bob can't meet each other, Eve shares no hours with anyone, and Fay is away.
 fn with_office(scene: fn()) {
@@ -259,5 +262,110 @@ test "a round can be discarded until it has attendance" with scenarios {
     expect output("show") == first_round and read_file("invitations/2072-01-25/ann.txt") is none
     _ = output("attendance missed ann {tuesday}")
     expect refusal("discard 2027-01-11") == "the round of 2027-01-11 has attendance, so it's kept"
+  })
+}
+
+// Returns each file's text, by its path below this folder.
+fn files_below(folder: Str) -> Map<Text, Text> {
+  var found = Map<Text, Text>()
+  for path, contents in main_host().edit_disk(disk => copy disk.files) {
+    if path.strip_prefix("{folder}/") is some(name) { found[name] = contents.utf8_lossy() }
+  }
+
+  found
+}
+
+// The round of 11 January has these groups, and all their members have a message.
+fn with_round(lines: Str, groups: [Group], scene: fn()) {
+  with_office(() => {
+    write_file("roster.csv", roster_header + lines)
+    write_file("exclusions.csv", "person,avoid\n")
+    write_file("history.json", json.encode(History { rounds: [round_of("2027-01-11", groups)] }))
+    for id in groups.flat_map(group => copy group.members[..]) {
+      write_file("invitations/2027-01-11/{id}.txt", "An earlier invitation.\n")
+    }
+
+    scene()
+  })
+}
+
+test "a round whose chats have all passed can be repaired, and then again" with scenarios {
+  groups = [group("ann bob", time: "2027-01-12T10:00"), group("cat dan", time: "2027-01-20T14:00")]
+  with_round(rows("ann bob cat dan"), groups, () => {
+    for time in ["15:00", "15:05"] {
+      expect output("repair --now 2027-01-22T{time}:00Z") == """
+        Round of 2027-01-11 to 2027-01-24
+        Groups:
+          ann, bob  Tue 2027-01-12 10:00 UTC
+          cat, dan  Wed 2027-01-20 14:00 UTC
+        Nobody needs a new message.
+
+        """
+      expect files_below("invitations").is_empty()
+    }
+  })
+}
+
+test "a dropout from a trio whose time has passed is recorded" with scenarios {
+  with_round(rows("ann bob cat"), [group("ann bob cat")], () => {
+    expect output("drop cat --now 2027-01-21T09:00:00Z") == """
+      Round of 2027-01-11 to 2027-01-24
+      Groups:
+        ann, bob  Wed 2027-01-20 10:00 UTC
+      Dropped out: cat
+      Nobody needs a new message.
+
+      """
+    expect files_below("invitations").is_empty()
+    expect output("history cat")
+      == "2027-01-11  chat with ann and bob called off\n2027-01-11  dropped out\n"
+  })
+}
+
+test "the last upcoming chat's messages go when it's dropped, and come back" with scenarios {
+  lines = rows("ann bob") + row("cat", hours: "10:00-10:30", days: "fri") + row("dan")
+  groups = [
+    group("ann bob", :met(ids("ann bob")), "2027-01-12T10:00"),
+    group("cat dan", time: "2027-01-22T10:00"),
+  ]
+  with_round(lines, groups, () => {
+    expect output("drop cat dan --now 2027-01-18T09:00:00Z") == """
+      Round of 2027-01-11 to 2027-01-24
+      Groups:
+        ann, bob  Tue 2027-01-12 10:00 UTC  met
+      Dropped out: cat, dan
+      Nobody needs a new message.
+
+      """
+    expect files_below("invitations").is_empty()
+    expect output("rejoin cat dan --now 2027-01-19T09:00:00Z") == """
+      Round of 2027-01-11 to 2027-01-24
+      Groups:
+        ann, bob  Tue 2027-01-12 10:00 UTC  met
+        cat, dan  Fri 2027-01-22 10:00 UTC
+      Send the new messages in invitations/2027-01-11 to: cat, dan
+
+      """
+    expect files_below("invitations/2027-01-11").keys().sorted() == ["cat.txt", "dan.txt"]
+  })
+}
+
+test "a round that everyone has dropped out of can be discarded" with scenarios {
+  with_round(rows("ann bob"), [group("ann bob", time: "2027-01-12T10:00")], () => {
+    expect output("drop ann bob {friday}")
+      == "Round of 2027-01-11 to 2027-01-24\nDropped out: ann, bob\nNobody needs a new message.\n"
+    expect files_below("invitations").is_empty()
+    expect output("discard 2027-01-11") == "The round of 2027-01-11 and its messages are gone.\n"
+  })
+}
+
+test "a plan with nobody available clears what an unfinished plan left" with scenarios {
+  with_office(() => {
+    _ = output("plan {friday}")
+    remove_file("history.json")
+    write_file("roster.csv", roster_header + row("ann", away: "yes") + row("bob", away: "yes"))
+    report = "Round of 2027-01-11 to 2027-01-24\nAway: ann, bob\n"
+    expect output("plan {friday}") == "{report}Send the messages in invitations/2027-01-11\n"
+    expect output("show") == report and files_below("invitations").is_empty()
   })
 }
