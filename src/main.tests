@@ -1,10 +1,11 @@
 // These tests run the real main on a simulated machine.
 import json
+import random
 import server/scenarios {
   check_all_or_nothing, check_concurrent, main_host, read_file, remove_file, run_command,
   write_file,
 }
-import ./helpers { group, ids, roster_header, round_of, row, rows }
+import ./helpers { at, group, ids, roster_header, round_of, row, rows }
 import ./rounds { Group }
 
 // Ann and Bob can't meet each other, Eve shares no hours with anyone, and Fay is away.
@@ -368,4 +369,85 @@ test "a plan with nobody available clears what an unfinished plan left" with sce
     expect output("plan {friday}") == "{report}Send the messages in invitations/2027-01-11\n"
     expect output("show") == report and files_below("invitations").is_empty()
   })
+}
+
+fn saved_round() -> Round {
+  saved = read_file("history.json") else panic("it was saved")
+  json.decode_saved<History>(saved).rounds[0]
+}
+
+// Runs a valid plan, repair, drop or rejoin of the round of 11 January, and checks that it's saved
+// and that its folder has just the messages that are due. Returns how many those are.
+fn check_published(command: Str, now: Moment) -> Size {
+  next_round = files_below("invitations/2027-01-25")
+  printed = output("{command} --now {now}")
+  expect printed.lines()[..printed.count("\n") - 1] == output("show --round 2027-01-11").lines()
+
+  round = saved_round()
+  var due = round.unmatched.map(entry => entry.id)
+  for group in round.groups {
+    if group.attendance is :unknown and group.time > now { due.extend(group.members) }
+  }
+
+  folder = files_below("invitations/2027-01-11")
+  expect folder.keys().sorted() == due.map(id => "{id}.txt").sorted()
+  expect due.all(id => message_to(id) is some(text) and text.starts_with("To: {id}@example.com\n"))
+  expect files_below("invitations/2027-01-25") == next_round
+  expect files_below("invitations").size == folder.size + next_round.size
+  due.size
+}
+
+// Returns each of these with an even chance, so sometimes none of them and sometimes all.
+fn some_of(edit rng: random.Rng, all: [Id]) -> List<Id> { all.filter(_ => rng.chance(0.5)) }
+
+fn write_random_roster(edit rng: random.Rng, staff: [Id]) {
+  lines = staff.map(id => match rng.below(8) {
+    0 => row(id, away: "yes")
+    1 => row(id, hours: "20:00-23:00")
+    else => row(id)
+  })
+
+  write_file("roster.csv", roster_header + lines.join(""))
+}
+
+test "whatever becomes of a round, it's saved with just the messages that are due" with scenarios {
+  var counts = Set<Size>()
+  for seed in 0..60 {
+    with_office(() => {
+      var rng = random.new(seed), now = at("2027-01-08T09:00")
+      staff = copy ids("ann bob cat dan eve")[..seed % 6]
+      write_random_roster(edit rng, staff)
+      write_file("exclusions.csv", "person,avoid\n")
+      write_file("invitations/2027-01-11/zed.txt", "An unfinished plan left this.\n")
+      write_file("invitations/2027-01-25/zed.txt", "This belongs to another round.\n")
+      counts.add(check_published("plan", now))
+
+      while now < at("2027-01-25T00:00") {
+        // Someone whose chat has its attendance can't drop out.
+        round = saved_round()
+        chosen = some_of(edit rng, staff)
+          .filter(id => (round.group_of(id)?.attendance else :unknown) is :unknown)
+        command = match rng.below(3) {
+          0 if not chosen.is_empty() => "drop {chosen.join(" ")}"
+          1 if not chosen.is_empty() => "rejoin {chosen.join(" ")}"
+          else => "repair"
+        }
+
+        counts.add(check_published(command, now))
+        for id in chosen {
+          if command != "repair" {
+            expect saved_round().dropped.has(id) == command.starts_with("drop")
+          }
+        }
+
+        now += 1h * rng.below(96)
+        if rng.chance(0.2) { write_random_roster(edit rng, staff) }
+        if rng.chance(0.2) {
+          _ = output("attendance met --rest --round 2027-01-11 --now {now}")
+        }
+      }
+    })
+  }
+
+  expect counts == Set.of([0, 1, 2, 3, 4, 5])
 }
