@@ -360,6 +360,13 @@ test "a round that everyone has dropped out of can be discarded" with scenarios 
   })
 }
 
+test "a drop that leaves no message is saved whole or not at all" with scenarios {
+  set_time_limit(120s)
+  with_round(rows("ann bob"), [group("ann bob")], () => {
+    check_all_or_nothing("drop ann bob {friday}", reads: ["show"])
+  })
+}
+
 test "a plan with nobody available clears what an unfinished plan left" with scenarios {
   with_office(() => {
     _ = output("plan {friday}")

@@ -50,6 +50,7 @@ pub fn write_invitations(round: Round, people: Roster, now: Moment) {
 
   io.make_folders("invitations")
   file_trees.save_tree_with("invitations/{round.period.first}", options, (edit tree) => {
+    tree.add_folder("")  // There may be no messages, and an empty tree has to be asked for.
     for message in messages { tree.add_file("{message.to}.txt", add => add(message.text)) }
   }) catch e {
     fail Problem("{invitation_folder(round)} couldn't be written: {e}")

@@ -29,3 +29,9 @@ coffee 2027-01-23 attendance missed bob
 coffee 2027-01-23 attendance met --rest
 expect_text out '  missed'
 expect_text out '  met'
+
+# With every chat over and Kai out, there's nobody left to write to.
+coffee 2027-01-23 drop kai
+expect_text out 'Nobody needs a new message.'
+test "$(ls -A invitations)" = 2027-01-11
+test -z "$(ls -A invitations/2027-01-11)"
