@@ -1,15 +1,7 @@
 # Notes
 
 ## Open questions about the spec
-- **Can a round have more than one trio?** The spec asks for one when the number is odd. Hours and
-  exclusions can split an even roster into two odd parts, so a further trio is made whenever it
-  saves someone from sitting out, and never otherwise.
-- **Are teammates strangers?** They work together, so no. Being on one team weighs as much as a chat
-  eight weeks ago. It's a preference, and teammates still meet rather than sit out.
-- **Has a group met if nobody took its attendance?** No. It's only avoided when an equally good
-  partner is free.
-- **Who may see why someone is unmatched?** The office manager, who keeps the exclusions anyway. A
-  reason can say that exclusions were the cause, but never names the other person.
+None.
 
 ## Rules that must always hold
 1. Every available person is in exactly one group, or on the unmatched list with a true reason.
@@ -19,6 +11,9 @@
 5. Nobody is invited to a time outside their working hours, or on a day when they're away.
 6. When someone drops out, a pair that can still meet is never separated.
 7. A crash, or two commands at once, never damages or loses the history.
+8. A valid plan, repair, drop or rejoin is carried out and saved, however few messages it leaves.
+9. After each of those, the round's folder holds exactly one message for each member of an upcoming
+   chat and each unmatched person, and nothing else. Other rounds' folders are untouched.
 
 ## Other rules
 Planning
@@ -27,10 +22,16 @@ Planning
 - Someone is available if they work for half an hour on any day of the round. Being away or dropping
   out isn't sitting out, and earns no priority.
 - Placing everyone comes before meeting someone new, so a pair repeats rather than sit out.
+- A further trio is made whenever it saves someone from sitting out, and never otherwise. Hours and
+  exclusions can split an even roster into two odd parts.
+- Being on one team weighs as much as a chat eight weeks ago. It's a preference, and teammates still
+  meet rather than sit out.
 - If someone has to sit out, it's whoever did so longest ago or never. Earlier rounds break a tie.
 - A chat's time is drawn by lot from the hours its members share, with at least an hour's notice.
   The same files give the same plan, as long as the round hasn't begun.
 - An unmatched person gets a short note, in the same words whatever the reason.
+- Only the office manager sees why someone is unmatched. A reason can say that exclusions were the
+  cause, but never names the other person.
 
 The roster and the exclusions
 - Ids, emails and teams are compared without regard to case. No id or email can appear twice.
@@ -47,13 +48,14 @@ Repairs
 - Nobody joins a group whose time has passed or is within the notice. A group whose time has passed
   may have met, so only a dropout or a new exclusion breaks it up. Take its attendance first.
 - A group that loses a member is remembered as called off.
-- The folder of invitations only has messages for upcoming chats and for the unmatched.
 - Someone is listed for a new message if their group or time changed. A corrected name or email
   reaches the files, but lists nobody.
 - A round that's over can't be repaired.
 
 Attendance
 - It can be taken or corrected for any round, at any time. A chat counts if at least two came.
+- A chat without attendance doesn't count as met. Its members are only kept apart when an equally
+  good partner is free.
 - Without `--round`, it's for the one round that has begun and is still missing some, or else for
   the latest that has begun.
 - Missing attendance doesn't hold up the next plan, which prints a reminder.

@@ -49,7 +49,8 @@ They're in the folder that you run it in. Only the invitations are meant for col
 ways. The file has to exist, even if it has only its first line.
 
 **history.json** and **invitations/** are written by the program. A plan or a repair replaces that
-round's whole folder of invitations, so keep nothing of your own there.
+round's whole folder of invitations, so keep nothing of your own there. The folder is left empty if
+there's nobody to write to.
 
 ## What's proved, and what's tested
 Checked on every plan and repair, which stops if a check fails:
@@ -72,6 +73,8 @@ Only tested:
   trios as that takes. This is compared with trying every grouping, for up to 11 people.
 - No single swap would improve a plan. It may still not be the best plan there is.
 - The reasons on the unmatched list are true, and a repair keeps pairs that can still meet.
+- A plan, repair, drop or rejoin is saved however few messages it leaves. The round's folder then
+  has one for each member of an upcoming chat and each unmatched person, and nothing else.
 - The history survives a kill, a power cut, a failing disk, and two commands at once.
 
 Planning takes under a second for 2,000 people, and about 12 seconds and 500 MB for 10,000.
