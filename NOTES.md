@@ -9,7 +9,8 @@ None.
 3. A missed meeting doesn't count as having met, and nor does a trio for the one who didn't come.
 4. No invitation reveals an exclusion.
 5. Nobody is invited to a time outside their working hours, or on a day when they're away.
-6. When someone drops out, a pair that can still meet is never separated.
+6. No dropout or other repair, nor any run of them, separates a pair that can still meet. A pair is
+   still one after a third has joined it.
 7. A crash, or two commands at once, never damages or loses the history.
 8. A valid plan, repair, drop or rejoin is carried out and saved, however few messages it leaves.
 9. After each of those, the round's folder holds exactly one message for each member of an upcoming
@@ -40,10 +41,13 @@ The roster and the exclusions
 - A night shift belongs to the day that it begins on, for `days` and `away`.
 
 Repairs
-- A trio that loses a member carries on as a pair. A group keeps its time if that still suits.
+- A trio that loses a member carries on as a pair. One that began as a pair falls back to that pair
+  if they can meet, even at a new time. A group keeps its time if that still suits.
+- A repair with nothing to mend changes no group.
 - Those without a group, including newcomers and the unmatched, are first grouped with each other,
-  even if they've met lately. Anyone left takes one member of a trio, or else joins a pair. So a
-  repair can leave someone unmatched whom a fresh plan would have placed.
+  even if they've met lately. Anyone left takes one member of a trio, or else joins a pair. A trio
+  that began as a pair gives up only the one who joined. So a repair can leave someone unmatched
+  whom a fresh plan would have placed.
 - A group with attendance is never changed, and its members can't drop out.
 - Nobody joins a group whose time has passed or is within the notice. A group whose time has passed
   may have met, so only a dropout or a new exclusion breaks it up. Take its attendance first.

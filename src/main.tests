@@ -194,6 +194,33 @@ test "a pair parted by a new exclusion is told just what a dropout's partner is"
   })
 }
 
+test "a second repair doesn't part the pair that the first one added to" with scenarios {
+  with_office(() => {
+    write_file(
+      "roster.csv",
+      roster_header + rows("ann bob cat dan").replace("UTC", "Europe/London"),
+    )
+    write_file("exclusions.csv", "person,avoid\n")
+    _ = output("plan {friday}")
+    write_file("exclusions.csv", "person,avoid\nann,dan\n")
+    report = """
+      Round of 2027-01-11 to 2027-01-24
+      Groups:
+        bob, cat, ann  Thu 2027-01-21 14:00 UTC
+      Unmatched:
+        dan  everyone they could meet is in a group that can't take them
+
+      """
+    expect output("repair {friday}")
+      == "{report}Send the new messages in invitations/2027-01-11 to: ann, bob, cat, dan\n"
+    expect saved_round().groups[0].joiner == "ann"
+
+    saved = (read_file("history.json"), files_below("invitations"))
+    expect output("repair {friday}") == "{report}Nobody needs a new message.\n"
+    expect (read_file("history.json"), files_below("invitations")) == saved
+  })
+}
+
 test "a dropout that can't be right is refused" with scenarios {
   with_office(() => {
     _ = output("plan {friday}") + output("attendance met bob {tuesday}")

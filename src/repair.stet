@@ -110,10 +110,15 @@ pub fn repair(
 // Returns as much of the group as can still meet, at the same time if that's possible.
 fn Repair.salvage(edit self, group: Group) -> Group? {
   if group.attendance is not :unknown { return group }
-  if @reschedule(group.members, group.time) is some(whole) { return whole }
+  if @reschedule(group.members, group.time) is some(whole) {
+    return Group { ..group, time: whole.time }
+  }
+
   if group.members.size == 2 { return none }
+
+  // A trio that began as a pair falls back to that pair, even if it needs a new time.
   pairs = group.members.map(leaver => group.members.filter(id => id != leaver))
-  for pair in pairs.sorted_by(pair => not @can_stand(pair, group.time)) {
+  for pair in pairs.sorted_by(pair => (pair != group.pair(), not @can_stand(pair, group.time))) {
     if @reschedule(pair, group.time) is some(kept) { return kept }
   }
 
@@ -125,7 +130,7 @@ fn Repair.reschedule(edit self, members: [Id], start: Moment) -> Group? {
   if @can_stand(members, start) { return Group { members: copy members, time: start } }
   numbers = members.filter_map(id => @numbers.get(id))
   if numbers.size < members.size or not @pool.can_meet(numbers) { return none }
-  Group { members: copy members, time: planning.arrange(@pool, numbers, edit @lots).time }
+  Group { ..planning.arrange(@pool, numbers, edit @lots), members: copy members }
 }
 
 // A chat whose time has passed may have happened, so later changes to the roster don't undo it.
@@ -167,18 +172,23 @@ fn Repair.open_groups(self, size: Int) -> List<(Size, List<Size>)> {
   open
 }
 
-// Turns a trio and this person into two pairs, if there's a trio that allows it.
+// Turns a trio and this person into two pairs, if there's a trio that allows it. One that began as
+// a pair can only give up the member who joined.
 fn Repair.split_trio_for(edit self, person: Size) {
-  // A tie goes to the last member, who's the one that joined if the trio began as a pair.
+  // A tie goes to the last member.
   (at, partner) = @open_groups(3)
       .flat_map(((at, members)) => members.reversed().map(member => (at, member)))
       .filter(((_, member)) => @pool.can_pair(person, member))
+      .filter(((at, member)) => not is_in_pair(@groups[at], @pool.people[member].id))
       .min_by(((_, member)) => @pool.cost(person, member))
     else return
 
   @groups[at].members.retain(id => id != @pool.people[partner].id)
+  @groups[at].joiner = none
   @groups.push(planning.arrange(@pool, [person, partner], edit @lots))
 }
+
+fn is_in_pair(group: Group, id: Id) -> Bool { group.pair() is some(pair) and pair.has(id) }
 
 // Adds this person to the pair that suits them best, and then to one that can keep its time.
 fn Repair.join_pair(edit self, person: Size) {
@@ -192,4 +202,5 @@ fn Repair.join_pair(edit self, person: Size) {
 
   trio = [@groups[at].members[0], @groups[at].members[1], id]
   @groups[at] = @reschedule(trio, @groups[at].time) else panic("they can meet")
+  @groups[at].joiner = id
 }

@@ -1,8 +1,10 @@
 import ./audit
+import ./drawn { Step }
 import ./helpers {
   at, day, exclusions_of, group, ids, memberships, met, random_exclusions, random_rows, roster_of,
   round_of, row, rows,
 }
+import ./schedule
 
 // It's the round's second day, and a group meets on its second Wednesday unless a test says so.
 fn repaired(
@@ -20,6 +22,9 @@ fn repaired(
   after
 }
 
+// Returns the trio that's made when its last member joins the first two.
+fn joined(members: Str) -> Group { Group { ..group(members), joiner: ids(members)[2] } }
+
 test "a trio that loses a member carries on as a pair, at the same time" {
   round = repaired(rows("a b c"), [group("a b c")], dropped: "b")
   expect round.groups == [group("a c")] and round.canceled == [ids("a b c")]
@@ -33,7 +38,7 @@ test "two who are stranded are paired, and nobody else is disturbed" {
 test "one who's stranded joins a pair, at a new time only if they need one" {
   groups = [group("a b"), group("c d")]
   round = repaired(rows("a b c d"), groups, dropped: "a")
-  expect round.groups == [group("c d b")] and round.canceled == [ids("a b")]
+  expect round.groups == [joined("c d b")] and round.canceled == [ids("a b")]
 
   moved = repaired(rows("a c d") + row("b", days: "thu"), groups, dropped: "a")
   expect memberships(moved) == ["c d b"] and moved.groups[0].time != groups[1].time
@@ -102,4 +107,72 @@ test "a run of dropouts and new exclusions keeps every rule, and every pair that
       round = after
     }
   }
+}
+
+test "a trio that began as a pair gives up only the one who joined" {
+  expect memberships(repaired(rows("a b c d"), [joined("a b c")])) == ["a b", "c d"]
+  expect repaired(rows("a b c d"), [joined("a b c")], excluded: "c,d\n").groups == [joined("a b c")]
+  expect memberships(repaired(rows("a b c d"), [group("a b c")], excluded: "c,d\n"))
+    == ["a c", "b d"]
+}
+
+test "a trio that began as a pair falls back to that pair, even at a new time" {
+  excluded = each("a,c\n", "b,c\n")
+  expect repaired(rows("a b c"), [joined("a b c")], excluded: excluded).groups == [group("a b")]
+
+  lines = row("a", days: "thu") + row("b") + row("c", days: "wed")
+  expect memberships(repaired(lines, [joined("a b c")])) == ["a b"]
+}
+
+test "a trio that was saved without its joiner is known by the order of its names" {
+  expect repaired(rows("a b c d"), [group("b c a")], excluded: "a,d\n").groups == [group("b c a")]
+}
+
+// Says whether two people who had a chat at `start` can keep it, or have time left for another.
+fn can_still_meet(step: Step, pair: [Id], start: Moment) -> Bool {
+  if pair.any(id => step.after.dropped.has(id)) or step.exclusions.forbids(pair[0], pair[1]) {
+    return false
+  }
+
+  if start <= step.now { return true }
+  first = step.people.find(pair[0]) else return false
+  second = step.people.find(pair[1]) else return false
+  period = step.after.period
+  shared = schedule.shared_time(first.schedule.shifts(period), second.schedule.shifts(period))
+  shared.any(span => span.has_chat_at(start) or span.end >= planning.earliest_chat(step.now) + 30m)
+}
+
+// The test remembers the pairs for itself, and doesn't rely on what the round says of them.
+test "a pair stays together through any number of repairs, for as long as it can meet" {
+  set_time_limit(120s)
+  var kept_in_trios = 0
+  drawn.for_each_round(steps => {
+    var pairs = List<List<Id>>()
+    for step in steps {
+      pairs.retain(pair => {
+        was = step.before.group_of(pair[0]) else panic("they were together")
+        was.attendance is not :unknown or can_still_meet(step, pair, was.time)
+      })
+
+      for pair in pairs {
+        expect step.after.group_of(pair[0]) is some(group) and group.members.has(pair[1])
+        if step.before.group_of(pair[0])?.members.size == 3 { kept_in_trios += 1 }
+      }
+
+      for group in step.after.groups {
+        if group.members.size == 2 { pairs.push_unique(group.members) }
+      }
+    }
+  })
+
+  expect kept_in_trios > 100
+}
+
+test "a second repair changes nothing, and a later one changes no group" {
+  set_time_limit(120s)
+  drawn.for_each_step(step => {
+    expect repair(step.after, step.people, step.exclusions, [], step.now) == step.after
+    later = repair(step.after, step.people, step.exclusions, [], step.now + 50h)
+    expect later.groups == step.after.groups
+  })
 }

@@ -10,7 +10,12 @@ pub type Members = List<Id> where 2 <= it.size <= 3
 // `met` lists those who came, which in a trio may be only two.
 pub type Attendance = unknown | met(Members) | missed
 
-pub data Group { members: Members, time: Moment, attendance: Attendance = :unknown }
+pub data Group {
+  members: Members,
+  time: Moment,
+  attendance: Attendance = :unknown,
+  joiner: Id? = none,  // In a trio that began as a pair, the member whom a repair added.
+}
 
 // These are for the office manager, and never go in an invitation.
 pub table Reason  | explanation: Str {
@@ -37,6 +42,15 @@ pub data History { rounds: List<Round> = [] }
 pub History is Json { is_saved = true }
 
 pub fn Group.is_upcoming(self, now: Moment) -> Bool { @attendance is :unknown and @time > now }
+
+// Returns the two who were invited as a pair, even if a third has joined them since.
+pub fn Group.pair(self) -> List<Id>? {
+  founders = @members.filter(id => id != @joiner)
+  if founders.size == 2 { return founders }
+
+  // Older histories have no `joiner`, but only a joiner ever puts a trio's names out of order.
+  if @members.is_sorted() { none } else { [@members[0], @members[1]] }
+}
 
 pub fn Round.group_of(self, id: Id) -> read Group? {
   @groups.first_where(group => group.members.has(id))
