@@ -30,6 +30,7 @@ Planning
 - If someone has to sit out, it's whoever did so longest ago or never. Earlier rounds break a tie.
 - A chat's time is drawn by lot from the hours its members share, with at least an hour's notice.
   The same files give the same plan, as long as the round hasn't begun.
+- A message names the partners in the order of their ids, however the group came about.
 - An unmatched person gets a short note, in the same words whatever the reason.
 - Only the office manager sees why someone is unmatched. A reason can say that exclusions were the
   cause, but never names the other person.

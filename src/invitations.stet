@@ -6,9 +6,53 @@ import ./schedule { Period }
 
 pub data Message { to: Id, text: Text }
 
+// All that a message is written from, apart from the roster and the round's dates. Someone who's
+// unmatched has no chat.
+data Notice { to: Id, chat: Chat? }
+
+// The members are sorted, since their order in a group shows whether a repair added one of them.
+data Chat { members: List<Id>, time: Moment }
+
+spec fn invites_to(notice: Notice, group: Group, now: Moment) -> Bool {
+  group.attendance is :unknown
+    and group.time > now
+    and group.members.has(notice.to)
+    and notice.chat is some(chat)
+    and chat.time == group.time
+    and chat.members == group.members.sorted()
+}
+
+spec fn is_due(notice: Notice, round: Round, now: Moment) -> Bool {
+  if notice.chat is none {
+    any entry in round.unmatched { entry.id == notice.to }
+  } else {
+    any group in round.groups { invites_to(notice, group, now) }
+  }
+}
+
+fn notices(round: Round, now: Moment) -> List<Notice> {
+  unmatched = round.unmatched.map(entry => entry.id)
+  chat_notices(round.groups, now) + unmatched.map(id => Notice { to: id, chat: none })
+}
+
+fn chat_notices(groups: [Group], now: Moment) -> List<Notice> {
+  claim every notice: Notice {
+    result.has(notice) == any group in groups { invites_to(notice, group, now) }
+  }
+
+  var all = List<Notice>()
+  for group in groups {
+    if not group.is_upcoming(now) { continue }
+    chat = Chat { members: group.members.sorted(), time: group.time }
+    for id in group.members { all.push(Notice { to: id, chat }) }
+  }
+
+  all
+}
+
 // Returns a message for each member of a group that's still to meet, and for each unmatched person.
 pub fn messages(round: Round, people: Roster, now: Moment) -> List<Message> {
-  compose(round.period, round.groups, round.unmatched.map(entry => entry.id), people, now)
+  compose_all(notices(round, now), round.period, people)
 }
 
 // The messages are the same whatever the reasons were for leaving people unmatched.
@@ -17,6 +61,32 @@ pub proof fn reasons_are_hidden(a: Round, b: Round, people: Roster, now: Moment)
   require a.unmatched.map(entry => entry.id) == b.unmatched.map(entry => entry.id)
 
   claim messages(a, people, now) == messages(b, people, now)
+
+  prove notices(a, now) == notices(b, now)
+}
+
+// Someone who has the same partners and time in two rounds, or is unmatched in both, gets the same
+// message. So it can't show what a repair did, or why, or what became of anyone else.
+pub proof fn cause_is_hidden(a: Round, b: Round, people: Roster, now: Moment, id: Id) {
+  require a.period == b.period
+  require every notice: Notice {
+    if notice.to == id { is_due(notice, a, now) == is_due(notice, b, now) }
+  }
+
+  claim if messages(a, people, now) returns ours and messages(b, people, now) returns theirs {
+    every message in ours {
+      if message.to == id { theirs.has(message) }
+    }
+  }
+
+  prove every notice in notices(a, now) { is_due(notice, a, now) }
+  prove every notice: Notice {
+    if is_due(notice, b, now) { notices(b, now).has(notice) }
+  }
+
+  prove every notice in notices(a, now) {
+    if notice.to == id { notices(b, now).has(notice) }
+  }
 }
 
 // Returns those whose earlier message, if they had one, is wrong now that the round has changed.
@@ -28,40 +98,36 @@ pub fn outdated(before: Round, after: Round, now: Moment) -> List<Id> {
   (regrouped + left_out).sorted()
 }
 
-fn compose(
-  period: Period,
-  groups: [Group],
-  unmatched: [Id],
-  people: Roster,
-  now: Moment,
-) -> List<Message> uses nothing {
-  var all = List<Message>()
-  for group in groups {
-    if not group.is_upcoming(now) { continue }
-    for id in group.members {
-      all.push(invitation(listed(people, id), group, period, people))
-    }
+fn compose_all(all: [Notice], period: Period, people: Roster) -> List<Message> {
+  claim result.size == all.size
+  claim every at, notice in all {
+    result[at].to == notice.to and result[at].text == compose(notice, period, people)
   }
 
-  for id in unmatched { all.push(regrets(listed(people, id), period)) }
-  all
+  all.map(notice => Message { to: notice.to, text: compose(notice, period, people) })
+}
+
+fn compose(notice: Notice, period: Period, people: Roster) -> Text uses nothing {
+  person = listed(people, notice.to)
+  body = if notice.chat is some(chat) { invitation(person, chat, period, people) } else { regrets }
+  letter(person, period, body)
 }
 
 fn listed(people: Roster, id: Str) -> read Person {
   people.find(id) else panic("only people on the roster are written to")
 }
 
-fn invitation(person: Person, group: Group, period: Period, people: Roster) -> Message {
-  partners = group.members.filter(id => id != person.id).map(id => introduction(listed(people, id)))
-  local_time = person.schedule.zone.format("%A %-d %B %Y at %H:%M %Z", group.time)
-  letter(person, period, """
+fn invitation(person: Person, chat: Chat, period: Period, people: Roster) -> Text {
+  partners = chat.members.filter(id => id != person.id).map(id => introduction(listed(people, id)))
+  local_time = person.schedule.zone.format("%A %-d %B %Y at %H:%M %Z", chat.time)
+  """
     You're invited to a half-hour coffee chat with:
 
     {partners.join("\n")}
 
     Suggested time: {local_time}, by your own clock.
     If that doesn't suit, agree on another time by {period.last}.
-    """)
+    """
 }
 
 fn introduction(person: Person) -> Text {
@@ -69,16 +135,14 @@ fn introduction(person: Person) -> Text {
   "  {person.name}{team}, {person.email}"
 }
 
-fn regrets(person: Person, period: Period) -> Message {
-  letter(person, period, """
-    We don't have a coffee chat for you this round, sorry.
-    People who sit out get priority next time.
-    """)
-}
+const regrets = """
+  We don't have a coffee chat for you this round, sorry.
+  People who sit out get priority next time.
+  """
 
 // The last line is in every message, so that a changed one doesn't stand out.
-fn letter(person: Person, period: Period, body: Str) -> Message {
-  text = """
+fn letter(person: Person, period: Period, body: Str) -> Text {
+  """
     To: {person.email}
     Subject: Coffee round, {period.first} to {period.last}
 
@@ -89,5 +153,4 @@ fn letter(person: Person, period: Period, body: Str) -> Message {
     This replaces any earlier message about this round.
 
     """
-  Message { to: person.id, text }
 }

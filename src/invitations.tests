@@ -1,4 +1,6 @@
+import ./drawn
 import ./helpers { at, group, ids, met, roster_of, round_of, row, rows }
+import ./rounds { Unmatched }
 
 test "an invitation names the others, and gives the time by the reader's clock" {
   people = roster_of(
@@ -33,4 +35,29 @@ test "nobody is invited to a chat that's over" {
   groups = [met("a b"), group("c d", :missed), group("e f", time: "2027-01-12T10:00")]
   people = roster_of(rows("a b c d e f"))
   expect messages(round_of("2027-01-11", groups), people, at("2027-01-13T09:00")).is_empty()
+}
+
+test "a trio's messages don't show who joined it" {
+  (people, now) = (roster_of(rows("a b c")), at("2027-01-08T09:00"))
+  planned = messages(round_of("2027-01-11", [group("a b c")]), people, now)
+  trio = group(each("b c a", "a c b", "c b a"))
+  repaired =
+    messages(round_of("2027-01-11", [Group { ..trio, joiner: trio.members[2] }]), people, now)
+  expect repaired.sorted_by(message => message.to[..]) == planned
+}
+
+test "whatever led to a person's place, their message is what a plan of just that would give" {
+  set_time_limit(120s)
+  drawn.for_each_step(step => {
+    for message in messages(step.after, step.people, step.now) {
+      var plain = Round { period: step.after.period }
+      match step.after.group_of(message.to) {
+        some(ours) =>
+          plain.groups.push(Group { members: ours.members.sorted(), time: ours.time, joiner: none })
+        none => plain.unmatched.push(Unmatched { id: message.to, reason: :alone })
+      }
+
+      expect messages(plain, step.people, step.now).has(message)
+    }
+  })
 }
