@@ -53,8 +53,10 @@ Repairs
 - Nobody joins a group whose time has passed or is within the notice. A group whose time has passed
   may have met, so only a dropout or a new exclusion breaks it up. Take its attendance first.
 - A group that loses a member is remembered as called off.
-- Someone is listed for a new message if their group or time changed. A corrected name or email
-  reaches the files, but lists nobody.
+- Someone is listed for a new message if their group or time changed, or they're newly unmatched.
+  Those who get no message aren't: dropouts, leavers, the newly away, and the rest of a trio whose
+  time has passed. A corrected name, email, team or time zone reaches the files, but lists nobody
+  unless it changes a chat.
 - A round that's over can't be repaired.
 
 Attendance

@@ -30,6 +30,16 @@ spec fn is_due(notice: Notice, round: Round, now: Moment) -> Bool {
   }
 }
 
+spec fn upcoming_chats(groups: [Group], id: Id, now: Moment) -> Int {
+  groups.sum(group => {
+    if group.attendance is :unknown and group.time > now {
+      group.members.count(member => member == id)
+    } else {
+      0
+    }
+  })
+}
+
 fn notices(round: Round, now: Moment) -> List<Notice> {
   unmatched = round.unmatched.map(entry => entry.id)
   chat_notices(round.groups, now) + unmatched.map(id => Notice { to: id, chat: none })
@@ -38,6 +48,10 @@ fn notices(round: Round, now: Moment) -> List<Notice> {
 fn chat_notices(groups: [Group], now: Moment) -> List<Notice> {
   claim every notice: Notice {
     result.has(notice) == any group in groups { invites_to(notice, group, now) }
+  }
+
+  claim every id: Id {
+    result.count(notice => notice.to == id) == upcoming_chats(groups, id, now)
   }
 
   var all = List<Notice>()
@@ -52,6 +66,12 @@ fn chat_notices(groups: [Group], now: Moment) -> List<Notice> {
 
 // Returns a message for each member of a group that's still to meet, and for each unmatched person.
 pub fn messages(round: Round, people: Roster, now: Moment) -> List<Message> {
+  // Each of them gets one for each place that they have, and nobody else gets any.
+  claim every id: Id {
+    result.count(message => message.to == id)
+      == upcoming_chats(round.groups, id, now) + round.unmatched.count(entry => entry.id == id)
+  }
+
   compose_all(notices(round, now), round.period, people)
 }
 
@@ -91,11 +111,19 @@ pub proof fn cause_is_hidden(a: Round, b: Round, people: Roster, now: Moment, id
 
 // Returns those whose earlier message, if they had one, is wrong now that the round has changed.
 pub fn outdated(before: Round, after: Round, now: Moment) -> List<Id> {
-  regrouped = after.groups
-    .filter(group => group.is_upcoming(now) and not before.groups.has(group))
-    .flat_map(group => copy group.members[..])
-  left_out = after.unmatched.map(entry => entry.id).filter(id => not before.is_unmatched(id))
-  (regrouped + left_out).sorted()
+  // They're just those who are due a message with other partners or another time than before, or
+  // who are newly unmatched. The cause makes no difference.
+  claim every id: Id {
+    result.has(id) == any notice: Notice {
+      notice.to == id and is_due(notice, after, now) and not is_due(notice, before, now)
+    }
+  }
+
+  (earlier, latest) = (notices(before, now), notices(after, now))
+  prove every notice: Notice { earlier.has(notice) == is_due(notice, before, now) }
+  prove every notice: Notice { latest.has(notice) == is_due(notice, after, now) }
+  told = Set.of(earlier)
+  latest.filter(notice => not told.has(notice)).map(notice => notice.to).sorted()
 }
 
 fn compose_all(all: [Notice], period: Period, people: Roster) -> List<Message> {

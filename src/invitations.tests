@@ -61,3 +61,41 @@ test "whatever led to a person's place, their message is what a plan of just tha
     }
   })
 }
+
+// Returns what a person has been told, in words that are the same only if their place is.
+fn place(round: Round, id: Id) -> Text? {
+  if round.group_of(id) is some(ours) { return "{ours.members.sorted()} at {ours.time}" }
+  if round.is_unmatched(id) { "unmatched" } else { none }
+}
+
+test "those who need a new message are just those whose group or time changed" {
+  set_time_limit(120s)
+  var only_moved = 0
+  drawn.for_each_step(step => {
+    (before, after) = (step.before, step.after)
+    changed = step.people.people
+      .map(person => person.id)
+      .filter(id => place(after, id) is not none and place(after, id) != place(before, id))
+
+    // What's left of a trio whose time has passed has nothing to be invited to.
+    too_late = changed.filter(id => {
+      before.group_of(id) is some(was)
+        and was.members.size == 3
+        and was.time <= step.now
+        and after.group_of(id)?.time == was.time
+    })
+
+    expect outdated(before, after, step.now) == changed.filter(id => not too_late.has(id)).sorted()
+    only_moved += changed.count(id => {
+      after.group_of(id) is some(ours) and before.group_of(id)?.members == ours.members
+    })
+  })
+
+  expect only_moved > 50
+}
+
+test "a group whose names are only reordered needs no new message" {
+  (before, after) =
+    (round_of("2027-01-11", [group("a b c")]), round_of("2027-01-11", [group("b c a")]))
+  expect outdated(before, after, at("2027-01-08T09:00")).is_empty()
+}

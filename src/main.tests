@@ -410,10 +410,12 @@ fn saved_round() -> Round {
   json.decode_saved<History>(saved).rounds[0]
 }
 
-// Runs a valid plan, repair, drop or rejoin of the round of 11 January, and checks that it's saved
-// and that its folder has just the messages that are due. Returns how many those are.
+// Runs a valid plan, repair, drop or rejoin of the round of 11 January, and checks that it's saved,
+// that its folder has just the messages that are due, and that a repair lists those that changed.
+// Returns how many are due.
 fn check_published(command: Str, now: Moment) -> Size {
   next_round = files_below("invitations/2027-01-25")
+  sent = files_below("invitations/2027-01-11")
   printed = output("{command} --now {now}")
   expect printed.lines()[..printed.count("\n") - 1] == output("show --round 2027-01-11").lines()
 
@@ -426,8 +428,23 @@ fn check_published(command: Str, now: Moment) -> Size {
   folder = files_below("invitations/2027-01-11")
   expect folder.keys().sorted() == due.map(id => "{id}.txt").sorted()
   expect due.all(id => message_to(id) is some(text) and text.starts_with("To: {id}@example.com\n"))
+  people = roster.parse(read_file("roster.csv") else panic("it was written"))
+  expect invitations.messages(round, people, now)
+    .all(message => message_to(message.to) == message.text)
   expect files_below("invitations/2027-01-25") == next_round
   expect files_below("invitations").size == folder.size + next_round.size
+
+  if command != "plan" {
+    changed = due.filter(id => folder.get("{id}.txt") != sent.get("{id}.txt")).sorted()
+    expect printed.ends_with(
+      if changed.is_empty() {
+        "Nobody needs a new message.\n"
+      } else {
+        " to: {changed.join(", ")}\n"
+      }
+    )
+  }
+
   due.size
 }
 
@@ -442,6 +459,15 @@ fn write_random_roster(edit rng: random.Rng, staff: [Id]) {
   })
 
   write_file("roster.csv", roster_header + lines.join(""))
+}
+
+fn write_random_exclusions(edit rng: random.Rng, staff: [Id]) {
+  var text = "person,avoid\n"
+  for number, id in staff {
+    for other in some_of(edit rng, staff[..number]) { text.add("{id},{other}\n") }
+  }
+
+  write_file("exclusions.csv", text)
 }
 
 test "whatever becomes of a round, it's saved with just the messages that are due" with scenarios {
@@ -476,6 +502,7 @@ test "whatever becomes of a round, it's saved with just the messages that are du
 
         now += 1h * rng.below(96)
         if rng.chance(0.2) { write_random_roster(edit rng, staff) }
+        if rng.chance(0.3) { write_random_exclusions(edit rng, staff) }
         if rng.chance(0.2) {
           _ = output("attendance met --rest --round 2027-01-11 --now {now}")
         }
