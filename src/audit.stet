@@ -27,6 +27,17 @@ pub fn approves(round: Round, people: Roster, exclusions: Exclusions, now: Momen
     }
   }
 
+  // Everyone who's invited is on the roster, and is at work for the whole chat.
+  claim if result {
+    every group in round.groups {
+      if group.attendance is :unknown and group.time > now {
+        every id in group.members {
+          people.find(id) is some(person) and person.schedule.allows_chat(round.period, group.time)
+        }
+      }
+    }
+  }
+
   people.people.all(person => has_one_place(round, person))
     and round.groups.all(
       group => group.attendance is not :unknown or keeps_apart(group, exclusions)

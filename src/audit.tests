@@ -6,7 +6,7 @@ import ./helpers {
 import ./planning
 
 fn is_approved(groups: [Group], unmatched: Str = "", away: Str = "f", dropped: Str = "") -> Bool {
-  people = roster_of(rows("a b c d e") + row("f", away: "yes"))
+  people = roster_of(rows("a b c d") + row("e", away: "2027-01-21") + row("f", away: "yes"))
   round = Round {
     ..round_of("2027-01-11", groups, unmatched),
     away: ids(away),
@@ -42,6 +42,12 @@ test "a time outside someone's hours is caught" {
   time = each("2027-01-20T16:45", "2027-01-16T10:00", "2027-01-25T10:00")
   expect not is_approved([group("a b", time: time), group("c d e")])
   expect not is_approved([group("a b f"), group("c d e")], away: "")
+}
+
+test "a day away is caught, and so is someone who isn't on the roster" {
+  expect is_approved([group("a b", time: "2027-01-21T10:00"), group("c d e")])
+  expect not is_approved([group("a b"), group("c d e", time: "2027-01-21T10:00")])
+  expect not is_approved([group("a b zed"), group("c d e")])
 }
 
 test "every plan is approved" (seed: Int) {

@@ -9,7 +9,11 @@ import ./sheet
 pub type Id = Text where is_id(it)
 
 pub data Person { id: Id, name: Text, email: Text, team: Text, schedule: Schedule }
+
 pub type Roster { pub readonly people: List<Person>, positions: Map<Text, Size> }
+  // An id leads to the one person who has it.
+  claim every id, at in @positions { at < @people.size and @people[at].id == id }
+  claim every at, person in @people { @positions.get(person.id) == at }
 
 const max_id_bytes = 200  // This leaves room for the rest of a file's name.
 
@@ -73,7 +77,18 @@ fn parse_person(row: sheet.Row) -> Person {
   }
 }
 
-pub fn Roster.find(self, id: Str) -> read Person? { @people[try @positions.get(id)] }
+pub fn Roster.find(self, id: Str) -> read Person? {
+  claim if result is some(person) { person.id == id }
+  claim every person in @people {
+    if person.id == id { result is some(found) and identical(found, person) }
+  }
+
+  @people[try @positions.get(id)]
+}
 
 // A person is available if they work at some time in the round.
-pub fn Person.is_available(self, period: Period) -> Bool { not @schedule.shifts(period).is_empty() }
+pub fn Person.is_available(self, period: Period) -> Bool {
+  claim result == any start: Moment { @schedule.allows_chat(period, start) }
+
+  not @schedule.shifts(period).is_empty()
+}

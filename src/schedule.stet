@@ -77,6 +77,8 @@ pub fn parse_absence(text: Str) -> Absence? {
 }
 
 fn Schedule.works_on(self, day: time.Date) -> Bool {
+  claim result == @is_working_day(day)
+
   match @away {
     :indefinite => false
     :during(periods) =>
@@ -92,21 +94,71 @@ fn Schedule.readings(self, date: time.Date, clock: time.TimeOfDay) -> (Moment, M
   }
 }
 
+// Says whether half an hour from `start` is within the working hours of one of the period's days,
+// which is one of this person's weekdays and not a day away.
+pub spec fn Schedule.allows_chat(self, period: Period, start: Moment) -> Bool {
+  any day: time.Date {
+    period.first <= day <= period.last and @is_working_day(day) and @is_within_hours(day, start)
+  }
+}
+
+spec fn Schedule.is_working_day(self, day: time.Date) -> Bool {
+  @away is :during(absences)
+    and every absence in absences { day < absence.first or absence.last < day }
+    and any weekday in @days { Int(weekday) + 1 == day.weekday() }
+}
+
+spec fn Schedule.is_within_hours(self, day: time.Date, start: Moment) -> Bool {
+  is_overnight = @hours.end.ms_since_midnight() < @hours.start.ms_since_midnight()
+  next_day = day.plus_days(1) else return false
+  last_day = if is_overnight { next_day } else { day }
+  has_begun = match @zone.to_moment(zone.LocalTime { date: day, time: @hours.start }) {
+    :unique(opening) => opening <= start
+    :ambiguous(_, opening) | :skipped(_, opening) => opening <= start
+  }
+
+  has_begun and match @zone.to_moment(zone.LocalTime { date: last_day, time: @hours.end }) {
+    :unique(closing) => start + 30m <= closing
+    :ambiguous(closing, _) | :skipped(closing, _) => start + 30m <= closing
+  }
+}
+
 // Returns the shifts that begin on the period's days and are long enough for a chat, in order.
 pub fn Schedule.shifts(self, period: Period) -> List<Span> {
-  is_overnight = @hours.end.ms_since_midnight() < @hours.start.ms_since_midnight()
-  var shifts = List<Span>()
-  for day in period.first.through(period.last) {
-    if not @works_on(day) { continue }
-    next_day = day.plus_days(1) else panic("a round ends before the calendar does")
+  claim every start: Moment {
+    (any shift in result { shift.has_chat_at(start) }) == @allows_chat(period, start)
+  }
 
-    // The narrower reading is inside working hours however the person reads their clock.
-    start = @readings(day, @hours.start).1
-    end = @readings(if is_overnight { next_day } else { day }, @hours.end).0
-    if start + chat_length <= end { shifts.push(Span { start, end }) }
+  claim every shift in result { shift.has_chat_at(shift.start) }
+
+  var shifts = List<Span>()
+  days = period.first.through(period.last)
+  for done, day in days {
+    invariant every start: Moment {
+      (any shift in shifts { shift.has_chat_at(start) })
+        == any past in days[..done] { @is_working_day(past) and @is_within_hours(past, start) }
+    }
+
+    if @works_on(day) and @shift_on(day) is some(shift) { shifts.push(shift) }
   }
 
   shifts
+}
+
+fn Schedule.shift_on(self, day: time.Date) -> Span? {
+  claim every start: Moment {
+    (result is some(shift) and shift.has_chat_at(start)) == @is_within_hours(day, start)
+  }
+
+  claim if result is some(shift) { shift.has_chat_at(shift.start) }
+
+  is_overnight = @hours.end.ms_since_midnight() < @hours.start.ms_since_midnight()
+  next_day = day.plus_days(1) else panic("a round ends before the calendar does")
+
+  // The narrower reading is inside working hours however the person reads their clock.
+  start = @readings(day, @hours.start).1
+  end = @readings(if is_overnight { next_day } else { day }, @hours.end).0
+  if start + chat_length <= end { Span { start, end } } else { none }
 }
 
 // Returns the part that two spans share, if a chat fits in it.

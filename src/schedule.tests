@@ -1,5 +1,7 @@
+import random
 import tzdata
-import ./helpers { at, day, fortnight }
+import ./drawn
+import ./helpers { at, day, fortnight, roster_of }
 
 fn shifts(
   place: Str,
@@ -66,4 +68,44 @@ test "Monday in Los Angeles is Tuesday in Sydney" {
 test "time that has gone is left out" {
   expect remaining(shifts("UTC", "09:00-12:00", "mon"), at("2027-01-18T11:00"))
     == [span("2027-01-18T11:00", "2027-01-18T12:00")]
+}
+
+// Returns the working day that this moment is part of. It reads the person's clock, where `shifts`
+// works the other way, from the clock to the moment.
+fn working_day_at(schedule: Schedule, moment: Moment) -> time.Date? {
+  local = schedule.zone.to_local(moment)
+  clock = local.time.ms_since_midnight()
+  (from, to) = (schedule.hours.start.ms_since_midnight(), schedule.hours.end.ms_since_midnight())
+  is_at_work = if from < to { from <= clock < to } else { clock >= from or clock < to }
+  began = if clock < from { try local.date.plus_days(-1) } else { local.date }
+  weekday = zone.format("%a", at("{began}T12:00")).lower_ascii()
+  :during(absences) = schedule.away else return none
+  is_away = absences.any(absence => absence.first.through(absence.last).has(began))
+  if is_at_work and not is_away and schedule.days.any(each => each.name == weekday) {
+    began
+  } else {
+    none
+  }
+}
+
+test "a chat fits in a shift just when the person's own clock says that they're at work" {
+  set_time_limit(120s)
+  period = fortnight("2027-03-22")
+  for seed in 0..150 {
+    var rng = random.new(seed)
+    schedule = copy roster_of(drawn.unusual_row(edit rng, "a")).people[0].schedule
+    found = schedule.shifts(period)
+    quarter_hours = List.filled_by(18 * 24 * 4, n => at("2027-03-20T00:00") + 15m * n)
+    edges = found.flat_map(shift => [shift.start - 1m, shift.start, shift.end - 29m])
+    for start in quarter_hours + edges {
+      is_at_work = working_day_at(schedule, start) is some(date)
+        and period.has(date)
+        and working_day_at(schedule, start + 29m) == date
+      fits = found.any(shift => shift.has_chat_at(start))
+
+      // A shift may lose the hour in which the clocks change, but never gains it.
+      is_near_change = schedule.zone.offset_at(start - 1h) != schedule.zone.offset_at(start + 90m)
+      expect fits == is_at_work or (is_near_change and not fits)
+    }
+  }
 }
