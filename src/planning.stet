@@ -7,15 +7,8 @@ import ./pool { Pool }
 import ./problem { Problem }
 import ./roster { Person, Roster }
 import ./rounds { Group, Reason, Round, Unmatched }
-import ./schedule { Period, chat_length }
+import ./schedule { Period, earliest_chat }
 import ./swapping
-
-const notice = 1h
-
-// Returns the first time on the hour or the half hour that gives people enough notice.
-pub fn earliest_chat(now: Moment) -> Moment {
-  Moment.from_ms((now + notice).ms().round_up(chat_length.ms()))
-}
 
 // On a Monday, that's today.
 pub fn coming_monday(now: Moment) -> time.Date {

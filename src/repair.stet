@@ -63,7 +63,7 @@ pub fn repair(
   var lots = planning.lots_for(round.period)
   present = planning.available(people, round.period, edit lots)
     .filter(person => not round.dropped.has(person.id))
-  pool = Pool(present, exclusions, earlier, round.period, planning.earliest_chat(now))
+  pool = Pool(present, exclusions, earlier, round.period, schedule.earliest_chat(now))
   var numbers = Map<Text, Size>()
   for number, person in present { numbers[person.id] = number }
 
@@ -165,7 +165,7 @@ fn Repair.open_groups(self, size: Int) -> List<(Size, List<Size>)> {
   var open = List<(Size, List<Size>)>()
   for at, group in @groups {
     if group.members.size != size or not group.is_upcoming(@now) { continue }
-    if group.time < planning.earliest_chat(@now) { continue }
+    if group.time < schedule.earliest_chat(@now) { continue }
     open.push((at, group.members.map(id => @numbers.get(id) else panic("they're working then"))))
   }
 

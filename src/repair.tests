@@ -139,7 +139,7 @@ fn can_still_meet(step: Step, pair: [Id], start: Moment) -> Bool {
   second = step.people.find(pair[1]) else return false
   period = step.after.period
   shared = schedule.shared_time(first.schedule.shifts(period), second.schedule.shifts(period))
-  shared.any(span => span.has_chat_at(start) or span.end >= planning.earliest_chat(step.now) + 30m)
+  shared.any(span => span.has_chat_at(start) or span.end >= schedule.earliest_chat(step.now) + 30m)
 }
 
 // The test remembers the pairs for itself, and doesn't rely on what the round says of them.

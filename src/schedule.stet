@@ -4,6 +4,7 @@ import zone
 
 pub const chat_length = 30m
 const days_in_round = 14
+const notice = 1h
 
 // A run of days, including both ends.
 pub data Period { first: time.Date, last: time.Date } where first <= last
@@ -29,6 +30,10 @@ pub fn Period.has(self, day: time.Date) -> Bool { @first <= day <= @last }
 
 pub fn Span.has_chat_at(self, start: Moment) -> Bool {
   @start <= start and start + chat_length <= @end
+}
+
+pub spec fn fits(spans: [Span], start: Moment) -> Bool {
+  any span in spans { span.start <= start and start + 30m <= span.end }
 }
 
 // Reads "09:00-17:00".
@@ -125,9 +130,7 @@ spec fn Schedule.is_within_hours(self, day: time.Date, start: Moment) -> Bool {
 
 // Returns the shifts that begin on the period's days and are long enough for a chat, in order.
 pub fn Schedule.shifts(self, period: Period) -> List<Span> {
-  claim every start: Moment {
-    (any shift in result { shift.has_chat_at(start) }) == @allows_chat(period, start)
-  }
+  claim every start: Moment { fits(result, start) == @allows_chat(period, start) }
 
   claim every shift in result { shift.has_chat_at(shift.start) }
 
@@ -135,7 +138,7 @@ pub fn Schedule.shifts(self, period: Period) -> List<Span> {
   days = period.first.through(period.last)
   for done, day in days {
     invariant every start: Moment {
-      (any shift in shifts { shift.has_chat_at(start) })
+      fits(shifts, start)
         == any past in days[..done] { @is_working_day(past) and @is_within_hours(past, start) }
     }
 
@@ -163,21 +166,38 @@ fn Schedule.shift_on(self, day: time.Date) -> Span? {
 
 // Returns the part that two spans share, if a chat fits in it.
 fn overlap(a: Span, b: Span) -> Span? {
+  claim every start: Moment {
+    (result is some(both) and both.has_chat_at(start))
+      == (a.has_chat_at(start) and b.has_chat_at(start))
+  }
+
+  claim if result is some(both) { both.has_chat_at(both.start) }
+
   shared = Span { start: max(a.start, b.start), end: min(a.end, b.end) }
   if shared.has_chat_at(shared.start) { shared } else { none }
 }
 
 pub fn have_shared_time(ours: [Span], theirs: [Span]) -> Bool {
+  claim result == any start: Moment { fits(ours, start) and fits(theirs, start) }
+
   ours.any(a => theirs.any(b => overlap(a, b) is not none))
 }
 
 // Returns the stretches that are in both lists, and are long enough for a chat.
 pub fn shared_time(ours: [Span], theirs: [Span]) -> List<Span> {
+  claim every start: Moment {
+    fits(result, start) == (fits(ours, start) and fits(theirs, start))
+  }
+
   ours.flat_map(a => theirs.filter_map(b => overlap(a, b)))
 }
 
 // Returns what's left of the spans from `earliest` on.
 pub fn remaining(spans: [Span], earliest: Moment) -> List<Span> {
+  claim every start: Moment {
+    fits(result, start) == (fits(spans, start) and start >= earliest)
+  }
+
   spans.filter_map(span => overlap(span, Span { start: earliest, end: span.end }))
 }
 
@@ -193,4 +213,11 @@ pub fn chat_times(spans: [Span]) -> List<Moment> {
   }
 
   times
+}
+
+// Returns the first time on the hour or the half hour that gives people enough notice.
+pub fn earliest_chat(now: Moment) -> Moment {
+  claim 0s <= result - (now + 1h) < 30m
+
+  (now + notice).round_up(chat_length)
 }

@@ -27,6 +27,11 @@ expect round_from(day("9999-12-18")) is none
 expect parse_hours("9:00 - 17:30") == parse_hours("09:00-17:30")
 expect parse_days("Sat-mon wed") == [:sat, :sun, :mon, :wed]
 
+test "the notice is never short of an hour, by however little" {
+  expect earliest_chat(at("2027-01-11T09:00")) == at("2027-01-11T10:00")
+  expect earliest_chat(at("2027-01-11T09:00") + 1us) == at("2027-01-11T10:30")
+}
+
 test "malformed cells are refused" {
   expect parse_hours(each("", "9-17", "09:00", "09:00-09:00", "09:00-25:00", "09:00:30-17:00"))
     is none
