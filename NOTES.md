@@ -32,6 +32,8 @@ Planning
   The same files give the same plan, as long as the round hasn't begun.
 - A message names the partners in the order of their ids, however the group came about.
 - An unmatched person gets a short note, in the same words whatever the reason.
+- A reason is true as of the plan or repair that gave it. It counts only those who haven't dropped
+  out, and only the hours left after the notice, which runs on to the next hour or half hour.
 - Only the office manager sees why someone is unmatched. A reason can say that exclusions were the
   cause, but never names the other person.
 

@@ -1,6 +1,8 @@
 // The last word on a round, before it's saved or anyone is invited. It shares no code with the
 // search for groups, so a mistake there stops the command, and reaches nobody.
 import ./exclusions { Exclusions }
+import ./free_time { FreeTime }
+import ./reasons
 import ./roster { Person, Roster }
 import ./rounds { Group, Round }
 
@@ -38,7 +40,14 @@ pub fn approves(round: Round, people: Roster, exclusions: Exclusions, now: Momen
     }
   }
 
+  // Everyone who's unmatched is available, and the reason that's given for them is true.
+  claim if result {
+    every entry in round.unmatched { reasons.is_true(entry, round, people, exclusions, now) }
+  }
+
+  free = FreeTime(round, people, now)
   people.people.all(person => has_one_place(round, person))
+    and round.unmatched.all(entry => reasons.holds(entry, free, exclusions))
     and round.groups.all(
       group => group.attendance is not :unknown or keeps_apart(group, exclusions)
     )

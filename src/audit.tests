@@ -1,9 +1,11 @@
 import random
+import ./drawn
 import ./helpers {
   at, day, exclusions_of, group, ids, met, random_exclusions, random_rows, roster_of, round_of, row,
   rows,
 }
 import ./planning
+import ./rounds { Reason }
 
 fn is_approved(groups: [Group], unmatched: Str = "", away: Str = "f", dropped: Str = "") -> Bool {
   people = roster_of(rows("a b c d") + row("e", away: "2027-01-21") + row("f", away: "yes"))
@@ -17,7 +19,13 @@ fn is_approved(groups: [Group], unmatched: Str = "", away: Str = "f", dropped: S
 }
 
 expect is_approved([group("a b"), group("c d e")])
-expect is_approved([group("a b"), group("c d")], "e")
+expect is_approved([group("a b"), met("c d")], "e")
+
+test "a false reason is caught, and so is one for someone who isn't available" {
+  expect not is_approved([group("a b"), group("c d")], "e")
+  expect not is_approved([group("a b"), group("c d e")], "f", away: "")
+  expect not is_approved([group("a b"), group("c d e")], "zed")
+}
 
 test "someone forgotten, placed twice or wrongly called away is caught" {
   expect not is_approved([group("a b"), group("c d")])
@@ -58,4 +66,22 @@ test "every plan is approved" (seed: Int) {
   now = at("2027-01-06T09:00") + 1h * rng.below(18 * 24)
   round = planning.plan(people, exclusions, [], day("2027-01-11"), now)
   expect approves(round, people, exclusions, now)
+}
+
+test "every step of a drawn round is approved, but not with any other reason" {
+  set_time_limit(120s)
+  var given = Set<Reason>()
+  drawn.for_each_step(step => {
+    expect approves(step.after, step.people, step.exclusions, step.now)
+    for position, entry in step.after.unmatched {
+      given.add(entry.reason)
+      for other in Reason.all.filter(reason => reason != entry.reason) {
+        var round = copy step.after
+        round.unmatched[position].reason = other
+        expect not approves(round, step.people, step.exclusions, step.now)
+      }
+    }
+  })
+
+  expect given == Set.of(Reason.all)
 }

@@ -94,13 +94,11 @@ fn happen(edit rng: random.Rng, id: Id, edit files: Files, edit round: Round, ed
     :forgive => files.excluded.retain(((a, b)) => a != id and b != id)
     :edit_row => files.rows[id] = if rng.chance(0.5) { unusual_row(edit rng, id) } else { row(id) }
     :leave => if rng.chance(0.3) { _ = files.rows.swap_remove(id) }
-    :attendance => if round.group_of(id) is not none and rng.chance(0.5) {
-      attendance.record(
-        edit round,
-        attendance.groups_of(round, [id]),
-        pick(edit rng, Outcome.all),
-        [],
-      )
+    :attendance => if round.group_of(id) is some(group) and rng.chance(0.5) {
+      // A drop and its repair are one command, so no attendance can come between them.
+      if group.members.any(member => round.dropped.has(member)) { return }
+      outcome = pick(edit rng, Outcome.all)
+      attendance.record(edit round, attendance.groups_of(round, [id]), outcome, [])
     }
     :wait => now += 1m * rng.below(7 * 24 * 60)
   }

@@ -78,7 +78,7 @@ fn parse_person(row: sheet.Row) -> Person {
 }
 
 pub fn Roster.find(self, id: Str) -> read Person? {
-  claim if result is some(person) { person.id == id }
+  claim if result is some(person) { person.id == id and @people.any(listed => listed.id == id) }
   claim every person in @people {
     if person.id == id { result is some(found) and identical(found, person) }
   }
