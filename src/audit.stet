@@ -1,9 +1,9 @@
 // The last word on a round, before it's saved or anyone is invited. It shares no code with the
 // search for groups, so a mistake there stops the command, and reaches nobody.
 import ./exclusions { Exclusions }
-import ./free_time { FreeTime }
+import ./free_time { FreeTime, have_time, is_free }
 import ./reasons
-import ./roster { Person, Roster }
+import ./roster { Id, Person, Roster }
 import ./rounds { Group, Round }
 
 pub fn approves(round: Round, people: Roster, exclusions: Exclusions, now: Moment) -> Bool {
@@ -52,7 +52,7 @@ pub fn approves(round: Round, people: Roster, exclusions: Exclusions, now: Momen
       group => group.attendance is not :unknown or keeps_apart(group, exclusions)
     )
     and round.groups.all(
-      group => not group.is_upcoming(now) or suits_everyone(group, round, people)
+      group => not group.is_upcoming(now) or are_working(group.members, group.time, round, people)
     )
 }
 
@@ -72,9 +72,69 @@ fn keeps_apart(group: Group, exclusions: Exclusions) -> Bool {
   group.members.all(a => group.members.all(b => not exclusions.forbids(a, b)))
 }
 
-fn suits_everyone(group: Group, round: Round, people: Roster) -> Bool {
-  group.members.all(id => {
+fn are_working(members: [Id], start: Moment, round: Round, people: Roster) -> Bool {
+  claim result == every id in members {
+    people.find(id) is some(person) and person.schedule.allows_chat(round.period, start)
+  }
+
+  members.all(id => {
     person = people.find(id) else return false
-    person.schedule.shifts(round.period).any(shift => shift.has_chat_at(group.time))
+    person.schedule.shifts(round.period).any(shift => shift.has_chat_at(start))
   })
+}
+
+// Two who had a chat at `start` may have met already, or can keep it, or have time for another.
+spec fn can_still_meet(
+  pair: [Id],
+  start: Moment,
+  round: Round,
+  people: Roster,
+  exclusions: Exclusions,
+  now: Moment,
+) -> Bool {
+  [a, b] = pair else return false
+  can_keep_time = is_free(a, start, round, people) and is_free(b, start, round, people)
+  not (round.dropped.has(a) or round.dropped.has(b) or exclusions.forbids(a, b))
+    and (start <= now or can_keep_time or have_time([a, b], round, people, now))
+}
+
+// Judges a round against the saved one that it's to replace.
+pub fn approves_repair(
+  before: Round,
+  after: Round,
+  people: Roster,
+  exclusions: Exclusions,
+  now: Moment,
+) -> Bool {
+  // A pair that can still meet is still a pair, so the next repair has to keep it too.
+  claim if result {
+    every was in before.groups {
+      if was.pair() is some(pair)
+          and can_still_meet(pair, was.time, after, people, exclusions, now) {
+        any group in after.groups { group.pair() == pair }
+      }
+    }
+  }
+
+  // No attendance is lost or changed.
+  claim if result {
+    every was in before.groups { was.attendance is :unknown or after.groups.has(was) }
+  }
+
+  free = FreeTime(after, people, now)
+  groups = Set.of(after.groups)
+  pairs = Set.of(after.groups.filter_map(group => group.pair()))
+  before.groups.all(was => was.attendance is :unknown or groups.has(was))
+    and before.groups.all(was => {
+      pair = was.pair() else return true
+      pairs.has(pair) or not must_keep(pair, was.time, free, exclusions)
+    })
+}
+
+fn must_keep(pair: [Id], start: Moment, free: FreeTime, exclusions: Exclusions) -> Bool {
+  claim result == can_still_meet(pair, start, free.round, free.people, exclusions, free.now)
+
+  [a, b] = pair else return false
+  if pair.any(id => free.round.dropped.has(id)) or exclusions.forbids(a, b) { return false }
+  start <= free.now or are_working(pair, start, free.round, free.people) or free.is_shared(a, b)
 }

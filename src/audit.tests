@@ -73,6 +73,7 @@ test "every step of a drawn round is approved, but not with any other reason" {
   var given = Set<Reason>()
   drawn.for_each_step(step => {
     expect approves(step.after, step.people, step.exclusions, step.now)
+    expect approves_repair(step.before, step.after, step.people, step.exclusions, step.now)
     for position, entry in step.after.unmatched {
       given.add(entry.reason)
       for other in Reason.all.filter(reason => reason != entry.reason) {
@@ -84,4 +85,38 @@ test "every step of a drawn round is approved, but not with any other reason" {
   })
 
   expect given == Set.of(Reason.all)
+}
+
+// It's the round's second day. A and e have an exclusion, f is away, and t works only on Thursdays.
+fn is_fair_repair(before: [Group], after: [Group], dropped: Str = "") -> Bool {
+  people = roster_of(rows("a b c d e") + row("f", away: "yes") + row("t", days: "thu"))
+  repaired = Round { ..round_of("2027-01-11", after), dropped: ids(dropped) }
+  exclusions = exclusions_of("e,a\n", people)
+  approves_repair(
+    round_of("2027-01-11", before),
+    repaired,
+    people,
+    exclusions,
+    at("2027-01-12T09:00"),
+  )
+}
+
+test "parting a pair is caught, unless it can no longer meet" {
+  pair = each(group("a b"), group("a t"), group("a f", time: "2027-01-11T10:00"))
+  expect not is_fair_repair([pair], [])
+  expect is_fair_repair([pair], [], dropped: "a")
+  expect is_fair_repair([group("a e"), group("b f")], [])
+}
+
+test "a pair that gains a third has to stay known as a pair" {
+  trio = Group { ..group("a b c"), joiner: ids("c")[0] }
+  expect is_fair_repair([group("a b")], [trio])
+  expect not is_fair_repair([group("a b")], [group("a b c")])
+  expect is_fair_repair([trio], [group("a b"), group("c d")])
+  expect not is_fair_repair([trio], [group("a c"), group("b d")])
+}
+
+test "a repair that loses attendance is caught" {
+  expect is_fair_repair([met("a b")], [met("a b")])
+  expect not is_fair_repair([met("a b")], [group("a b")])
 }

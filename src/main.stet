@@ -55,11 +55,15 @@ Options is cli.Cli { now as "--now TIME", command as "COMMAND" }
 Which is cli.Cli { round as "--round DATE" }
 Attendance is cli.Cli { without as "--without ID", round as "--round DATE" }
 
-// Invitations are only written for a round that passed the audit, against the exclusions as they
-// were last read. The next claim rules out any other way to write them.
+// Invitations are only written for a round that passed the audit, against the exclusions and the
+// history as they were last read. The next claim rules out any other way to write them.
 claim before office.write_invitations(round, people, now) {
   last office.read_exclusions(people) returned exclusions
     and audit.approves(round, people, exclusions, now) returned true
+    and last office.read_history() returned history
+    and if history.round_for(round.period) is some(saved) {
+      audit.approves_repair(saved, round, people, exclusions, now) returned true
+    }
 }
 
 claim never uses files except [
@@ -193,6 +197,11 @@ fn publish(
 
   if not audit.approves(round, people, exclusions, now) {
     panic("the round broke a rule, so nothing was saved")
+  }
+
+  if history.round_for(round.period) is some(saved)
+      and not audit.approves_repair(saved, round, people, exclusions, now) {
+    panic("the repair broke a rule, so nothing was saved")
   }
 
   // The history comes last, so a command that's cut short can simply be run again.

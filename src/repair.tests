@@ -19,6 +19,7 @@ fn repaired(
   before = Round { ..round_of("2027-01-11", groups), dropped: ids(dropped) }
   after = repair(before, people, exclusions, [], at(now))
   expect audit.approves(after, people, exclusions, at(now))
+  expect audit.approves_repair(before, after, people, exclusions, at(now))
   after
 }
 

@@ -45,6 +45,12 @@ pub fn Group.is_upcoming(self, now: Moment) -> Bool { @attendance is :unknown an
 
 // Returns the two who were invited as a pair, even if a third has joined them since.
 pub fn Group.pair(self) -> List<Id>? {
+  claim if @members.size == 2 { result == @members }
+  claim if result is some(pair) {
+    pair.size == 2 and every id in pair { @members.has(id) }
+  }
+
+  if @members.size == 2 { return @members }
   founders = @members.filter(id => id != @joiner)
   if founders.size == 2 { return founders }
 
@@ -61,6 +67,10 @@ pub fn Round.is_over(self, now: Moment) -> Bool { @period.last < time.date(now) 
 
 fn are_in_order(rounds: [Round]) -> Bool {
   every at in 1..rounds.size { rounds[at - 1].period.last < rounds[at].period.first }
+}
+
+pub fn History.round_for(self, period: Period) -> read Round? {
+  @rounds.first_where(saved => saved.period == period)
 }
 
 // Replaces the round that has the same days, or else adds this one as the latest.
