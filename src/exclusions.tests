@@ -22,5 +22,6 @@ test "a line that might be a mistyped exclusion is refused" {
     message: "line 2: it names the same person twice",
   }
 
+  expect read("person,avoid,Avoid\nann,bob,cat\n") fails Problem { .. }
   expect read(each("", "ann,bob\n", "person,avoid\nann,bob,cat\n")) fails Problem { .. }
 }

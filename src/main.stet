@@ -66,6 +66,10 @@ claim before office.write_invitations(round, people, now) {
     }
 }
 
+// A command that saves takes the lock, and does so before it reads the history.
+claim before office.save_history(_) { office.lock returned _ }
+claim before office.lock() { not office.read_history called }
+
 claim never uses files except [
   files.read,
   office.lock,
@@ -193,6 +197,12 @@ fn publish(
 ) {
   claim before office.save_history(_) {
     audit.approves(round, people, exclusions, now) returned true
+  }
+
+  // It reports success only once the messages and the history have both been written.
+  claim if succeeds {
+    office.write_invitations(round, people, now) returned _
+      and any office.save_history(saved) returned _ { saved.rounds.has(round) }
   }
 
   if not audit.approves(round, people, exclusions, now) {

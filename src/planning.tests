@@ -1,3 +1,4 @@
+import ./drawn
 import ./helpers { at, day, exclusions_of, ids, memberships, roster_of, round_of, row, rows }
 
 fn planned(
@@ -69,4 +70,30 @@ test "two teams of six meet across teams for six rounds with no repeat" {
 test "three who can only meet one colleague take it in turns" {
   pairs = season(rows("a b c hub"), "a,b\nb,c\na,c\n", 6).flat_map(round => memberships(round))
   expect pairs[..3].sorted() == ["a hub", "b hub", "c hub"] and pairs[3..] == pairs[..3]
+}
+
+test "the next plan is the same as if those who didn't come had never been invited" {
+  set_time_limit(120s)
+  var steered = 0
+  drawn.for_each_step(step => {
+    var recorded = copy step.after, all_came = copy step.after
+    var happened = Round { period: step.after.period, unmatched: step.after.unmatched }
+    for position, group in step.after.groups {
+      came = copy group.members[position % 2..]
+      recorded.groups[position].attendance = if came.size < 2 { :missed } else { :met(came) }
+      all_came.groups[position].attendance = :met(group.members)
+      if came.size >= 2 {
+        happened.groups.push(Group { ..group, members: came, attendance: :met(came) })
+      }
+    }
+
+    plans = [recorded, happened, all_came].map(earlier => {
+      plan(step.people, step.exclusions, [earlier], day("2027-04-05"), step.now)
+    })
+
+    expect plans[0] == plans[1]
+    if plans[0] != plans[2] { steered += 1 }
+  })
+
+  expect steered > 50  // Had everyone come, it would often have made a difference.
 }

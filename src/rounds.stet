@@ -75,6 +75,12 @@ pub fn History.round_for(self, period: Period) -> read Round? {
 
 // Replaces the round that has the same days, or else adds this one as the latest.
 pub fn History.with_round(take self, take round: Round) -> History {
+  // The round is stored, and no other is changed, moved or lost.
+  claim result.rounds.has(old round)
+  claim every at, saved in old @rounds {
+    saved.period == (old round).period or result.rounds.get(at) == saved
+  }
+
   var rounds = take @rounds
   match rounds.find_where(saved => saved.period == round.period) {
     some(at) => rounds[at] = round
