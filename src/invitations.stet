@@ -81,8 +81,6 @@ pub proof fn reasons_are_hidden(a: Round, b: Round, people: Roster, now: Moment)
   require a.unmatched.map(entry => entry.id) == b.unmatched.map(entry => entry.id)
 
   claim messages(a, people, now) == messages(b, people, now)
-
-  prove notices(a, now) == notices(b, now)
 }
 
 // Someone who has the same partners and time in two rounds, or is unmatched in both, gets the same
@@ -97,11 +95,6 @@ pub proof fn cause_is_hidden(a: Round, b: Round, people: Roster, now: Moment, id
     every message in ours {
       if message.to == id { theirs.has(message) }
     }
-  }
-
-  prove every notice in notices(a, now) { is_due(notice, a, now) }
-  prove every notice: Notice {
-    if is_due(notice, b, now) { notices(b, now).has(notice) }
   }
 
   prove every notice in notices(a, now) {
