@@ -5,7 +5,7 @@ import server/scenarios {
   check_all_or_nothing, check_concurrent, main_host, read_file, remove_file, run_command,
   write_file,
 }
-import ./helpers { at, group, ids, roster_header, round_of, row, rows }
+import ./helpers { at, group, ids, met, roster_header, round_of, row, rows }
 import ./rounds { Group }
 
 // Ann and Bob can't meet each other, Eve shares no hours with anyone, and Fay is away.
@@ -511,4 +511,18 @@ test "whatever becomes of a round, it's saved with just the messages that are du
   }
 
   expect counts == Set.of([0, 1, 2, 3, 4, 5])
+}
+
+test "a later round's repair remembers who has met, and lists only its own changes" with scenarios {
+  (acquaintance, listed) = each(("cat", "bob, eve, fay"), ("eve", "bob, cat, dan"))
+  first = round_of("2027-01-11", [met("bob {acquaintance}")])
+  pairs = ["ann bob", "cat dan", "eve fay"].map(pair => group(pair, time: "2027-01-27T10:00"))
+  with_round(rows("ann bob cat dan eve fay"), [], () => {
+    write_file("history.json", json.encode(History {
+      rounds: [first, round_of("2027-01-25", pairs)],
+    }))
+
+    expect output("drop ann --now 2027-01-25T09:00:00Z").ends_with("2027-01-25 to: {listed}\n")
+    expect saved_round() == first
+  })
 }

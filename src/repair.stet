@@ -84,7 +84,7 @@ pub fn repair(
 
   work.group_the_rest()
 
-  // Splits come before joins, or a pair could gain a third and then lose one of its own.
+  // Splits come before joins, since two pairs are better than a further trio.
   for person in work.ungrouped() { work.split_trio_for(person) }
   for person in work.ungrouped() { work.join_pair(person) }
 

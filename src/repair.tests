@@ -111,7 +111,8 @@ test "a run of dropouts and new exclusions keeps every rule, and every pair that
 }
 
 test "a trio that began as a pair gives up only the one who joined" {
-  expect memberships(repaired(rows("a b c d"), [joined("a b c")])) == ["a b", "c d"]
+  split = repaired(rows("a b c d"), [joined("a b c")])
+  expect memberships(split) == ["a b", "c d"] and split.groups.has(group("a b"))
   expect repaired(rows("a b c d"), [joined("a b c")], excluded: "c,d\n").groups == [joined("a b c")]
   expect memberships(repaired(rows("a b c d"), [group("a b c")], excluded: "c,d\n"))
     == ["a c", "b d"]
@@ -123,6 +124,11 @@ test "a trio that began as a pair falls back to that pair, even at a new time" {
 
   lines = row("a", days: "thu") + row("b") + row("c", days: "wed")
   expect memberships(repaired(lines, [joined("a b c")])) == ["a b"]
+}
+
+test "a planned trio falls back to the two who can keep its time" {
+  lines = row("a", days: "wed") + row("b") + row("c", days: "thu")
+  expect repaired(lines, [group("a b c")]).groups == [group("a b")]
 }
 
 test "a trio that was saved without its joiner is known by the order of its names" {
