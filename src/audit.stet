@@ -1,4 +1,4 @@
-// The last word on a round, before it's saved or anyone is invited. It shares no code with the
+// The last word on a round, before it's saved or anyone is invited. It doesn't rely on the
 // search for groups, so a mistake there stops the command, and reaches nobody.
 import ./exclusions { Exclusions }
 import ./free_time { FreeTime, have_time, is_free }

@@ -46,6 +46,10 @@ pub fn Group.is_upcoming(self, now: Moment) -> Bool { @attendance is :unknown an
 // Returns the two who were invited as a pair, even if a third has joined them since.
 pub fn Group.pair(self) -> List<Id>? {
   claim if @members.size == 2 { result == @members }
+  claim if @members is [a, b, c] and @joiner == c and c != a and c != b {
+    result is some([x, y]) and x == a and y == b
+  }
+
   claim if result is some(pair) {
     pair.size == 2 and every id in pair { @members.has(id) }
   }
@@ -70,6 +74,9 @@ fn are_in_order(rounds: [Round]) -> Bool {
 }
 
 pub fn History.round_for(self, period: Period) -> read Round? {
+  claim (result is not none) == any saved in @rounds { saved.period == period }
+  claim if result is some(found) { found.period == period and @rounds.has(found) }
+
   @rounds.first_where(saved => saved.period == period)
 }
 

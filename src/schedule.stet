@@ -29,9 +29,12 @@ pub fn round_from(first: time.Date) -> Period? {
 pub fn Period.has(self, day: time.Date) -> Bool { @first <= day <= @last }
 
 pub fn Span.has_chat_at(self, start: Moment) -> Bool {
+  claim result == fits([self], start)
+
   @start <= start and start + chat_length <= @end
 }
 
+// Says whether half an hour from `start` is within one of the spans.
 pub spec fn fits(spans: [Span], start: Moment) -> Bool {
   any span in spans { span.start <= start and start + 30m <= span.end }
 }
