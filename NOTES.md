@@ -46,6 +46,8 @@ The roster and the exclusions
 Repairs
 - A trio that loses a member carries on as a pair. One that began as a pair falls back to that pair
   if they can meet, even at a new time. A group keeps its time if that still suits.
+- A trio that an earlier version saved is taken to have begun as a pair only if its ids are out of
+  order.
 - A repair with nothing to mend changes no group.
 - Those without a group, including newcomers and the unmatched, are first grouped with each other,
   even if they've met lately. Anyone left takes one member of a trio, or else joins a pair. A trio

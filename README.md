@@ -53,26 +53,40 @@ round's whole folder of invitations, so keep nothing of your own there. The fold
 there's nobody to write to.
 
 ## What's proved, and what's tested
-Checked on every plan and repair, which stops if a check fails:
+**Checked on every plan and repair,** which stops if a check fails:
 - Everyone who's available and hasn't dropped out is in exactly one group, or unmatched.
+- Everyone who's unmatched is available, and their reason is true, as src/reasons.stet defines it.
 - No group that's still without attendance holds an excluded pair.
-- Each upcoming chat is within all its members' working hours.
+- Each upcoming chat is within a working day of each member, which isn't one of their days away.
+- A repair keeps every pair that can still meet, even if a third has joined it, and all attendance.
 
-It's proved that no invitation is written unless those checks passed, and that passing implies the
-first two rules. Reading the files, and working out hours and availability, are only tested.
+It's proved that no invitation is written unless those checks passed, and that passing implies each
+of those rules. That a valid command does pass them is only tested. So is reading the files, and the
+time zones' rules are taken on trust.
 
-Proved:
+**Proved:**
 - Two people are remembered as having met only if both are recorded as having come to the same chat,
   and no such meeting is forgotten. A missed chat, or someone marked absent, is never recorded as
   met. Finding the group that you mean, saving it, and how it steers the next plan are only tested.
-- The messages are the same whatever reason someone is unmatched for. The code that writes them
-  isn't given the exclusions. That a repair's messages don't show its cause is only tested.
+- For a given roster and dates, a person's message depends only on who's in their group and when it
+  meets, or on their being unmatched. So its words can't show the reason for that, the cause of a
+  repair, or who joined a trio. This doesn't cover what colleagues might guess from the groups
+  themselves, as when two who were parted learn that both have new partners.
+- There's one message for each place in an upcoming chat or on the unmatched list, and no other.
+  Writing them to the folder is only tested.
+- Those listed for a new message are just the ones who are newly unmatched, or whose upcoming chat
+  is new or has other members or another time, whatever the cause. That the command compares the
+  right two rounds, and prints that list, is only tested.
+- Putting a round in the history changes no other round. A command that saves takes the lock before
+  it reads the history. That it holds the lock to the end is only tested.
 
-Only tested:
+**Only tested:**
 - A plan places as many people as possible, gives priority to those who sat out, and uses as few
   trios as that takes. This is compared with trying every grouping, for up to 11 people.
 - No single swap would improve a plan. It may still not be the best plan there is.
-- The reasons on the unmatched list are true, and a repair keeps pairs that can still meet.
+- A repair with nothing to mend changes no group. This is tried after each step of 400 drawn rounds,
+  with dropouts, new exclusions, roster edits, night shifts and changes of the clocks.
+- A message names the right partners, and gives the time by the reader's clock.
 - A plan, repair, drop or rejoin is saved however few messages it leaves. The round's folder then
   has one for each member of an upcoming chat and each unmatched person, and nothing else.
 - The history survives a kill, a power cut, a failing disk, and two commands at once.
