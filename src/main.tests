@@ -526,3 +526,12 @@ test "a later round's repair remembers who has met, and lists only its own chang
     expect saved_round() == first
   })
 }
+
+test "a chat that falls after the round's last day in UTC can be called off" with scenarios {
+  lines = rows("ann bob").replace("UTC,09:00-17:00,", "America/Los_Angeles,09:00-17:00,sun")
+  with_round(lines, [group("ann bob", time: "2027-01-25T00:30")], () => {
+    write_file("exclusions.csv", "person,avoid\nann,bob\n")
+    expect output("repair --now 2027-01-25T00:05:00Z").ends_with("2027-01-11 to: ann, bob\n")
+    expect saved_round().groups.is_empty()
+  })
+}
