@@ -114,3 +114,16 @@ pub fn for_each_step(check: fn(Step)) {
     for step in steps { check(step) }
   })
 }
+
+// Calls `check` with plans for offices far from UTC, whose chats may fall outside the round's days
+// there. Each round is in 2027, and starts on any day of the week.
+pub fn for_each_distant_plan(check: fn(Round)) {
+  for seed in 0..400 {
+    var rng = random.new(seed)
+    place = pick(edit rng, ["America/Los_Angeles", "Pacific/Honolulu", "Pacific/Auckland"])
+    hours = pick(edit rng, ["09:00-17:00", "06:00-10:00", "22:00-06:00"])
+    lines = ids("a b c d e f").map(id => row(id, hours: hours).replace("UTC", place))
+    first = day("2027-02-01").plus_days(rng.below(300)) else panic("that's a date")
+    check(planning.plan(roster_of(lines.join("")), Exclusions(), [], first, Moment.epoch()))
+  }
+}

@@ -183,3 +183,19 @@ test "a second repair changes nothing, and a later one changes no group" {
     expect later.groups == step.after.groups
   })
 }
+
+test "until a chat begins, its round can be repaired, and isn't passed over for the next" {
+  var after_last_day = 0
+  drawn.for_each_distant_plan(round => {
+    both = History { rounds: [round, round_of("2028-01-10", [])] }
+    for group in round.groups {
+      now = group.time - 1m
+      expect choose_round(History { rounds: [round] }, none, now) == 0
+      expect choose_round(both, round.period.first, now) == 0
+      expect choose_round(both, none, now) fails Problem { .. }
+      if time.date(now) > round.period.last { after_last_day += 1 }
+    }
+  })
+
+  expect after_last_day > 10
+}
