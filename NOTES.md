@@ -61,7 +61,8 @@ Repairs
   Those who get no message aren't: dropouts, leavers, the newly away, and the rest of a trio whose
   time has passed. A corrected name, email, team or time zone reaches the files, but lists nobody
   unless it changes a chat.
-- A round that's over can't be repaired.
+- A round that's over can't be repaired. It's over once its last day has passed and no chat is still
+  to come, as one may be west of UTC or on a night shift.
 
 Attendance
 - It can be taken or corrected for any round, at any time. A chat counts if at least two came.

@@ -67,7 +67,11 @@ pub fn Round.group_of(self, id: Id) -> read Group? {
 }
 
 pub fn Round.is_unmatched(self, id: Id) -> Bool { @unmatched.any(entry => entry.id == id) }
-pub fn Round.is_over(self, now: Moment) -> Bool { @period.last < time.date(now) }
+
+// Chats go by their members' clocks, so one can fall after the round's last day in UTC.
+pub fn Round.is_over(self, now: Moment) -> Bool {
+  @period.last < time.date(now) and not @groups.any(group => group.is_upcoming(now))
+}
 
 fn are_in_order(rounds: [Round]) -> Bool {
   every at in 1..rounds.size { rounds[at - 1].period.last < rounds[at].period.first }
