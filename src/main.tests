@@ -535,3 +535,13 @@ test "a chat that falls after the round's last day in UTC can be called off" wit
     expect saved_round().groups.is_empty()
   })
 }
+
+test "attendance for a chat before the round's first day in UTC goes to that round" with scenarios {
+  first = round_of("2027-01-11", [group("ann bob", :missed)])
+  next = round_of("2027-01-25", [group("ann bob", time: "2027-01-24T22:00")])  // Monday in Sydney.
+  with_office(() => {
+    write_file("history.json", json.encode(History { rounds: [first, next] }))
+    _ = output("attendance met ann --now 2027-01-24T23:00:00Z")
+    expect output("history ann") == "2027-01-11  chat with bob missed\n2027-01-25  met bob\n"
+  })
+}
