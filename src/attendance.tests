@@ -1,3 +1,4 @@
+import ./drawn
 import ./helpers { at, day, group, ids, met, round_of }
 
 fn recorded(names: Str, outcome: Outcome, absent: Str = "") -> List<Attendance> {
@@ -37,4 +38,21 @@ test "the round is chosen only if there's no doubt" {
   taken = History { rounds: [round_of("2027-01-11", [met("a b")]), next] }
   expect choose_round(taken, none, at("2027-01-24T09:00")) == 0
   expect choose_round(taken, none, at("2027-01-25T09:00")) == 1
+}
+
+test "once a chat's time has come, its attendance never goes to an earlier round" {
+  (taken, waiting) = (round_of("2027-01-11", [met("a b")]), round_of("2027-01-11", [group("a b")]))
+  var before_first_day = 0
+  drawn.for_each_distant_plan(round => {
+    for group in round.groups {
+      expect choose_round(History { rounds: [taken, round] }, none, group.time) == 1
+      expect choose_round(History { rounds: [waiting, round] }, none, group.time) fails Problem {
+        ..,
+      }
+
+      if time.date(group.time) < round.period.first { before_first_day += 1 }
+    }
+  })
+
+  expect before_first_day > 10
 }
