@@ -69,5 +69,6 @@ Attendance
 - A chat without attendance doesn't count as met. Its members are only kept apart when an equally
   good partner is free.
 - Without `--round`, it's for the one round that has begun and is still missing some, or else for
-  the latest that has begun.
+  the latest that has begun. A round begins on its first day, or with its first chat if that's
+  sooner, as it may be east of UTC.
 - Missing attendance doesn't hold up the next plan, which prints a reminder.

@@ -10,7 +10,7 @@ pub type Outcome = met | missed | unknown
 // have begun. It won't guess between two, since on a new round's first day it's often the old one.
 pub fn choose_round(history: History, day: time.Date?, now: Moment) -> Size {
   if day is not none or history.rounds.is_empty() { return history.choose(day) }
-  begun = history.rounds.filter(round => round.period.first <= time.date(now))
+  begun = history.rounds.filter(round => round.has_begun(now))
   latest = begun.last() else fail Problem("no round has begun yet. Choose one with --round")
   waiting = begun.filter(round => round.groups.any(group => group.attendance is :unknown))
   history.choose_among(waiting, otherwise: latest)

@@ -28,7 +28,7 @@ test "the rest are only those whose time has come" {
 }
 
 test "the round is chosen only if there's no doubt" {
-  next = round_of("2027-01-25", [group("a b")])
+  next = round_of("2027-01-25", [group("a b", time: "2027-01-27T10:00")])
   waiting = History { rounds: [round_of("2027-01-11", [group("a b")]), next] }
   expect choose_round(waiting, none, at("2027-01-10T09:00")) fails Problem { .. }
   expect choose_round(waiting, none, at("2027-01-24T09:00")) == 0

@@ -68,7 +68,12 @@ pub fn Round.group_of(self, id: Id) -> read Group? {
 
 pub fn Round.is_unmatched(self, id: Id) -> Bool { @unmatched.any(entry => entry.id == id) }
 
-// Chats go by their members' clocks, so one can fall after the round's last day in UTC.
+// Chats go by their members' clocks, so one can fall before the round's first day in UTC.
+pub fn Round.has_begun(self, now: Moment) -> Bool {
+  @period.first <= time.date(now) or @groups.any(group => group.time <= now)
+}
+
+// Likewise, one can fall after its last day.
 pub fn Round.is_over(self, now: Moment) -> Bool {
   @period.last < time.date(now) and not @groups.any(group => group.is_upcoming(now))
 }
