@@ -3,7 +3,7 @@ import json
 import random
 import server/scenarios {
   check_all_or_nothing, check_concurrent, main_host, read_file, remove_file, run_command,
-  write_file,
+  start_command, write_file,
 }
 import ./helpers { at, group, ids, met, roster_header, round_of, row, rows }
 import ./rounds { Group }
@@ -543,5 +543,21 @@ test "attendance for a chat before the round's first day in UTC goes to that rou
     write_file("history.json", json.encode(History { rounds: [first, next] }))
     _ = output("attendance met ann --now 2027-01-24T23:00:00Z")
     expect output("history ann") == "2027-01-11  chat with bob missed\n2027-01-25  met bob\n"
+  })
+}
+
+// Runs a command whose output nobody reads, and returns what it says of that.
+fn unread(arguments: Str) -> Text {
+  process = start_command(arguments)
+  process.close_output()
+  expect process.wait_for_exit(1m) == 3
+  process.stderr()
+}
+
+test "a repair whose output is lost still says who needs a new message" with scenarios {
+  with_round(rows("ann bob"), [group("ann bob")], () => {
+    write_file("exclusions.csv", "person,avoid\nann,bob\n")
+    expect unread("repair {friday}")
+      .ends_with("\nSend the new messages in invitations/2027-01-11 to: ann, bob\n")
   })
 }
