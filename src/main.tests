@@ -35,6 +35,14 @@ fn refusal(arguments: Str) -> Text {
   result.stderr.trim_prefix("coffee: ").trim_end()
 }
 
+// Runs a command whose output nobody reads, and returns what it says of that.
+fn unread(arguments: Str) -> Text {
+  process = start_command(arguments)
+  process.close_output()
+  expect process.wait_for_exit(1m) == 3
+  process.stderr()
+}
+
 const first_round = """
   Round of 2027-01-11 to 2027-01-24
   Groups:
@@ -413,11 +421,14 @@ fn saved_round() -> Round {
 // Runs a valid plan, repair, drop or rejoin of the round of 11 January, and checks that it's saved,
 // that its folder has just the messages that are due, and that a repair lists those that changed.
 // Returns how many are due.
-fn check_published(command: Str, now: Moment) -> Size {
+fn check_published(command: Str, now: Moment, is_output_lost: Bool) -> Size {
   next_round = files_below("invitations/2027-01-25")
   sent = files_below("invitations/2027-01-11")
-  printed = output("{command} --now {now}")
-  expect printed.lines()[..printed.count("\n") - 1] == output("show --round 2027-01-11").lines()
+  arguments = "{command} --now {now}"
+  printed = if is_output_lost { unread(arguments) } else { output(arguments) }
+  if not is_output_lost {
+    expect printed.lines()[..printed.count("\n") - 1] == output("show --round 2027-01-11").lines()
+  }
 
   round = saved_round()
   var due = round.unmatched.map(entry => entry.id)
@@ -434,7 +445,9 @@ fn check_published(command: Str, now: Moment) -> Size {
   expect files_below("invitations/2027-01-25") == next_round
   expect files_below("invitations").size == folder.size + next_round.size
 
-  if command != "plan" {
+  if command == "plan" {
+    expect printed.ends_with("\nSend the messages in invitations/2027-01-11\n")
+  } else {
     changed = due.filter(id => folder.get("{id}.txt") != sent.get("{id}.txt")).sorted()
     expect printed.ends_with(
       if changed.is_empty() {
@@ -471,6 +484,8 @@ fn write_random_exclusions(edit rng: random.Rng, staff: [Id]) {
 }
 
 test "whatever becomes of a round, it's saved with just the messages that are due" with scenarios {
+  set_time_limit(120s)
+  is_output_lost = each(false, true)
   var counts = Set<Size>()
   for seed in 0..60 {
     with_office(() => {
@@ -480,7 +495,7 @@ test "whatever becomes of a round, it's saved with just the messages that are du
       write_file("exclusions.csv", "person,avoid\n")
       write_file("invitations/2027-01-11/zed.txt", "An unfinished plan left this.\n")
       write_file("invitations/2027-01-25/zed.txt", "This belongs to another round.\n")
-      counts.add(check_published("plan", now))
+      counts.add(check_published("plan", now, is_output_lost))
 
       while now < at("2027-01-25T00:00") {
         // Someone whose chat has its attendance can't drop out.
@@ -493,7 +508,7 @@ test "whatever becomes of a round, it's saved with just the messages that are du
           else => "repair"
         }
 
-        counts.add(check_published(command, now))
+        counts.add(check_published(command, now, is_output_lost))
         for id in chosen {
           if command != "repair" {
             expect saved_round().dropped.has(id) == command.starts_with("drop")
@@ -544,14 +559,6 @@ test "attendance for a chat before the round's first day in UTC goes to that rou
     _ = output("attendance met ann --now 2027-01-24T23:00:00Z")
     expect output("history ann") == "2027-01-11  chat with bob missed\n2027-01-25  met bob\n"
   })
-}
-
-// Runs a command whose output nobody reads, and returns what it says of that.
-fn unread(arguments: Str) -> Text {
-  process = start_command(arguments)
-  process.close_output()
-  expect process.wait_for_exit(1m) == 3
-  process.stderr()
 }
 
 test "a repair whose output is lost still says who needs a new message" with scenarios {
