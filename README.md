@@ -29,6 +29,10 @@ round has begun, add `--now` with a later time, such as `--now 2099-01-01T00:00:
 `coffee attendance unknown ID` takes a record back, and `coffee discard DATE` forgets a round that
 has no attendance. If it's unclear which round you mean, you're asked for `--round DATE`. The exit
 code is 1 for a refusal or a failure, 2 for a wrong command line, and 3 if only the output was lost.
+The line that says which messages to send then goes to standard error.
+
+A repair lists only what it changed itself. If you lose that list, or a repair was killed or failed,
+run it again and send the round's whole folder. Each message replaces any earlier one.
 
 ## The files
 They're in the folder that you run it in. Only the invitations are meant for colleagues to see.

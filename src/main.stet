@@ -51,6 +51,9 @@ data Attendance {
   round: time.Date?,    // any day of the round that you mean
 }
 
+// `to_send` is a line that says which messages to send. No later command can work that out again.
+data Output { report: Text, to_send: Text? = none }
+
 Options is cli.Cli { now as "--now TIME", command as "COMMAND" }
 Which is cli.Cli { round as "--round DATE" }
 Attendance is cli.Cli { without as "--without ID", round as "--round DATE" }
@@ -89,23 +92,27 @@ fn main() -> u8 {
     return io.report(1, "coffee: {system.unquoted_line(message)}")
   }
 
-  io.write_stdout(output) catch e {
-    return io.report(3, "coffee: the command worked, but its output was lost: {e}")
+  io.write_stdout(output.report + (output.to_send else "")) catch e {
+    Log.line("coffee: the command worked, but its output was lost: {e}")
+    if output.to_send is some(line) { io.print_error(line.trim_end()) }
+    return 3
   }
 
   0
 }
 
-fn run(command: Command, now: Moment) -> Text {
+fn run(command: Command, now: Moment) -> Output {
   match command {
     :plan(first_day) => plan(first_day else planning.coming_monday(now), now)
-    :show(which) => show(which.round)
-    :attendance(outcome, ids, options) => take_attendance(outcome, parse_ids(ids), options, now)
+    :show(which) => Output { report: show(which.round) }
+    :attendance(outcome, ids, options) => Output {
+      report: take_attendance(outcome, parse_ids(ids), options, now),
+    }
     :drop(ids, which) => mend(which.round, now, leaving: parse_ids(ids))
     :rejoin(ids, which) => mend(which.round, now, returning: parse_ids(ids))
     :repair(which) => mend(which.round, now)
-    :history(id) => show_history(id)
-    :discard(day) => discard(day)
+    :history(id) => Output { report: show_history(id) }
+    :discard(day) => Output { report: discard(day) }
   }
 }
 
@@ -115,16 +122,17 @@ fn parse_id(word: Str) -> Id {
 
 fn parse_ids(words: [Text]) -> List<Id> { words.map(word => parse_id(word)) }
 
-fn plan(first_day: time.Date, now: Moment) -> Text {
+fn plan(first_day: time.Date, now: Moment) -> Output {
   _lock = office.lock()
   people = office.read_roster()
   exclusions = office.read_exclusions(people)
   history = office.read_history()
   round = planning.plan(people, exclusions, history.rounds, first_day, now)
   publish(history, round, people, exclusions, now)
-  report.describe(round)
-    + report.attendance_reminder(history.rounds, now)
-    + "Send the messages in {office.invitation_folder(round)}\n"
+  Output {
+    report: report.describe(round) + report.attendance_reminder(history.rounds, now),
+    to_send: "Send the messages in {office.invitation_folder(round)}\n",
+  }
 }
 
 fn show(day: time.Date?) -> Text {
@@ -153,7 +161,7 @@ fn take_attendance(outcome: Outcome, ids: [Id], options: Attendance, now: Moment
   report.describe(round)
 }
 
-fn mend(day: time.Date?, now: Moment, leaving: [Id] = [], returning: [Id] = []) -> Text {
+fn mend(day: time.Date?, now: Moment, leaving: [Id] = [], returning: [Id] = []) -> Output {
   _lock = office.lock()
   people = office.read_roster()
   exclusions = office.read_exclusions(people)
@@ -166,12 +174,13 @@ fn mend(day: time.Date?, now: Moment, leaving: [Id] = [], returning: [Id] = []) 
   publish(history, round, people, exclusions, now)
 
   outdated = invitations.outdated(history.rounds[chosen], round, now)
-  report.describe(round)
-    + if outdated.is_empty() {
-      "Nobody needs a new message.\n"
-    } else {
-      "Send the new messages in {office.invitation_folder(round)} to: {outdated.join(", ")}\n"
-    }
+  to_send = if outdated.is_empty() {
+    "Nobody needs a new message.\n"
+  } else {
+    "Send the new messages in {office.invitation_folder(round)} to: {outdated.join(", ")}\n"
+  }
+
+  Output { report: report.describe(round), to_send }
 }
 
 fn discard(day: time.Date) -> Text {
