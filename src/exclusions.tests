@@ -25,3 +25,9 @@ test "a line that might be a mistyped exclusion is refused" {
   expect read("person,avoid,Avoid\nann,bob,cat\n") fails Problem { .. }
   expect read(each("", "ann,bob\n", "person,avoid\nann,bob,cat\n")) fails Problem { .. }
 }
+
+test "a second id is refused even if a spreadsheet has padded the first line for it" {
+  expect read("person,avoid,\nann,bob,cat\n") fails Problem {
+    message: "line 2: \"cat\" is in a column that has no heading",
+  }
+}
