@@ -41,6 +41,8 @@ The roster and the exclusions
 - Ids, emails and teams are compared without regard to case. No id or email can appear twice.
 - An exclusion that names someone who isn't on the roster is refused, since it may be a typo. When a
   person leaves, remove their exclusions too, or keep their row with `away` set to `yes`.
+- In either file, anything in a column with no heading is refused, since it may be a second id or
+  date that would be ignored.
 - A night shift belongs to the day that it begins on, for `days` and `away`.
 
 Repairs

@@ -7,7 +7,7 @@ import ./problem { Problem }
 pub data Row { line: Int, cells: List<Text> }
 
 // Every column has to be there, so that a misspelled heading can't hide its cells. Other columns
-// and blank rows are ignored.
+// and blank rows are ignored, but a cell with no heading may have spilled over, so it's refused.
 pub fn read(text: Str, columns: [Str]) -> List<Row> {
   {
     var reader = csv.named_reader(text, csv.guess_separator(text))
@@ -18,6 +18,13 @@ pub fn read(text: Str, columns: [Str]) -> List<Row> {
 
     var rows = List<Row>()
     while reader.next() {
+      for at, heading in reader.names {
+        cell = unicode.trim(reader.row[at])
+        if heading.is_empty() and not cell.is_empty() {
+          fail Problem("line {reader.line}: \"{cell}\" is in a column that has no heading")
+        }
+      }
+
       cells = columns.map(column => copy unicode.trim(reader.get(column) else panic("it's there")))
       if cells.any(cell => not cell.is_empty()) { rows.push(Row { line: reader.line, cells }) }
     }
