@@ -59,3 +59,9 @@ test "a damaged roster is read or refused, and never crashes" (position: u8, dam
   people = roster_of("{line[..cut]}{damage}{line[cut + 1..]}") catch _ { return }
   for person in people.people { _ = person.is_available(fortnight("2027-01-11")) }
 }
+
+test "an email is used twice whatever its case, even beyond ASCII" {
+  twin = each("ZOË", "zoe\u{308}")
+  expect refusal(roster_header + row("a").replace("a@", "zoë@") + row("b").replace("b@", "{twin}@"))
+    == "line 3: the email {twin}@example.com is used twice"
+}
