@@ -1,6 +1,7 @@
 // The people who take part. The roster holds no exclusions, so invitations can be written from it.
 import smtp
 import tzdata
+import unicode
 import ./schedule { Period, Schedule }
 import ./sheet
 
@@ -34,7 +35,7 @@ pub fn parse(text: Str) -> Roster {
     if positions.has(person.id) { fail row.problem("the id {person.id} is used twice") }
 
     // A second row for one person would get around their exclusions.
-    if not emails.add(person.email.lower_ascii()) {
+    if not emails.add(unicode.name_key(person.email)) {
       fail row.problem("the email {person.email} is used twice")
     }
 
