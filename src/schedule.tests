@@ -25,6 +25,7 @@ fn span(start: Str, end: Str) -> Span { Span { start: at(start), end: at(end) } 
 expect fortnight("2027-01-11").last == day("2027-01-24")
 expect round_from(day("9999-12-18")) is none
 expect parse_hours("9:00 - 17:30") == parse_hours("09:00-17:30")
+expect parse_hours(":30-17:00") is none
 expect parse_days("Sat-mon wed") == [:sat, :sun, :mon, :wed]
 
 test "the notice is never short of an hour, by however little" {
