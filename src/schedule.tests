@@ -40,6 +40,24 @@ test "malformed cells are refused" {
   expect parse_absence(each("no", "2027-02-30", "2027-01-12..2027-01-11", "2027-01-12..")) is none
 }
 
+test "a clock time is read only if it's written like 09:30 or 9:30, and as just that time" {
+  var minutes = Map<Text, Int>()
+  for minute in 0..24 * 60 {
+    minutes["{minute / 60}:{(minute % 60).zero_pad(2)}"] = minute
+    minutes["{(minute / 60).zero_pad(2)}:{(minute % 60).zero_pad(2)}"] = minute
+  }
+
+  // These are all the texts of up to six of these characters.
+  var texts: List<Text> = [""]
+  for _ in 0..=6 {
+    for text in texts {
+      expect parse_clock(text).map(clock => clock.ms_since_midnight() / 60_000) == minutes.get(text)
+    }
+
+    texts = texts.flat_map(text => "0249:".char_list().map(c => "{text}{c}"))
+  }
+}
+
 test "shifts follow the local clock, and skip days off" {
   expect shifts("UTC", "09:00-17:00").size == 10
   expect shifts("UTC", "09:00-17:00", away: "yes").is_empty()
