@@ -49,8 +49,8 @@ pub fn parse_hours(text: Str) -> Hours? {
 
 // Spreadsheets often drop the zero from 09:00.
 fn parse_clock(text: Str) -> time.TimeOfDay? {
-  clock = text.trim().pad_start(5, '0')
-  if clock.size == 5 { time.TimeOfDay.parse(clock) } else { none }
+  clock = text.trim()
+  if 4 <= clock.size <= 5 { time.TimeOfDay.parse(clock.pad_start(5, '0')) } else { none }
 }
 
 // Reads days and ranges of days, such as "mon-wed fri" or "sun-thu". Blank is Monday to Friday.
