@@ -59,6 +59,7 @@ there's nobody to write to.
 ## What's proved, and what's tested
 **Checked on every plan and repair,** which stops if a check fails:
 - Everyone who's available and hasn't dropped out is in exactly one group, or unmatched.
+- Nobody on the roster who has dropped out is in a group.
 - Everyone who's unmatched is available, and their reason is true, as src/reasons.stet defines it.
 - No group that's still without attendance holds an excluded pair.
 - Each upcoming chat is within a working day of each member, which isn't one of their days away.

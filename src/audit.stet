@@ -18,6 +18,15 @@ pub fn approves(round: Round, people: Roster, exclusions: Exclusions, now: Momen
     }
   }
 
+  // Nobody on the roster who has dropped out is still in a group.
+  claim if result {
+    every person in people.people {
+      if round.dropped.has(person.id) {
+        round.groups.sum(group => group.members.count(id => id == person.id)) == 0
+      }
+    }
+  }
+
   // Any group that may yet meet is free of exclusions, whatever its size.
   claim if result {
     every group in round.groups {
