@@ -35,6 +35,15 @@ pub fn overdue_groups(round: Round, now: Moment) -> List<Size> {
 }
 
 pub fn record(edit round: Round, chosen: [Size], outcome: Outcome, absent: [Id]) {
+  // A chat that's said to be missed, or someone who's said to be absent, is never put down as met.
+  claim if succeeds {
+    every at in chosen {
+      if round.groups[at].attendance is :met(came) {
+        outcome is :met and every id in came { not absent.has(id) }
+      }
+    }
+  }
+
   for id in absent {
     if not chosen.any(at => round.groups[at].members.has(id)) {
       fail Problem("{id} isn't in any of those groups")
