@@ -1,7 +1,30 @@
 # Notes
 
 ## Open questions about the spec
-None.
+1. **Should a new exclusion break up a chat whose time has passed, if it has no attendance yet?** It
+   does, since they may have agreed on a later time. But if they did meet, that can't be recorded
+   any more, and both get a new message, from which one could guess that the other asked. The repair
+   could instead be refused until that chat's attendance is taken.
+2. **May a pair who are parted guess why?** They could, if they learn that both have new partners.
+   Moving a second pair too would disguise it, but rule 6 forbids that.
+3. **Should one repair mend every round that isn't over?** It mends the one that you choose, so a
+   round that was planned ahead keeps a newly excluded pair, with no warning, until it's repaired
+   too.
+4. **Should the program remember who is still to be told?** A repair that's killed just after it
+   saves prints no list, and the next says that nobody needs a message. A corrected email lists
+   nobody either. Remembering would take a new field in the history, and a way to mark messages
+   sent.
+5. **Should someone who gets no new chat be told that their old one is off?** Dropouts, leavers and
+   the newly away aren't, by rule 9, so a slip in the roster can leave someone waiting for a
+   partner. They could get a short note.
+6. **Should changing recorded attendance need `--round`?** It doesn't. So while an old round is
+   still missing some, a correction that's meant for the latest round overwrites the old one's
+   record.
+7. **Is there a longest working day?** There's none, so `9:00-5:00` is a shift of 20 hours, and its
+   chat may be at night. Anything over 16 hours, say, could be refused.
+8. **Should a repair place as many people as it can without parting a pair?** It gives each stranded
+   person in turn the pair that suits them best, even if that was the only one open to the next, who
+   then sits out. It could try every way, at the cost of a less suitable partner.
 
 ## Rules that must always hold
 1. Every available person is in exactly one group, or on the unmatched list with a true reason.

@@ -26,6 +26,7 @@ round has begun, add `--now` with a later time, such as `--now 2099-01-01T00:00:
     coffee history
     coffee history ann
 
+Give `--without` again for each absent person, since an id without it stands for a group.
 `coffee attendance unknown ID` takes a record back, and `coffee discard DATE` forgets a round that
 has no attendance. If it's unclear which round you mean, you're asked for `--round DATE`. The exit
 code is 1 for a refusal or a failure, 2 for a wrong command line, and 3 if only the output was lost.
@@ -45,12 +46,13 @@ They're in the folder that you run it in. Only the invitations are meant for col
 | name, email | `Ann Lee`, `ann@example.com` | |
 | team | `Design` | Blank for none |
 | timezone | `Europe/London` | |
-| hours | `09:00-17:00` | By their own clock. `22:00-06:00` is a night shift |
+| hours | `09:00-17:00` | By their own 24-hour clock. `22:00-06:00` is a night shift |
 | days | `mon-wed fri` | Blank for Monday to Friday |
 | away | `2027-01-11 2027-02-01..2027-02-12` | Blank for never, or `yes` until further notice |
 
 **exclusions.csv** has the columns `person` and `avoid`, with an id in each. An exclusion holds both
-ways. The file has to exist, even if it has only its first line.
+ways. The file has to exist, even if it has only its first line. After you add one, repair each
+round that isn't over.
 
 **history.json** and **invitations/** are written by the program. A plan or a repair replaces that
 round's whole folder of invitations, so keep nothing of your own there. The folder is left empty if
@@ -94,6 +96,9 @@ time zones' rules are taken on trust.
 - A message names the right partners, and gives the time by the reader's clock.
 - A plan, repair, drop or rejoin is saved however few messages it leaves. The round's folder then
   has one for each member of an upcoming chat and each unmatched person, and nothing else.
+- If a command's output is lost, standard error says which messages to send.
+- A chat can be repaired until it begins, and its attendance then goes to no earlier round, even if
+  it falls outside the round's days in UTC.
 - The history survives a kill, a power cut, a failing disk, and two commands at once.
 
 Planning takes under a second for 2,000 people, and about 12 seconds and 500 MB for 10,000.
