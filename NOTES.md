@@ -38,6 +38,7 @@
 8. A valid plan, repair, drop or rejoin is carried out and saved, however few messages it leaves.
 9. After each of those, the round's folder holds exactly one message for each member of an upcoming
    chat and each unmatched person, and nothing else. Other rounds' folders are untouched.
+10. A command that's refused changes neither the history nor any message.
 
 ## Other rules
 Planning

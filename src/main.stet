@@ -102,6 +102,14 @@ fn main() -> u8 {
 }
 
 fn run(command: Command, now: Moment) -> Output {
+  // A command that's refused changes neither the history nor any message. A folder of messages that
+  // can't be written is reported as a Problem too.
+  claim if fails Problem(_) {
+    office.save_history never called
+      and office.remove_invitations never called
+      and (office.write_invitations never called or office.write_invitations failed Problem(_))
+  }
+
   match command {
     :plan(first_day) => plan(first_day else planning.coming_monday(now), now)
     :show(which) => Output { report: show(which.round) }

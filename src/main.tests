@@ -27,11 +27,12 @@ fn output(arguments: Str) -> Text {
   result.stdout
 }
 
-// Returns the message of a command that has to fail and leave the history as it was.
-fn refusal(arguments: Str) -> Text {
-  before = read_file("history.json")
+// Returns the message of a command that has to fail, and leave the history and the messages alone.
+fn refusal(arguments: Str, exit_code: u8 = 1) -> Text {
+  before = (read_file("history.json"), files_below("invitations"))
   result = run_command(arguments)
-  expect result.exit_code == 1 and result.stdout == "" and read_file("history.json") == before
+  expect result.exit_code == exit_code and result.stdout == ""
+  expect (read_file("history.json"), files_below("invitations")) == before
   result.stderr.trim_prefix("coffee: ").trim_end()
 }
 
@@ -91,7 +92,7 @@ test "a damaged history is refused, and never overwritten" with scenarios {
 
 test "a wrong command line exits with 2" with scenarios {
   with_office(() => {
-    expect run_command(each("", "brew", "plan 2027-02-30")).exit_code == 2
+    _ = refusal(each("", "brew", "plan 2027-02-30"), exit_code: 2)
     expect output("--help").contains("usage")
   })
 }
