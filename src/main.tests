@@ -569,3 +569,45 @@ test "a repair whose output is lost still says who needs a new message" with sce
       .ends_with("\nSend the new messages in invitations/2027-01-11 to: ann, bob\n")
   })
 }
+
+// Ann and Bob's chat is on the round's second day, and Cat and Dan's is in its second week.
+fn with_two_chats(scene: fn()) {
+  groups = [group("ann bob", time: "2027-01-12T10:00"), group("cat dan", time: "2027-01-21T14:00")]
+  with_round(rows("ann bob cat dan"), groups, scene)
+}
+
+const wednesday = "--now 2027-01-13T09:00:00Z"
+
+test "a new exclusion waits for the attendance of a chat whose time has passed" with scenarios {
+  with_two_chats(() => {
+    write_file("exclusions.csv", "person,avoid\nann,bob\n")
+    expect refusal("{each("repair", "drop cat", "rejoin ann")} {wednesday}")
+      == "in the round of 2027-01-11, an excluded pair may have met already. "
+        + "First take attendance for the chat of: ann"
+
+    report = """
+      Round of 2027-01-11 to 2027-01-24
+      Groups:
+        ann, bob  Tue 2027-01-12 10:00 UTC  met
+        cat, dan  Thu 2027-01-21 14:00 UTC
+
+      """
+    expect output("attendance met ann {wednesday}") == report
+    expect output("repair {wednesday}") == "{report}Nobody needs a new message.\n"
+    expect files_below("invitations/2027-01-11").keys().sorted() == ["cat.txt", "dan.txt"]
+  })
+}
+
+test "an excluded pair whose time has passed can be parted by dropping one" with scenarios {
+  with_two_chats(() => {
+    write_file("exclusions.csv", "person,avoid\nann,bob\n")
+    expect output("drop bob {wednesday}") == """
+      Round of 2027-01-11 to 2027-01-24
+      Groups:
+        cat, dan, ann  Thu 2027-01-21 14:00 UTC
+      Dropped out: bob
+      Send the new messages in invitations/2027-01-11 to: ann, cat, dan
+
+      """
+  })
+}
