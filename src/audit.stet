@@ -130,10 +130,23 @@ pub fn approves_repair(
     every was in before.groups { was.attendance is :unknown or after.groups.has(was) }
   }
 
+  // A chat whose time has passed may have happened, so it stays as it was unless a member drops
+  // out.
+  claim if result {
+    every was in before.groups {
+      if was.time <= now and not after.groups.has(was) {
+        any id in was.members { after.dropped.has(id) }
+      }
+    }
+  }
+
   free = FreeTime(after, people, now)
   groups = Set.of(after.groups)
   pairs = Set.of(after.groups.filter_map(group => group.pair()))
   before.groups.all(was => was.attendance is :unknown or groups.has(was))
+    and before.groups.all(
+      was => was.time > now or groups.has(was) or was.members.any(id => after.dropped.has(id))
+    )
     and before.groups.all(was => {
       pair = was.pair() else return true
       pairs.has(pair) or not must_keep(pair, was.time, free, exclusions)

@@ -120,3 +120,11 @@ test "a repair that loses attendance is caught" {
   expect is_fair_repair([met("a b")], [met("a b")])
   expect not is_fair_repair([met("a b")], [group("a b")])
 }
+
+test "changing a chat whose time has passed is caught, unless a member dropped out" {
+  past = group(each("a e", "a b e", "a b c"), time: each("2027-01-11T10:00", "2027-01-12T09:00"))
+  expect is_fair_repair([past], [past])
+  expect not is_fair_repair([past], [Group { ..past, time: at("2027-01-20T10:00") }])
+  expect not is_fair_repair([past], [], dropped: each("", "d"))
+  expect is_fair_repair([past], [], dropped: "a")
+}
