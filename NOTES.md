@@ -1,10 +1,6 @@
 # Notes
 
 ## Open questions about the spec
-1. **Should a new exclusion break up a chat whose time has passed, if it has no attendance yet?** It
-   does, since they may have agreed on a later time. But if they did meet, that can't be recorded
-   any more, and both get a new message, from which one could guess that the other asked. The repair
-   could instead be refused until that chat's attendance is taken.
 2. **May a pair who are parted guess why?** They could, if they learn that both have new partners.
    Moving a second pair too would disguise it, but rule 6 forbids that.
 3. **Should one repair mend every round that isn't over?** It mends the one that you choose, so a
@@ -39,6 +35,7 @@
 9. After each of those, the round's folder holds exactly one message for each member of an upcoming
    chat and each unmatched person, and nothing else. Other rounds' folders are untouched.
 10. A command that's refused changes neither the history nor any message.
+11. A chat whose time has passed is broken up only when one of its members drops out.
 
 ## Other rules
 Planning
@@ -80,8 +77,8 @@ Repairs
   that began as a pair gives up only the one who joined. So a repair can leave someone unmatched
   whom a fresh plan would have placed.
 - A group with attendance is never changed, and its members can't drop out.
-- Nobody joins a group whose time has passed or is within the notice. A group whose time has passed
-  may have met, so only a dropout or a new exclusion breaks it up. Take its attendance first.
+- Nobody joins a group whose time has passed or is within the notice. A chat's time has passed from
+  the moment that it begins.
 - A group that loses a member is remembered as called off.
 - Someone is listed for a new message if their group or time changed, or they're newly unmatched.
   Those who get no message aren't: dropouts, leavers, the newly away, and the rest of a trio whose

@@ -32,6 +32,10 @@ has no attendance. If it's unclear which round you mean, you're asked for `--rou
 code is 1 for a refusal or a failure, 2 for a wrong command line, and 3 if only the output was lost.
 The line that says which messages to send then goes to standard error.
 
+A repair, drop or rejoin is refused while its round has a chat whose time has passed, that has no
+attendance, and that holds an excluded pair. Take that chat's attendance first. If the two have yet
+to meet, you can part them by dropping one.
+
 A repair lists only what it changed itself. If you lose that list, or a repair was killed or failed,
 run it again and send the round's whole folder. Each message replaces any earlier one.
 
@@ -66,6 +70,7 @@ there's nobody to write to.
 - No group that's still without attendance holds an excluded pair.
 - Each upcoming chat is within a working day of each member, which isn't one of their days away.
 - A repair keeps every pair that can still meet, even if a third has joined it, and all attendance.
+- A repair leaves a chat whose time has passed as it was, unless one of its members has dropped out.
 
 It's proved that no invitation is written unless those checks passed, and that passing implies each
 of those rules. That a valid command does pass them is only tested. So is reading the files, and the

@@ -73,7 +73,13 @@ fn draw_steps(seed: Int) -> List<Step> {
 
     if round.is_over(now) { break }
     (people, exclusions) = files.read()
-    after = repair.repair(round, people, exclusions, [], now)
+    after = repair.repair(round, people, exclusions, [], now) catch _ {
+      // A refused command drops nobody. The office manager takes attendance, and then repairs.
+      round.dropped = steps[steps.size - 1].after.dropped
+      attendance.record(edit round, attendance.overdue_groups(round, now), :met, [])
+      repair.repair(round, people, exclusions, [], now)
+    }
+
     steps.push(Step { before: round, after, people, exclusions, now })
     round = after
   }

@@ -10,6 +10,10 @@ pub fn Exclusions.forbids(self, a: Str, b: Str) -> Bool {
   @pairs.has((copy a, copy b)) or @pairs.has((copy b, copy a))
 }
 
+pub fn Exclusions.forbids_any(self, members: [Id]) -> Bool {
+  members.any(a => members.any(b => @forbids(a, b)))
+}
+
 fn Exclusions.add(edit self, person: Str, avoided: Str) {
   // An exclusion holds both ways, and adding one changes no other.
   claim @forbids(person, avoided) and @forbids(avoided, person)

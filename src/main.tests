@@ -484,10 +484,25 @@ fn write_random_exclusions(edit rng: random.Rng, staff: [Id]) {
   write_file("exclusions.csv", text)
 }
 
+// Says whether the exclusions file has a line for two of these people.
+fn has_excluded_pair(members: [Id]) -> Bool {
+  lines = (read_file("exclusions.csv") else panic("it was written")).lines()
+  members.any(a => members.any(b => lines.has("{a},{b}")))
+}
+
+// Returns a member of each chat that has to have its attendance before this repair, drop or rejoin.
+fn awaited(command: Str, now: Moment) -> List<Id> {
+  saved_round().groups.filter_map(group => {
+    if group.attendance is not :unknown or group.time > now { return none }
+    staying = group.members.filter(id => not (command.starts_with("drop") and command.contains(id)))
+    if has_excluded_pair(staying) { staying[0] } else { none }
+  })
+}
+
 test "whatever becomes of a round, it's saved with just the messages that are due" with scenarios {
   set_time_limit(120s)
   is_output_lost = each(false, true)
-  var counts = Set<Size>()
+  var counts = Set<Size>(), refusals = 0
   for seed in 0..60 {
     with_office(() => {
       var rng = random.new(seed), now = at("2027-01-08T09:00")
@@ -509,6 +524,14 @@ test "whatever becomes of a round, it's saved with just the messages that are du
           else => "repair"
         }
 
+        named = awaited(command, now)
+        if not named.is_empty() {
+          expect refusal("{command} --now {now}").ends_with("the chat of: {named.join(", ")}")
+          _ = output("attendance met {named.join(" ")} --now {now}")
+          refusals += 1
+          continue
+        }
+
         counts.add(check_published(command, now, is_output_lost))
         for id in chosen {
           if command != "repair" {
@@ -526,7 +549,7 @@ test "whatever becomes of a round, it's saved with just the messages that are du
     })
   }
 
-  expect counts == Set.of([0, 1, 2, 3, 4, 5])
+  expect counts == Set.of([0, 1, 2, 3, 4, 5]) and refusals > 0
 }
 
 test "a later round's repair remembers who has met, and lists only its own changes" with scenarios {

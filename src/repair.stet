@@ -53,6 +53,29 @@ pub fn rejoin(edit round: Round, id: Id, people: Roster) {
   round.dropped.retain(other => other != id)
 }
 
+// An excluded pair whose time has passed may have met. Parting them would lose that, and their new
+// messages could give the exclusion away.
+fn check_past_chats(round: Round, exclusions: Exclusions, now: Moment) {
+  claim fails == any group in round.groups {
+    group.attendance is :unknown and group.time <= now and any a in group.members {
+      any b in group.members {
+        exclusions.forbids(a, b) and not round.dropped.has(a) and not round.dropped.has(b)
+      }
+    }
+  }
+
+  waiting = round.groups
+    .filter(group => group.attendance is :unknown and group.time <= now)
+    .map(group => group.members.filter(id => not round.dropped.has(id)))
+    .filter(staying => exclusions.forbids_any(staying))
+  if waiting.is_empty() { return }
+  names = waiting.map(staying => staying[0]).join(", ")
+  fail Problem(
+    "in the round of {round.period.first}, an excluded pair may have met already. "
+      + "First take attendance for the chat of: {names}"
+  )
+}
+
 pub fn repair(
   take round: Round,
   people: Roster,
@@ -60,6 +83,8 @@ pub fn repair(
   earlier: [Round],
   now: Moment,
 ) -> Round {
+  check_past_chats(round, exclusions, now)
+
   var lots = planning.lots_for(round.period)
   present = planning.available(people, round.period, edit lots)
     .filter(person => not round.dropped.has(person.id))
@@ -135,7 +160,8 @@ fn Repair.reschedule(edit self, members: [Id], start: Moment) -> Group? {
 
 // A chat whose time has passed may have happened, so later changes to the roster don't undo it.
 fn Repair.can_stand(self, members: [Id], start: Moment) -> Bool {
-  members.all(a => not @dropped.has(a) and members.all(b => not @exclusions.forbids(a, b)))
+  members.all(id => not @dropped.has(id))
+    and not @exclusions.forbids_any(members)
     and (start <= @now or members.all(id => @is_working(id, start)))
 }
 

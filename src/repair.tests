@@ -67,8 +67,25 @@ test "nobody joins a chat that's recorded, past or about to start" {
 test "a new exclusion parts a pair or a trio" {
   trio = repaired(rows("a b c d e"), [group("a b c"), group("d e")], excluded: "a,c\n")
   expect memberships(trio) == ["b c", "d e a"]
-  pair = repaired(rows("a b"), [group("a b", time: "2027-01-11T10:00")], excluded: "a,b\n")
+  pair = repaired(rows("a b"), [group("a b", time: "2027-01-12T09:01")], excluded: "a,b\n")
   expect pair.groups.is_empty() and pair.unmatched.size == 2
+}
+
+test "a refusal names one member of each past chat that has an excluded pair and no attendance" {
+  past = ["a b", "c d", "e f g"].map(members => group(members, time: "2027-01-12T09:00"))
+  groups = past + [group("h i", :missed, "2027-01-11T10:00"), group("j k")]
+  expect repaired(
+    rows("a b c d e f g h i j k"),
+    groups,
+    excluded: "b,a\nf,g\nh,i\nj,k\n",
+  ) fails Problem { message } and message.ends_with("the chat of: a, e")
+}
+
+test "a past trio with an excluded pair carries on only if one of those two drops out" {
+  trio = Group { ..each(group("a b c"), joined("a b c")), time: at("2027-01-11T10:00") }
+  expect repaired(rows("a b c"), [trio], dropped: "c", excluded: "a,b\n") fails Problem { .. }
+  expect repaired(rows("a b c"), [trio], dropped: "a", excluded: "a,b\n").groups
+    == [group("b c", time: "2027-01-11T10:00")]
 }
 
 test "the roster's leavers and newcomers are taken into account" {
@@ -95,6 +112,14 @@ test "a run of dropouts and new exclusions keeps every rule, and every pair that
       (a, b) = ("p{rng.below(lines.size)}", "p{rng.below(lines.size)}")
       if a != b and rng.chance(0.5) { excluded.add("{a},{b}\n") } else { round.dropped += ids(a) }
       exclusions = exclusions_of(excluded, people)
+      if round.group_of(ids(a)[0]) is some(chat)
+          and chat.time <= now
+          and chat.members.has(ids(b)[0])
+          and exclusions.forbids(a, b) {
+        expect repair(round, people, exclusions, [], now) fails Problem { .. }
+        round.dropped += ids(a)
+      }
+
       after = repair(round, people, exclusions, [], now)
       expect audit.approves(after, people, exclusions, now)
       for was in round.groups {
