@@ -634,3 +634,29 @@ test "an excluded pair whose time has passed can be parted by dropping one" with
       """
   })
 }
+
+test "a repair points out an excluded pair in a round that was planned ahead" with scenarios {
+  first = [group("ann bob", time: "2027-01-12T10:00"), group("cat dan", time: "2027-01-21T14:00")]
+  next = [group("ann cat", time: "2027-01-26T10:00"), group("bob dan", time: "2027-02-02T14:00")]
+  both = [round_of("2027-01-11", first), round_of("2027-01-25", next)].map(round => Round {
+    ..round,
+    away: ids("eve"),
+  })
+
+  with_round(rows("ann bob cat dan") + row("eve", hours: "18:00-08:00", away: "yes"), [], () => {
+    write_file("history.json", json.encode(History { rounds: both }))
+    write_file("exclusions.csv", "person,avoid\ncat,ann\n")
+    expect output("repair --round 2027-01-11 {wednesday}") == """
+      Round of 2027-01-11 to 2027-01-24
+      Groups:
+        ann, bob  Tue 2027-01-12 10:00 UTC
+        cat, dan  Thu 2027-01-21 14:00 UTC
+      Away: eve
+      The round of 2027-01-25 needs a repair.
+      Nobody needs a new message.
+
+      """
+    _ = output("repair --round 2027-01-25 {wednesday}")
+    expect not output("repair --round 2027-01-11 {wednesday}").contains("needs a repair")
+  })
+}
