@@ -414,10 +414,12 @@ test "a plan with nobody available clears what an unfinished plan left" with sce
   })
 }
 
-fn saved_round() -> Round {
+fn saved_rounds() -> List<Round> {
   saved = read_file("history.json") else panic("it was saved")
-  json.decode_saved<History>(saved).rounds[0]
+  json.decode_saved<History>(saved).rounds
 }
+
+fn saved_round() -> Round { saved_rounds()[0] }
 
 // Runs a valid plan, repair, drop or rejoin of the round of 11 January, and checks that it's saved,
 // that its folder has just the messages that are due, and that a repair lists those that changed.
@@ -659,4 +661,43 @@ test "a repair points out an excluded pair in a round that was planned ahead" wi
     _ = output("repair --round 2027-01-25 {wednesday}")
     expect not output("repair --round 2027-01-11 {wednesday}").contains("needs a repair")
   })
+}
+
+test "no change succeeds in silence while an excluded pair has an upcoming chat" with scenarios {
+  set_time_limit(120s)
+  (command, is_output_lost) = (each("plan", "repair", "drop ann", "rejoin ann"), each(false, true))
+  var counts = Set<Size>()
+  for seed in 0..20 {
+    with_office(() => {
+      var rng = random.new(seed)
+      write_file("roster.csv", roster_header + rows("ann bob cat dan eve"))
+      for first in ["01-11", "01-25", "02-08"] { _ = output("plan 2027-{first} {friday}") }
+      write_random_exclusions(edit rng, ids("ann bob cat dan eve"))
+      if rng.chance(0.5) { _ = output("attendance met bob --round 2027-02-08 {friday}") }
+
+      // The first round may be under way, and the command is for a later one.
+      now = at("2027-01-11T00:00") + 1h * rng.below(14 * 24)
+      others =
+        saved_rounds().filter(round => command == "plan" or "{round.period.first}" != "2027-01-25")
+      arguments = if command == "plan" { "plan 2027-02-22" } else { "{command} --round 2027-01-25" }
+      printed = if is_output_lost {
+        unread("{arguments} --now {now}")
+      } else {
+        output("{arguments} --now {now}")
+      }
+
+      expect others.all(round => saved_rounds().has(round))
+      warnings = saved_rounds()
+        .filter(round => round.groups.any(group => {
+          group.attendance is :unknown and group.time > now and has_excluded_pair(group.members)
+        }))
+        .map(round => "The round of {round.period.first} needs a repair.\n")
+      last_line = printed.lines()[printed.count("\n") - 1]
+      expect last_line.contains("message") and printed.ends_with("{warnings.join("")}{last_line}\n")
+      expect printed.count("needs a repair") == warnings.size
+      counts.add(warnings.size)
+    })
+  }
+
+  expect counts.has_all(Set.of([0, 1, 2]))
 }
