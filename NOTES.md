@@ -3,9 +3,6 @@
 ## Open questions about the spec
 2. **May a pair who are parted guess why?** They could, if they learn that both have new partners.
    Moving a second pair too would disguise it, but rule 6 forbids that.
-3. **Should one repair mend every round that isn't over?** It mends the one that you choose, so a
-   round that was planned ahead keeps a newly excluded pair, with no warning, until it's repaired
-   too.
 4. **Should the program remember who is still to be told?** A repair that's killed just after it
    saves prints no list, and the next says that nobody needs a message. A corrected email lists
    nobody either. Remembering would take a new field in the history, and a way to mark messages
@@ -36,6 +33,8 @@
    chat and each unmatched person, and nothing else. Other rounds' folders are untouched.
 10. A command that's refused changes neither the history nor any message.
 11. A chat whose time has passed is broken up only when one of its members drops out.
+12. A plan, repair, drop or rejoin never succeeds in silence while any round has an upcoming chat
+    with an excluded pair.
 
 ## Other rules
 Planning

@@ -30,7 +30,11 @@ Give `--without` again for each absent person, since an id without it stands for
 `coffee attendance unknown ID` takes a record back, and `coffee discard DATE` forgets a round that
 has no attendance. If it's unclear which round you mean, you're asked for `--round DATE`. The exit
 code is 1 for a refusal or a failure, 2 for a wrong command line, and 3 if only the output was lost.
-The line that says which messages to send then goes to standard error.
+The lines that say which rounds need a repair and which messages to send then go to standard error.
+
+A plan, repair, drop or rejoin changes one round only. For each other round that has an upcoming
+chat with an excluded pair, oldest first, it prints a line such as "The round of 2027-01-25 needs a
+repair."
 
 A repair, drop or rejoin is refused while its round has a chat whose time has passed, that has no
 attendance, and that holds an excluded pair. Take that chat's attendance first. If the two have yet
@@ -101,7 +105,8 @@ time zones' rules are taken on trust.
 - A message names the right partners, and gives the time by the reader's clock.
 - A plan, repair, drop or rejoin is saved however few messages it leaves. The round's folder then
   has one for each member of an upcoming chat and each unmatched person, and nothing else.
-- If a command's output is lost, standard error says which messages to send.
+- If a command's output is lost, standard error says which rounds need a repair and which messages
+  to send.
 - A chat can be repaired until it begins, and its attendance then goes to no earlier round, even if
   it falls outside the round's days in UTC.
 - The history survives a kill, a power cut, a failing disk, and two commands at once.

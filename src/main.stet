@@ -51,8 +51,8 @@ data Attendance {
   round: time.Date?,    // any day of the round that you mean
 }
 
-// `to_send` is a line that says which messages to send. No later command can work that out again.
-data Output { report: Text, to_send: Text? = none }
+// `to_do` says which rounds need a repair, and which messages to send. It mustn't be lost.
+data Output { report: Text, to_do: Text? = none }
 
 Options is cli.Cli { now as "--now TIME", command as "COMMAND" }
 Which is cli.Cli { round as "--round DATE" }
@@ -92,9 +92,9 @@ fn main() -> u8 {
     return io.report(1, "coffee: {system.unquoted_line(message)}")
   }
 
-  io.write_stdout(output.report + (output.to_send else "")) catch e {
+  io.write_stdout(output.report + (output.to_do else "")) catch e {
     Log.line("coffee: the command worked, but its output was lost: {e}")
-    if output.to_send is some(line) { io.print_error(line.trim_end()) }
+    if output.to_do is some(lines) { io.print_error(lines.trim_end()) }
     return 3
   }
 
@@ -136,10 +136,10 @@ fn plan(first_day: time.Date, now: Moment) -> Output {
   exclusions = office.read_exclusions(people)
   history = office.read_history()
   round = planning.plan(people, exclusions, history.rounds, first_day, now)
-  publish(history, round, people, exclusions, now)
+  reminder = publish(history, round, people, exclusions, now)
   Output {
     report: report.describe(round) + report.attendance_reminder(history.rounds, now),
-    to_send: "Send the messages in {office.invitation_folder(round)}\n",
+    to_do: "{reminder}Send the messages in {office.invitation_folder(round)}\n",
   }
 }
 
@@ -179,7 +179,7 @@ fn mend(day: time.Date?, now: Moment, leaving: [Id] = [], returning: [Id] = []) 
   for id in leaving { repair.drop_out(edit round, id, people) }
   for id in returning { repair.rejoin(edit round, id, people) }
   round = repair.repair(round, people, exclusions, history.rounds[..chosen], now)
-  publish(history, round, people, exclusions, now)
+  reminder = publish(history, round, people, exclusions, now)
 
   outdated = invitations.outdated(history.rounds[chosen], round, now)
   to_send = if outdated.is_empty() {
@@ -188,7 +188,7 @@ fn mend(day: time.Date?, now: Moment, leaving: [Id] = [], returning: [Id] = []) 
     "Send the new messages in {office.invitation_folder(round)} to: {outdated.join(", ")}\n"
   }
 
-  Output { report: report.describe(round), to_send }
+  Output { report: report.describe(round), to_do: reminder + to_send }
 }
 
 fn discard(day: time.Date) -> Text {
@@ -204,14 +204,15 @@ fn discard(day: time.Date) -> Text {
   "The round of {round.period.first} and its messages are gone.\n"
 }
 
-// Every command that makes or changes groups ends here.
+// Every command that makes or changes groups ends here. It changes one round, and returns a line
+// for each other that needs a repair.
 fn publish(
   take history: History,
   round: Round,
   people: Roster,
   exclusions: Exclusions,
   now: Moment,
-) {
+) -> Text {
   claim before office.save_history(_) {
     audit.approves(round, people, exclusions, now) returned true
   }
@@ -233,5 +234,7 @@ fn publish(
 
   // The history comes last, so a command that's cut short can simply be run again.
   office.write_invitations(round, people, now)
-  office.save_history(history.with_round(round))
+  updated = history.with_round(round)
+  office.save_history(updated)
+  report.repair_reminder(repair.rounds_to_repair(updated, exclusions, now))
 }

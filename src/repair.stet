@@ -35,6 +35,30 @@ pub fn choose_round(history: History, day: time.Date?, now: Moment) -> Size {
   chosen
 }
 
+// Returns the first day of each round that has an upcoming chat with an excluded pair, oldest
+// first.
+pub fn rounds_to_repair(history: History, exclusions: Exclusions, now: Moment) -> List<time.Date> {
+  claim every day: time.Date {
+    result.has(day) == any round in history.rounds {
+      round.period.first == day and invites_excluded_pair(round, exclusions, now)
+    }
+  }
+
+  history.rounds
+    .filter(round => {
+      round.groups.any(group => group.is_upcoming(now) and exclusions.forbids_any(group.members))
+    })
+    .map(round => round.period.first)
+}
+
+spec fn invites_excluded_pair(round: Round, exclusions: Exclusions, now: Moment) -> Bool {
+  any group in round.groups {
+    group.attendance is :unknown and group.time > now and any a in group.members {
+      any b in group.members { exclusions.forbids(a, b) }
+    }
+  }
+}
+
 // Marks someone as out of the round, which then needs a repair.
 pub fn drop_out(edit round: Round, id: Id, people: Roster) {
   if round.group_of(id) is some(group) {

@@ -1,4 +1,5 @@
 // What the office manager sees. Unlike an invitation, it may say that exclusions played a part.
+import time
 import unicode
 import zone
 import ./attendance
@@ -35,6 +36,10 @@ pub fn attendance_reminder(earlier: [Round], now: Moment) -> Text {
   if waiting.is_empty() { return "" }
   days = waiting.map(round => "{round.period.first}").join(", ")
   "Attendance is still missing for {days}, so those chats don't count as met.\n"
+}
+
+pub fn repair_reminder(first_days: [time.Date]) -> Text {
+  first_days.map(day => "The round of {day} needs a repair.\n").join("")
 }
 
 // Returns a line of totals for each round.
