@@ -701,3 +701,23 @@ test "no change succeeds in silence while an excluded pair has an upcoming chat"
 
   expect counts.has_all(Set.of([0, 1, 2]))
 }
+
+test "a correction doesn't land on an old round that's missing some attendance" with scenarios {
+  first = [
+    group("ann bob", :missed, "2027-01-12T10:00"),
+    group("cat dan", time: "2027-01-21T14:00"),
+  ]
+  next = [
+    group("ann cat", :missed, "2027-01-26T10:00"),
+    group("bob dan", :met(ids("bob dan")), "2027-02-02T14:00"),
+  ]
+  history = History { rounds: [round_of("2027-01-11", first), round_of("2027-01-25", next)] }
+  with_round(rows("ann bob cat dan"), first, () => {
+    write_file("history.json", json.encode(history))
+    expect refusal("attendance met ann --now 2027-02-08T09:00:00Z")
+      == "ann's chat in the round of 2027-01-11 has its attendance, and a later round has begun. "
+        + "Choose one with --round"
+    _ = output("attendance met ann --round 2027-01-25 --now 2027-02-08T09:00:00Z")
+    expect output("history ann") == "2027-01-11  chat with bob missed\n2027-01-25  met cat\n"
+  })
+}
