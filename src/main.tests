@@ -721,3 +721,46 @@ test "a correction doesn't land on an old round that's missing some attendance" 
     expect output("history ann") == "2027-01-11  chat with bob missed\n2027-01-25  met cat\n"
   })
 }
+
+// Runs a command on this history, and returns the rounds that it saves.
+fn rounds_after(arguments: Str, history: History) -> List<Round> {
+  write_file("history.json", json.encode(history))
+  _ = output(arguments)
+  saved_rounds()
+}
+
+test "only --round can change what's recorded for a round before the latest" with scenarios {
+  set_time_limit(120s)
+  first = [
+    each(group("ann bob"), group("ann bob", :missed), met("ann bob")),
+    each(group("cat dan"), met("cat dan")),
+  ]
+  next = [
+    group("ann cat", :missed, "2027-01-26T10:00"),
+    group("bob dan", :missed, "2027-01-26T10:00"),
+  ]
+  history = History { rounds: [round_of("2027-01-11", first), round_of("2027-01-25", next)] }
+  (now, latest) =
+    each(("2027-01-24T23:59:00Z", "2027-01-11"), ("2027-01-25T00:00:00Z", "2027-01-25"))
+  meant = if first.any(group => group.attendance is :unknown) { "2027-01-11" } else { latest }
+  with_office(() => {
+    for outcome in Outcome.all {
+      for names in ["ann", "dan", "cat bob", "--rest", "bob --rest", "ann cat --without dan"] {
+        command = "attendance {outcome.name} {names} --now {now}"
+        chosen = rounds_after("{command} --round {meant}", history)
+        is_correction = first.any(group => {
+          group.attendance is not :unknown and group.members.any(id => names.contains(id))
+        })
+
+        if is_correction and meant != latest {
+          write_file("history.json", json.encode(history))
+          expect refusal(command).ends_with("Choose one with --round")
+        } else {
+          expect rounds_after(command, history) == chosen
+          expect latest == "2027-01-11"
+            or first.all(was => was.attendance is :unknown or chosen[0].groups.has(was))
+        }
+      }
+    }
+  })
+}
