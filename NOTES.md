@@ -10,9 +10,6 @@
 5. **Should someone who gets no new chat be told that their old one is off?** Dropouts, leavers and
    the newly away aren't, by rule 9, so a slip in the roster can leave someone waiting for a
    partner. They could get a short note.
-6. **Should changing recorded attendance need `--round`?** It doesn't. So while an old round is
-   still missing some, a correction that's meant for the latest round overwrites the old one's
-   record.
 7. **Is there a longest working day?** There's none, so `9:00-5:00` is a shift of 20 hours, and its
    chat may be at night. Anything over 16 hours, say, could be refused.
 8. **Should a repair place as many people as it can without parting a pair?** It gives each stranded
@@ -93,4 +90,6 @@ Attendance
 - Without `--round`, it's for the one round that has begun and is still missing some, or else for
   the latest that has begun. A round begins on its first day, or with its first chat if that's
   sooner, as it may be east of UTC.
+- If that round isn't the latest to have begun, naming someone whose chat there has attendance is
+  refused, whatever the outcome, and `--round` is asked for. `--without` names someone too.
 - Missing attendance doesn't hold up the next plan, which prints a reminder.

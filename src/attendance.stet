@@ -8,12 +8,26 @@ pub type Outcome = met | missed | unknown
 
 // Returns the position of the round that's waiting for its attendance, or else of the latest to
 // have begun. It won't guess between two, since on a new round's first day it's often the old one.
-pub fn choose_round(history: History, day: time.Date?, now: Moment) -> Size {
+// Nor will it correct an old round's record of someone who's named, as the latest may be meant.
+pub fn choose_round(history: History, day: time.Date?, now: Moment, named: [Id] = []) -> Size {
   if day is not none or history.rounds.is_empty() { return history.choose(day) }
   begun = history.rounds.filter(round => round.has_begun(now))
   latest = begun.last() else fail Problem("no round has begun yet. Choose one with --round")
   waiting = begun.filter(round => round.groups.any(group => group.attendance is :unknown))
-  history.choose_among(waiting, otherwise: latest)
+  chosen = history.choose_among(waiting, otherwise: latest)
+  round = history.rounds[chosen]
+  if round.period == latest.period { return chosen }
+
+  for id in named {
+    if round.group_of(id) is some(group) and group.attendance is not :unknown {
+      fail Problem(
+        "{id}'s chat in the round of {round.period.first} has its attendance, and a later round "
+          + "has begun. Choose one with --round"
+      )
+    }
+  }
+
+  chosen
 }
 
 // Returns the positions of the groups that these people are in.

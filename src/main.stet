@@ -159,12 +159,13 @@ fn take_attendance(outcome: Outcome, ids: [Id], options: Attendance, now: Moment
     fail Problem("name one member of each group, or add --rest")
   }
 
+  absent = parse_ids(options.without)
   _lock = office.lock()
   history = office.read_history()
-  var round = history.rounds[attendance.choose_round(history, options.round, now)]
+  var round = history.rounds[attendance.choose_round(history, options.round, now, ids + absent)]
   var chosen = attendance.groups_of(round, ids)
   if options.rest { chosen.append(attendance.overdue_groups(round, now)) }
-  attendance.record(edit round, chosen, outcome, parse_ids(options.without))
+  attendance.record(edit round, chosen, outcome, absent)
   office.save_history(history.with_round(round))
   report.describe(round)
 }

@@ -714,7 +714,9 @@ test "a correction doesn't land on an old round that's missing some attendance" 
   history = History { rounds: [round_of("2027-01-11", first), round_of("2027-01-25", next)] }
   with_round(rows("ann bob cat dan"), first, () => {
     write_file("history.json", json.encode(history))
-    expect refusal("attendance met ann --now 2027-02-08T09:00:00Z")
+    expect refusal(
+      "attendance met {each("ann", "--rest --without ann")} --now 2027-02-08T09:00:00Z"
+    )
       == "ann's chat in the round of 2027-01-11 has its attendance, and a later round has begun. "
         + "Choose one with --round"
     _ = output("attendance met ann --round 2027-01-25 --now 2027-02-08T09:00:00Z")
@@ -745,7 +747,7 @@ test "only --round can change what's recorded for a round before the latest" wit
   meant = if first.any(group => group.attendance is :unknown) { "2027-01-11" } else { latest }
   with_office(() => {
     for outcome in Outcome.all {
-      for names in ["ann", "dan", "cat bob", "--rest", "bob --rest", "ann cat --without dan"] {
+      for names in ["ann", "dan", "cat bob", "--rest", "bob --rest", "ann dan --without cat"] {
         command = "attendance {outcome.name} {names} --now {now}"
         chosen = rounds_after("{command} --round {meant}", history)
         is_correction = first.any(group => {
