@@ -766,3 +766,14 @@ test "only --round can change what's recorded for a round before the latest" wit
     }
   })
 }
+
+test "a second id after --without isn't taken for a group" with scenarios {
+  with_two_chats(() => {
+    expect refusal(
+      "attendance met --rest --without ann cat --now 2027-01-22T09:00:00Z",
+      exit_code: 2,
+    ).contains("give --without again for each absent person")
+    _ = output("attendance met --rest --without ann --without cat --now 2027-01-22T09:00:00Z")
+    expect saved_round().groups.all(group => group.attendance is :missed)
+  })
+}
