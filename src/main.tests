@@ -777,3 +777,27 @@ test "a second id after --without isn't taken for a group" with scenarios {
     expect saved_round().groups.all(group => group.attendance is :missed)
   })
 }
+
+test "nobody who's named after --without is put down as met, in any order" with scenarios {
+  set_time_limit(120s)
+  history = History { rounds: [round_of("2027-01-11", [group("ann bob eve"), group("cat dan")])] }
+  without = each("--without ann", "--without=ann")
+  var words: List<Text> = ["met", "bob", without, each("cat", "--without cat"), "--rest"]
+  with_office(() => {
+    write_file("history.json", json.encode(history))
+    var rng = random.new(0)
+    for _ in 0..100 {
+      rng.shuffle(edit words)
+      if words.first_where(word => not word.starts_with("--")) != "met" { continue }
+      command = "{afterward} attendance {words.join(" ")}"
+      first_without =
+        words.find_where(word => word.starts_with("--without")) else panic("it's there")
+      if words[first_without..].any(word => word == "bob" or word == "cat") {
+        expect refusal(command, exit_code: 2).contains("give --without again")
+      } else {
+        expect rounds_after(command, history)[0].groups.map(group => group.attendance)
+          == [:met(ids("bob eve")), if words.has("cat") { :met(ids("cat dan")) } else { :missed }]
+      }
+    }
+  })
+}
