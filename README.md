@@ -26,7 +26,7 @@ round has begun, add `--now` with a later time, such as `--now 2099-01-01T00:00:
     coffee history
     coffee history ann
 
-Give `--without` again for each absent person, since an id without it stands for a group.
+Give `--without` again for each absent person. Ids that stand for groups come before the first one.
 `coffee attendance unknown ID` takes a record back, and `coffee discard DATE` forgets a round that
 has no attendance. If it's unclear which round you mean, you're asked for `--round DATE`. The exit
 code is 1 for a refusal or a failure, 2 for a wrong command line, and 3 if only the output was lost.

@@ -27,7 +27,7 @@ type Command =
   // print a round's groups, and who is unmatched
   | show(Which)
   // record these people's groups as met, missed or unknown
-  | attendance(outcome: Outcome, ids: List<Text>, Attendance)
+  | attendance(outcome: Outcome, Attendance)
   // take people out of the round, and regroup their partners
   | drop(ids: Names, Which)
   // bring back people who dropped out
@@ -46,9 +46,20 @@ data Which {
 }
 
 data Attendance {
-  rest: Bool,           // also every group whose time has come, and that has no attendance yet
-  without: List<Text>,  // a member who didn't come
-  round: time.Date?,    // any day of the round that you mean
+  rest: Bool,  // also every group whose time has come, and that has no attendance yet
+  named: List<Named>,
+  round: time.Date?,  // any day of the round that you mean
+}
+  where groups_come_first(named),
+    "give --without again for each absent person. Ids that stand for groups come before the first one"
+
+type Named =
+  | group(Text)
+  | without(Text)  // a member who didn't come
+
+// In "--without ann cat", Cat is likelier to be absent than to stand for a group.
+fn groups_come_first(named: [Named]) -> Bool {
+  every at in 1..named.size { named[at - 1] is :group(_) or named[at] is :without(_) }
 }
 
 // `to_do` says which rounds need a repair, and which messages to send. It mustn't be lost.
@@ -56,7 +67,8 @@ data Output { report: Text, to_do: Text? = none }
 
 Options is cli.Cli { now as "--now TIME", command as "COMMAND" }
 Which is cli.Cli { round as "--round DATE" }
-Attendance is cli.Cli { without as "--without ID", round as "--round DATE" }
+Attendance is cli.Cli { round as "--round DATE" }
+Named is cli.Cli { group as "IDS", without as "--without ID" }
 
 // Invitations are only written for a round that passed the audit, against the exclusions and the
 // history as they were last read. The next claim rules out any other way to write them.
@@ -113,9 +125,7 @@ fn run(command: Command, now: Moment) -> Output {
   match command {
     :plan(first_day) => plan(first_day else planning.coming_monday(now), now)
     :show(which) => Output { report: show(which.round) }
-    :attendance(outcome, ids, options) => Output {
-      report: take_attendance(outcome, parse_ids(ids), options, now),
-    }
+    :attendance(outcome, options) => Output { report: take_attendance(outcome, options, now) }
     :drop(ids, which) => mend(which.round, now, leaving: parse_ids(ids))
     :rejoin(ids, which) => mend(which.round, now, returning: parse_ids(ids))
     :repair(which) => mend(which.round, now)
@@ -154,12 +164,19 @@ fn show_history(person: Text?) -> Text {
   report.personal_history(history.rounds, id) else fail Problem("{id} hasn't been in any round")
 }
 
-fn take_attendance(outcome: Outcome, ids: [Id], options: Attendance, now: Moment) -> Text {
+fn take_attendance(outcome: Outcome, options: Attendance, now: Moment) -> Text {
+  var ids = List<Id>(), absent = List<Id>()
+  for named in options.named {
+    match named {
+      :group(word) => ids.push(parse_id(word))
+      :without(word) => absent.push(parse_id(word))
+    }
+  }
+
   if ids.is_empty() and not options.rest {
     fail Problem("name one member of each group, or add --rest")
   }
 
-  absent = parse_ids(options.without)
   _lock = office.lock()
   history = office.read_history()
   var round = history.rounds[attendance.choose_round(history, options.round, now, ids + absent)]
