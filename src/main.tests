@@ -801,3 +801,12 @@ test "nobody who's named after --without is put down as met, in any order" with 
     }
   })
 }
+
+test "office hours by the 12-hour clock aren't taken for a night shift" with scenarios {
+  with_office(() => {
+    write_file("roster.csv", roster_header + rows("ann bob").replace("09:00-17:00", "9:00-5:00"))
+    write_file("exclusions.csv", "person,avoid\n")
+    message = refusal("plan --now 2027-01-07T09:00:00Z")
+    expect message.starts_with("roster.csv: line 2: hours") and message.contains("24-hour clock")
+  })
+}
