@@ -6,6 +6,9 @@ pub const chat_length = 30m
 const days_in_round = 14
 const notice = 1h
 
+// A longer one is likely a day by the 12-hour clock, as in 9:00-5:00.
+const longest_night_shift = 14h
+
 // A run of days, including both ends.
 pub data Period { first: time.Date, last: time.Date } where first <= last
 
@@ -13,7 +16,7 @@ pub data Period { first: time.Date, last: time.Date } where first <= last
 pub data Span { start: Moment, end: Moment }
 
 // A working day by the local clock. If `end` is before `start`, it ends on the next day.
-pub data Hours { start: time.TimeOfDay, end: time.TimeOfDay } where start != end
+pub data Hours { start: time.TimeOfDay, end: time.TimeOfDay } where is_shift(start, end)
 
 pub type Weekday = mon | tue | wed | thu | fri | sat | sun
 pub type Absence = indefinite | during(List<Period>)
@@ -37,6 +40,11 @@ pub fn Span.has_chat_at(self, start: Moment) -> Bool {
 // Says whether half an hour from `start` is within one of the spans.
 pub spec fn fits(spans: [Span], start: Moment) -> Bool {
   any span in spans { span.start <= start and start + 30m <= span.end }
+}
+
+fn is_shift(start: time.TimeOfDay, end: time.TimeOfDay) -> Bool {
+  length = Duration.from_ms(end.ms_since_midnight() - start.ms_since_midnight())
+  length > 0s or length + 24h <= longest_night_shift
 }
 
 // Reads "09:00-17:00".

@@ -58,6 +58,17 @@ test "a clock time is read only if it's written like 09:30 or 9:30, and as just 
   }
 }
 
+test "hours are accepted just if they're within one day, or a night of up to 14 hours" {
+  clocks = List.filled_by(24 * 60, minute => "{minute / 60}:{(minute % 60).zero_pad(2)}")
+  for start in 0..24 * 60 by 15 {
+    for length in 0..24 * 60 {
+      is_valid = length > 0 and (start + length < 24 * 60 or length <= 14 * 60)
+      hours = parse_hours("{clocks[start]}-{clocks[(start + length) % (24 * 60)]}")
+      expect (hours is not none) == is_valid
+    }
+  }
+}
+
 test "shifts follow the local clock, and skip days off" {
   expect shifts("UTC", "09:00-17:00").size == 10
   expect shifts("UTC", "09:00-17:00", away: "yes").is_empty()
