@@ -10,8 +10,6 @@
 5. **Should someone who gets no new chat be told that their old one is off?** Dropouts, leavers and
    the newly away aren't, by rule 9, so a slip in the roster can leave someone waiting for a
    partner. They could get a short note.
-7. **Is there a longest working day?** There's none, so `9:00-5:00` is a shift of 20 hours, and its
-   chat may be at night. Anything over 16 hours, say, could be refused.
 8. **Should a repair place as many people as it can without parting a pair?** It gives each stranded
    person in turn the pair that suits them best, even if that was the only one open to the next, who
    then sits out. It could try every way, at the cost of a less suitable partner.
@@ -61,6 +59,7 @@ The roster and the exclusions
 - In either file, anything in a column with no heading is refused, since it may be a second id or
   date that would be ignored.
 - A night shift belongs to the day that it begins on, for `days` and `away`.
+- Hours that end at `00:00` count as a night shift, so `09:00-00:00` is too long. `09:00-23:59` isn't.
 
 Repairs
 - A trio that loses a member carries on as a pair. One that began as a pair falls back to that pair

@@ -58,6 +58,10 @@ They're in the folder that you run it in. Only the invitations are meant for col
 | days | `mon-wed fri` | Blank for Monday to Friday |
 | away | `2027-01-11 2027-02-01..2027-02-12` | Blank for never, or `yes` until further notice |
 
+Hours whose end is earlier on the clock than their start may span 14 hours at most, so `18:00-08:00`
+is accepted and `9:00-5:00` is refused. Hours within one day have no limit, and `1:00-5:00` still
+means the small hours.
+
 **exclusions.csv** has the columns `person` and `avoid`, with an id in each. An exclusion holds both
 ways. The file has to exist, even if it has only its first line. After you add one, repair each
 round that isn't over.

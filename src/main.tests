@@ -806,7 +806,8 @@ test "office hours by the 12-hour clock aren't taken for a night shift" with sce
   with_office(() => {
     write_file("roster.csv", roster_header + rows("ann bob").replace("09:00-17:00", "9:00-5:00"))
     write_file("exclusions.csv", "person,avoid\n")
-    message = refusal("plan --now 2027-01-07T09:00:00Z")
-    expect message.starts_with("roster.csv: line 2: hours") and message.contains("24-hour clock")
+    expect refusal("plan --now 2027-01-07T09:00:00Z")
+      == "roster.csv: line 2: hours should be like 09:00-17:00, by the 24-hour clock. "
+        + "A night shift can last 14 hours at most"
   })
 }

@@ -62,7 +62,10 @@ fn parse_person(row: sheet.Row) -> Person {
 
   schedule = Schedule {
     zone: tzdata.load(place) else fail row.problem("the timezone should be like Europe/London"),
-    hours: schedule.parse_hours(hours) else fail row.problem("hours should be like 09:00-17:00"),
+    hours: schedule.parse_hours(hours) else fail row.problem(
+      "hours should be like 09:00-17:00, by the 24-hour clock. "
+        + "A night shift can last {schedule.max_night_hours} hours at most"
+    ),
     days: schedule.parse_days(days) else fail row.problem("days should be like mon-wed fri"),
     away: schedule.parse_absence(away)
       else fail row.problem("away should be blank, yes, or like 2027-01-11 2027-02-01..2027-02-12"),

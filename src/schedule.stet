@@ -7,7 +7,7 @@ const days_in_round = 14
 const notice = 1h
 
 // A longer one is likely a day by the 12-hour clock, as in 9:00-5:00.
-const longest_night_shift = 14h
+pub const max_night_hours = 14
 
 // A run of days, including both ends.
 pub data Period { first: time.Date, last: time.Date } where first <= last
@@ -42,9 +42,10 @@ pub spec fn fits(spans: [Span], start: Moment) -> Bool {
   any span in spans { span.start <= start and start + 30m <= span.end }
 }
 
+// Hours that end when they start would be a night shift of 24 hours.
 fn is_shift(start: time.TimeOfDay, end: time.TimeOfDay) -> Bool {
   length = Duration.from_ms(end.ms_since_midnight() - start.ms_since_midnight())
-  length > 0s or length + 24h <= longest_night_shift
+  length > 0s or length + 24h <= 1h * max_night_hours
 }
 
 // Reads "09:00-17:00".
@@ -52,7 +53,7 @@ pub fn parse_hours(text: Str) -> Hours? {
   (first, rest) = text.cut('-')
   start = try parse_clock(first)
   end = try parse_clock(try rest)
-  if start == end { none } else { Hours { start, end } }
+  if is_shift(start, end) { Hours { start, end } } else { none }
 }
 
 // Spreadsheets often drop the zero from 09:00.
