@@ -1,18 +1,7 @@
 # Notes
 
 ## Open questions about the spec
-2. **May a pair who are parted guess why?** They could, if they learn that both have new partners.
-   Moving a second pair too would disguise it, but rule 6 forbids that.
-4. **Should the program remember who is still to be told?** A repair that's killed just after it
-   saves prints no list, and the next says that nobody needs a message. A corrected email lists
-   nobody either. Remembering would take a new field in the history, and a way to mark messages
-   sent.
-5. **Should someone who gets no new chat be told that their old one is off?** Dropouts, leavers and
-   the newly away aren't, by rule 9, so a slip in the roster can leave someone waiting for a
-   partner. They could get a short note.
-8. **Should a repair place as many people as it can without parting a pair?** It gives each stranded
-   person in turn the pair that suits them best, even if that was the only one open to the next, who
-   then sits out. It could try every way, at the cost of a less suitable partner.
+None.
 
 ## Rules that must always hold
 1. Every available person is in exactly one group, or on the unmatched list with a true reason.
@@ -59,7 +48,8 @@ The roster and the exclusions
 - In either file, anything in a column with no heading is refused, since it may be a second id or
   date that would be ignored.
 - A night shift belongs to the day that it begins on, for `days` and `away`.
-- Hours that end at `00:00` count as a night shift, so `09:00-00:00` is too long. `09:00-23:59` isn't.
+- Hours that end at `00:00` count as a night shift, so `09:00-00:00` is too long, while
+  `09:00-23:59` is accepted.
 
 Repairs
 - A trio that loses a member carries on as a pair. One that began as a pair falls back to that pair
@@ -71,6 +61,9 @@ Repairs
   even if they've met lately. Anyone left takes one member of a trio, or else joins a pair. A trio
   that began as a pair gives up only the one who joined. So a repair can leave someone unmatched
   whom a fresh plan would have placed.
+- Each stranded person in turn gets the pair that suits them best, even if that was the only one
+  open to the next, who then sits out.
+- No other pair is moved to disguise why two were parted.
 - A group with attendance is never changed, and its members can't drop out.
 - Nobody joins a group whose time has passed or is within the notice. A chat's time has passed from
   the moment that it begins.
@@ -79,6 +72,9 @@ Repairs
   Those who get no message aren't: dropouts, leavers, the newly away, and the rest of a trio whose
   time has passed. A corrected name, email, team or time zone reaches the files, but lists nobody
   unless it changes a chat.
+- The program doesn't remember who is still to be told.
+- A refusal for past chats with an excluded pair names each one's first member whom the command
+  doesn't drop, whoever asked for the exclusion.
 - A round that's over can't be repaired. It's over once its last day has passed and no chat is still
   to come, as one may be west of UTC or on a night shift.
 
@@ -92,3 +88,4 @@ Attendance
 - If that round isn't the latest to have begun, naming someone whose chat there has attendance is
   refused, whatever the outcome, and `--round` is asked for. `--without` names someone too.
 - Missing attendance doesn't hold up the next plan, which prints a reminder.
+- `discard` forgets a round that has no attendance, even if its chats' times have passed.

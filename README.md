@@ -97,6 +97,13 @@ time zones' rules are taken on trust.
 - Those listed for a new message are just the ones who are newly unmatched, or whose upcoming chat
   is new or has other members or another time, whatever the cause. That the command compares the
   right two rounds, and prints that list, is only tested.
+- A round's past chats hold up its repair just if one has no attendance, and holds an excluded pair
+  of whom neither has dropped out. That each repair, drop and rejoin asks this, and whom the refusal
+  names, are only tested.
+- The rounds that are found to need a repair are just those that have an upcoming chat with an
+  excluded pair. That each plan, repair, drop and rejoin prints them, in order, is only tested.
+- A command that breaks one of the program's rules is refused before it writes the history or any
+  message. The same is only tested for a wrong command line, or a roster that's missing.
 - Putting a round in the history changes no other round. A command that saves takes the lock before
   it reads the history. That it holds the lock to the end is only tested.
 
@@ -113,6 +120,8 @@ time zones' rules are taken on trust.
   to send.
 - A chat can be repaired until it begins, and its attendance then goes to no earlier round, even if
   it falls outside the round's days in UTC.
+- Without `--round`, no attendance is overwritten in a round before the latest to have begun.
+- An id for a group is refused after `--without`, and so is a night shift of more than 14 hours.
 - The history survives a kill, a power cut, a failing disk, and two commands at once.
 
 Planning takes under a second for 2,000 people, and about 12 seconds and 500 MB for 10,000.
