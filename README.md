@@ -102,8 +102,8 @@ time zones' rules are taken on trust.
   names, are only tested.
 - The rounds that are found to need a repair are just those that have an upcoming chat with an
   excluded pair. That each plan, repair, drop and rejoin prints them, in order, is only tested.
-- A command that breaks one of the program's rules is refused before it writes the history or any
-  message. The same is only tested for a wrong command line, or a roster that's missing.
+- A command that's refused hasn't written the history or any message. For a wrong command line or
+  a missing roster, that's only tested. A write that fails isn't a refusal.
 - Putting a round in the history changes no other round. A command that saves takes the lock before
   it reads the history. That it holds the lock to the end is only tested.
 
