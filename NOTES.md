@@ -7,7 +7,7 @@ None.
 1. Every available person is in exactly one group, or on the unmatched list with a true reason.
 2. Two people with an exclusion are never put together, even in a trio, whichever of them asked.
 3. A missed meeting doesn't count as having met, and nor does a trio for the one who didn't come.
-4. No invitation reveals an exclusion.
+4. No invitation, and no row of the outbox, reveals an exclusion.
 5. Nobody is invited to a time outside their working hours, or on a day when they're away.
 6. No dropout or other repair, nor any run of them, separates a pair that can still meet. A pair is
    still one after a third has joined it.
@@ -19,6 +19,10 @@ None.
 11. A chat whose time has passed is broken up only when one of its members drops out.
 12. A plan, repair, drop or rejoin never succeeds in silence while any round has an upcoming chat
     with an excluded pair.
+13. Anyone on the roster who was last sent an invitation for a time still to come either has that
+    very chat, or has a row in any sheet that `outbox` now prints.
+14. No row of the outbox invites an excluded pair.
+15. Recording a sheet changes no group and no attendance. No other command changes what was sent.
 
 ## Other rules
 Planning
@@ -72,11 +76,22 @@ Repairs
   Those who get no message aren't: dropouts, leavers, the newly away, and the rest of a trio whose
   time has passed. A corrected name, email, team or time zone reaches the files, but lists nobody
   unless it changes a chat.
-- The program doesn't remember who is still to be told.
+- That list, and the round's folder, take no account of what was recorded as sent.
 - A refusal for past chats with an excluded pair names each one's first member whom the command
   doesn't drop, whoever asked for the exclusion.
 - A round that's over can't be repaired. It's over once its last day has passed and no chat is still
   to come, as one may be west of UTC or on a night shift.
+
+Sending
+- What was sent is remembered by the round's days. If a discarded round is planned again from
+  another day, it's another round, so people can get both a note and a new invitation.
+- The note that a chat is off and the note for the unmatched are recorded alike, with no `time` or
+  `with`. So someone who was sent the first, and then becomes unmatched, isn't sent the second.
+- A corrected name, team or time zone, or a partner's corrected email, gives nobody a new row.
+- A chat whose attendance is taken early is still in its round, so nobody is told that it's off.
+- In a sheet, the ids in `with` may be in any case or order, and `time` may have any offset from UTC.
+- `sent` needs neither the roster nor the round, and counts a repeated row each time. The sheet that
+  was recorded last counts, even if it was printed first.
 
 Attendance
 - It can be taken or corrected for any round, at any time. A chat counts if at least two came.
