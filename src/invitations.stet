@@ -6,6 +6,8 @@ import ./schedule { Period }
 
 pub data Message { to: Id, text: Text }
 
+pub data Letter { email: Text, subject: Text, body: Text }
+
 // All that a message is written from, apart from the roster and the round's dates. Someone who's
 // unmatched has no chat.
 data Notice { to: Id, chat: Chat? }
@@ -122,16 +124,21 @@ pub fn outdated(before: Round, after: Round, now: Moment) -> List<Id> {
 fn compose_all(all: [Notice], period: Period, people: Roster) -> List<Message> {
   claim result.size == all.size
   claim every at, notice in all {
-    result[at].to == notice.to and result[at].text == compose(notice, period, people)
+    result[at].to == notice.to and result[at].text == compose(notice, period, people).as_file()
   }
 
-  all.map(notice => Message { to: notice.to, text: compose(notice, period, people) })
+  all.map(notice => Message { to: notice.to, text: compose(notice, period, people).as_file() })
 }
 
-fn compose(notice: Notice, period: Period, people: Roster) -> Text uses nothing {
+fn compose(notice: Notice, period: Period, people: Roster) -> Letter uses nothing {
   person = listed(people, notice.to)
-  body = if notice.chat is some(chat) { invitation(person, chat, period, people) } else { regrets }
-  letter(person, period, body)
+  middle = if notice.chat is some(chat) {
+    invitation(person, chat, period, people)
+  } else {
+    regrets
+  }
+
+  letter(person, period, middle)
 }
 
 fn listed(people: Roster, id: Str) -> read Person {
@@ -162,16 +169,12 @@ const regrets = """
   """
 
 // The last line is in every message, so that a changed one doesn't stand out.
-fn letter(person: Person, period: Period, body: Str) -> Text {
-  """
-    To: {person.email}
-    Subject: Coffee round, {period.first} to {period.last}
-
-    Hello {person.name},
-
-    {body}
-
-    This replaces any earlier message about this round.
-
-    """
+fn letter(person: Person, period: Period, middle: Str) -> Letter {
+  Letter {
+    email: person.email,
+    subject: "Coffee round, {period.first} to {period.last}",
+    body: "Hello {person.name},\n\n{middle}\n\nThis replaces any earlier message about this round.",
+  }
 }
+
+fn Letter.as_file(self) -> Text { "To: {@email}\nSubject: {@subject}\n\n{@body}\n" }
