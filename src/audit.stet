@@ -65,6 +65,14 @@ pub fn approves(round: Round, people: Roster, exclusions: Exclusions, now: Momen
     )
 }
 
+// Says whether each upcoming chat can go ahead, by today's roster and exclusions.
+pub fn can_invite(round: Round, people: Roster, exclusions: Exclusions, now: Moment) -> Bool {
+  round.groups.all(group => {
+    not group.is_upcoming(now)
+      or (keeps_apart(group, exclusions) and are_working(group.members, group.time, round, people))
+  })
+}
+
 fn has_one_place(round: Round, person: Person) -> Bool {
   places = round.groups.sum(group => group.members.count(id => id == person.id))
     + round.unmatched.count(entry => entry.id == person.id)

@@ -10,10 +10,12 @@ pub data Letter { email: Text, subject: Text, body: Text }
 
 // All that a message is written from, apart from the roster and the round's dates. Someone who's
 // unmatched has no chat.
-data Notice { to: Id, chat: Chat? }
+pub data Notice { to: Id, chat: Chat? }
 
 // The members are sorted, since their order in a group shows whether a repair added one of them.
-data Chat { members: List<Id>, time: Moment }
+pub data Chat { members: List<Id>, time: Moment }
+
+pub fn Chat.partners_of(self, id: Id) -> List<Id> { @members.filter(member => member != id) }
 
 spec fn invites_to(notice: Notice, group: Group, now: Moment) -> Bool {
   group.attendance is :unknown
@@ -42,7 +44,7 @@ spec fn upcoming_chats(groups: [Group], id: Id, now: Moment) -> Int {
   })
 }
 
-fn notices(round: Round, now: Moment) -> List<Notice> {
+pub fn notices(round: Round, now: Moment) -> List<Notice> {
   unmatched = round.unmatched.map(entry => entry.id)
   chat_notices(round.groups, now) + unmatched.map(id => Notice { to: id, chat: none })
 }
@@ -130,7 +132,7 @@ fn compose_all(all: [Notice], period: Period, people: Roster) -> List<Message> {
   all.map(notice => Message { to: notice.to, text: compose(notice, period, people).as_file() })
 }
 
-fn compose(notice: Notice, period: Period, people: Roster) -> Letter uses nothing {
+pub fn compose(notice: Notice, period: Period, people: Roster) -> Letter uses nothing {
   person = listed(people, notice.to)
   middle = if notice.chat is some(chat) {
     invitation(person, chat, period, people)
@@ -146,7 +148,7 @@ fn listed(people: Roster, id: Str) -> read Person {
 }
 
 fn invitation(person: Person, chat: Chat, period: Period, people: Roster) -> Text {
-  partners = chat.members.filter(id => id != person.id).map(id => introduction(listed(people, id)))
+  partners = chat.partners_of(person.id).map(id => introduction(listed(people, id)))
   local_time = person.schedule.zone.format("%A %-d %B %Y at %H:%M %Z", chat.time)
   """
     You're invited to a half-hour coffee chat with:

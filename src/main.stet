@@ -7,7 +7,9 @@ import ./attendance { Outcome }
 import ./audit
 import ./exclusions { Exclusions }
 import ./invitations
+import ./mail_merge
 import ./office
+import ./outbox
 import ./planning
 import ./problem { Problem }
 import ./repair
@@ -24,6 +26,8 @@ data Options {
 type Command =
   // plan two weeks from that day, or from the coming Monday
   | plan(first_day: time.Date?)
+  // print a CSV sheet of the messages that are still to be sent
+  | outbox
   // print a round's groups, and who is unmatched
   | show(Which)
   // record these people's groups as met, missed or unknown
@@ -124,6 +128,7 @@ fn run(command: Command, now: Moment) -> Output {
 
   match command {
     :plan(first_day) => plan(first_day else planning.coming_monday(now), now)
+    :outbox => Output { report: show_outbox(now) }
     :show(which) => Output { report: show(which.round) }
     :attendance(outcome, options) => Output { report: take_attendance(outcome, options, now) }
     :drop(ids, which) => mend(which.round, now, leaving: parse_ids(ids))
@@ -151,6 +156,12 @@ fn plan(first_day: time.Date, now: Moment) -> Output {
     report: report.describe(round) + report.attendance_reminder(history.rounds, now),
     to_do: "{reminder}Send the messages in {office.invitation_folder(round)}\n",
   }
+}
+
+fn show_outbox(now: Moment) -> Text {
+  people = office.read_roster()
+  exclusions = office.read_exclusions(people)
+  mail_merge.write(outbox.unsent(office.read_history(), people, exclusions, now), people)
 }
 
 fn show(day: time.Date?) -> Text {

@@ -811,3 +811,104 @@ test "office hours by the 12-hour clock aren't taken for a night shift" with sce
         + "A night shift can last 14 hours at most"
   })
 }
+
+const sheet_header = "round,id,time,with,to,subject,body\n"
+
+// Ann and Bob's chat is on the first Thursday, Dan and Eve's is before that, and Cat sits out.
+fn with_round_under_way(scene: fn()) {
+  lines = """
+    ann,Ann,ann@example.com,Design,Europe/London,09:00-17:00,,
+    bob,"Bob ""Bo"" Ray",bob@example.com,Sales,Europe/Berlin,09:00-17:00,,
+    cat,Cat,cat@example.com,,Australia/Sydney,09:00-17:00,,
+    dan,Dan,dan@example.com,,Europe/London,09:00-17:00,,
+    eve,Eve,eve@example.com,,Europe/London,09:00-17:00,,
+
+    """
+  groups = [group("dan eve", time: "2027-01-11T10:00"), group("ann bob", time: "2027-01-14T10:00")]
+  with_round(lines, [], () => {
+    write_history([round_of("2027-01-11", groups, unmatched: "cat")])
+    scene()
+  })
+}
+
+fn write_history(take all: List<Round>) {
+  write_file("history.json", json.encode(History { rounds: all }))
+}
+
+test "the outbox has a row for each upcoming chat's members, and the unmatched" with scenarios {
+  with_round_under_way(() => {
+    before = main_host().edit_disk(disk => copy disk.files)
+    expect output("outbox {tuesday}") == """
+      round,id,time,with,to,subject,body
+      2027-01-11..2027-01-24,ann,2027-01-14T10:00:00Z,bob,ann@example.com,"Coffee round, 2027-01-11 to 2027-01-24","Hello Ann,
+
+      You're invited to a half-hour coffee chat with:
+
+        Bob ""Bo"" Ray (Sales), bob@example.com
+
+      Suggested time: Thursday 14 January 2027 at 10:00 GMT, by your own clock.
+      If that doesn't suit, agree on another time by 2027-01-24.
+
+      This replaces any earlier message about this round."
+      2027-01-11..2027-01-24,bob,2027-01-14T10:00:00Z,ann,bob@example.com,"Coffee round, 2027-01-11 to 2027-01-24","Hello Bob ""Bo"" Ray,
+
+      You're invited to a half-hour coffee chat with:
+
+        Ann (Design), ann@example.com
+
+      Suggested time: Thursday 14 January 2027 at 11:00 CET, by your own clock.
+      If that doesn't suit, agree on another time by 2027-01-24.
+
+      This replaces any earlier message about this round."
+      2027-01-11..2027-01-24,cat,,,cat@example.com,"Coffee round, 2027-01-11 to 2027-01-24","Hello Cat,
+
+      We don't have a coffee chat for you this round, sorry.
+      People who sit out get priority next time.
+
+      This replaces any earlier message about this round."
+
+      """
+    expect main_host().edit_disk(disk => copy disk.files) == before
+  })
+}
+
+test "the outbox is just its first line before any round, and after one is over" with scenarios {
+  with_office(() => { expect output("outbox {friday}") == sheet_header })
+  with_round_under_way(() => {
+    write_file("exclusions.csv", "person,avoid\nann,bob\n")
+    expect output("outbox --now 2027-01-24T23:59:59Z").contains("Hello Cat,")
+    expect output("outbox --now 2027-01-25T00:00:00Z") == sheet_header
+  })
+}
+
+test "someone who sat out and then left has no row" with scenarios {
+  with_round_under_way(() => {
+    write_file("roster.csv", roster_header + rows("ann bob"))
+    sheet = output("outbox {tuesday}")
+    expect sheet.count("Hello") == 2 and not sheet.contains("cat")
+  })
+}
+
+test "the outbox is refused while an upcoming chat can't go ahead" with scenarios {
+  (bob, excluded, is_first_sound) = each(
+    (row("bob", away: "2027-01-27"), "", true),
+    (row("bob", days: "thu"), "", true),
+    (row("bob", hours: "09:00-10:29"), "", false),
+    ("", "", false),
+    (row("bob"), "bob,ann\n", false),
+  )
+
+  with_round(row("ann") + bob, [], () => {
+    write_file("exclusions.csv", "person,avoid\n{excluded}")
+    write_history([
+      round_of("2027-01-11", [group("ann bob", time: "2027-01-14T10:00")]),
+      round_of("2027-01-25", [group("ann bob", time: "2027-01-27T10:00")]),
+    ])
+
+    first = if is_first_sound { "" } else { "the round of 2027-01-11 needs a repair; " }
+    expect refusal("outbox {friday}") == "{first}the round of 2027-01-25 needs a repair"
+    expect refusal("outbox --now 2027-01-14T10:00:00Z") == "the round of 2027-01-25 needs a repair"
+    for day in ["2027-01-11", "2027-01-25"] { _ = output("repair --round {day} {friday}") }
+    expect output("outbox {friday}").count("Hello ANN,") == 2
+  })
+}
