@@ -1,7 +1,7 @@
 // The messages that colleagues get. Their words never depend on why a group was made or changed, or
 // why someone has none, since any difference could give an exclusion away.
 import ./roster { Id, Person, Roster }
-import ./rounds { Group, Round }
+import ./rounds { Chat, Group, Round }
 import ./schedule { Period }
 
 pub data Message { to: Id, text: Text }
@@ -11,11 +11,6 @@ pub data Letter { email: Text, subject: Text, body: Text }
 // All that a message is written from, apart from the roster and the round's dates. Someone who's
 // unmatched has no chat.
 pub data Notice { to: Id, chat: Chat? }
-
-// The members are sorted, since their order in a group shows whether a repair added one of them.
-pub data Chat { members: List<Id>, time: Moment }
-
-pub fn Chat.partners_of(self, id: Id) -> List<Id> { @members.filter(member => member != id) }
 
 spec fn invites_to(notice: Notice, group: Group, now: Moment) -> Bool {
   group.attendance is :unknown
@@ -61,7 +56,7 @@ fn chat_notices(groups: [Group], now: Moment) -> List<Notice> {
   var all = List<Notice>()
   for group in groups {
     if not group.is_upcoming(now) { continue }
-    chat = Chat { members: group.members.sorted(), time: group.time }
+    chat = group.chat()
     for id in group.members { all.push(Notice { to: id, chat }) }
   }
 

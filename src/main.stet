@@ -28,6 +28,8 @@ type Command =
   | plan(first_day: time.Date?)
   // print a CSV sheet of the messages that are still to be sent
   | outbox
+  // record the rows of such a sheet as sent
+  | sent(file: cli.File)
   // print a round's groups, and who is unmatched
   | show(Which)
   // record these people's groups as met, missed or unknown
@@ -129,6 +131,7 @@ fn run(command: Command, now: Moment) -> Output {
   match command {
     :plan(first_day) => plan(first_day else planning.coming_monday(now), now)
     :outbox => Output { report: show_outbox(now) }
+    :sent(file) => Output { report: record_sent(file) }
     :show(which) => Output { report: show(which.round) }
     :attendance(outcome, options) => Output { report: take_attendance(outcome, options, now) }
     :drop(ids, which) => mend(which.round, now, leaving: parse_ids(ids))
@@ -162,6 +165,15 @@ fn show_outbox(now: Moment) -> Text {
   people = office.read_roster()
   exclusions = office.read_exclusions(people)
   mail_merge.write(outbox.unsent(office.read_history(), people, exclusions, now), people)
+}
+
+fn record_sent(file: cli.File) -> Text {
+  deliveries = office.read_sheet(file)
+  _lock = office.lock()
+  var history = office.read_history()
+  history.record_sent(deliveries)
+  office.save_history(history)
+  "Recorded as sent: {deliveries.size}\n"
 }
 
 fn show(day: time.Date?) -> Text {

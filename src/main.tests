@@ -1,4 +1,5 @@
 // These tests run the real main on a simulated machine.
+import csv
 import json
 import random
 import server/scenarios {
@@ -910,5 +911,107 @@ test "the outbox is refused while an upcoming chat can't go ahead" with scenario
     expect refusal("outbox --now 2027-01-14T10:00:00Z") == "the round of 2027-01-25 needs a repair"
     for day in ["2027-01-11", "2027-01-25"] { _ = output("repair --round {day} {friday}") }
     expect output("outbox {friday}").count("Hello ANN,") == 2
+  })
+}
+
+// Returns the id, the time and the partners of each row of the outbox.
+fn waiting(now: Str) -> List<Text> {
+  csv.rows(output("outbox {now}"), ',')[1..].map(cells => cells[1..4].join(" ").trim())
+}
+
+// Records all that's in the outbox as sent.
+fn send_all(now: Str) {
+  count = waiting(now).size
+  write_file("mail.csv", output("outbox {now}"))
+  expect output("sent mail.csv {now}") == "Recorded as sent: {count}\n"
+  expect output("outbox {now}") == sheet_header
+}
+
+test "what was sent stays out of the outbox, whatever is saved after it" with scenarios {
+  with_office(() => {
+    _ = output("plan {friday}")
+    before = (saved_rounds(), files_below("invitations"))
+    send_all(friday)
+    expect (saved_rounds(), files_below("invitations")) == before
+    _ = output("repair {friday}") + output("attendance met bob {tuesday}")
+    _ = output("plan 2027-01-25 {tuesday}")
+    expect output("outbox {tuesday}").count("\n2027-01-25..2027-02-07,") == 5
+    _ = output("discard 2027-01-25")
+    expect output("outbox {tuesday}") == sheet_header
+  })
+}
+
+test "a corrected email gets a row, unless only its case changed" with scenarios {
+  with_two_chats(() => {
+    send_all(friday)
+    lines = rows("ann bob cat dan").replace("bob@", "robert@").replace("cat@", "CAT@")
+    write_file("roster.csv", roster_header + lines.replace("DAN", "Daniel"))
+    expect waiting(friday) == ["bob 2027-01-12T10:00:00Z ann"]
+  })
+}
+
+test "a change that's undone before it's sent gets no row" with scenarios {
+  with_round(rows("ann bob cat"), [group("ann bob cat")], () => {
+    send_all(friday)
+    _ = output("drop cat {friday}")
+    expect waiting(friday).has("ann 2027-01-20T10:00:00Z bob")
+    _ = output("rejoin cat {friday}")
+    expect waiting(friday).is_empty()
+  })
+}
+
+test "the later of two rows counts, and a row that was deleted is still waiting" with scenarios {
+  right = "2027-01-11..2027-01-24,ann,2027-01-12T10:00:00Z,bob,ann@example.com,,\n"
+  wrong = right.replace("T10", "T11")
+  (lines, left) = each((wrong + right, "bob cat dan"), (right + wrong, "ann bob cat dan"))
+  with_two_chats(() => {
+    write_file("mail.csv", sheet_header + lines)
+    expect output("sent mail.csv") == "Recorded as sent: 2\n"
+    expect waiting(friday).map(line => line[..3]).join(" ") == left
+  })
+}
+
+test "a sheet with one bad row is refused whole" with scenarios {
+  with_two_chats(() => {
+    write_file(
+      "bad.csv",
+      """
+        round,id,time,with,to
+        2027-01-11..2027-01-24,eve,,,eve@example.com
+        2027-01-11..2027-01-24,dan,Thursday,eve,dan@example.com
+
+        """,
+    )
+    expect refusal("sent bad.csv") == "bad.csv: line 3: time should be like 2027-01-12T10:00:00Z"
+    expect refusal("sent lost.csv") == "lost.csv: no such file or folder"
+    _ = refusal("sent", exit_code: 2)
+  })
+}
+
+test "a sheet is recorded without the roster, or its round" with scenarios {
+  with_two_chats(() => {
+    write_file("mail.csv", output("outbox {friday}"))
+    _ = output("discard 2027-01-11")
+    remove_file("roster.csv")
+    expect output("sent mail.csv") == "Recorded as sent: 4\n"
+  })
+}
+
+test "a sheet that's cut short is recorded whole or not at all" with scenarios {
+  set_time_limit(120s)
+  with_two_chats(() => {
+    write_file("mail.csv", output("outbox {friday}"))
+    check_all_or_nothing("sent mail.csv", reads: ["show", "outbox {friday}"])
+  })
+}
+
+test "recording a sheet and another change act as if one ran after the other" with scenarios {
+  set_time_limit(120s)
+  other = each(Change.all.map(change => "{change.arguments} {tuesday}") + ["sent other.csv"])
+  (first, second) = each(("sent mail.csv", other), (other, "sent mail.csv"))
+  with_two_chats(() => {
+    write_file("mail.csv", output("outbox {friday}"))
+    write_file("other.csv", "{sheet_header}2027-01-11..2027-01-24,eve,,,eve@example.com,,\n")
+    check_concurrent(first, second)
   })
 }

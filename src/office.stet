@@ -1,13 +1,15 @@
-// The files in the working folder.
+// The files in the working folder, and the sheet that the command line names.
+import cli
 import file_trees
 import io
 import json
 import system
 import ./exclusions { Exclusions }
 import ./invitations
+import ./mail_merge
 import ./problem { Problem }
 import ./roster { Roster }
-import ./rounds { History, Round }
+import ./rounds { Delivery, History, Round }
 
 // Commands that change anything hold this throughout, so they take turns.
 pub fn lock() -> io.Lock { io.lock("./") }
@@ -26,6 +28,11 @@ pub fn read_exclusions(people: Roster) -> Exclusions {
   }
 
   exclusions.parse(text, people) catch e { fail Problem("exclusions.csv: {e.message}") }
+}
+
+pub fn read_sheet(file: cli.File) -> List<Delivery> {
+  text = io.read_text(file.path())
+  mail_merge.parse(text) catch e { fail Problem("{file.text()}: {e.message}") }
 }
 
 pub fn read_history() -> History {

@@ -1,10 +1,11 @@
 // Decides who still has to be told something, and what.
+import unicode
 import ./audit
 import ./exclusions { Exclusions }
 import ./invitations { Notice }
 import ./problem { Problem }
-import ./roster { Roster }
-import ./rounds { History, Round }
+import ./roster { Person, Roster }
+import ./rounds { History, Round, Sent }
 import ./schedule { Period }
 
 // A row of the outbox, before it's put into words.
@@ -24,11 +25,20 @@ pub fn unsent(
   }
 
   history.rounds.flat_map(round => {
-    unsent_in(round, people, now).map(notice => Unsent { period: round.period, notice })
+    unsent_in(round, history, people, now).map(notice => Unsent { period: round.period, notice })
   })
 }
 
-fn unsent_in(round: Round, people: Roster, now: Moment) -> List<Notice> {
+fn unsent_in(round: Round, history: History, people: Roster, now: Moment) -> List<Notice> {
   due = if round.is_over(now) { [] } else { invitations.notices(round, now) }
-  due.filter(notice => people.find(notice.to) is not none).sorted_by(notice => notice.to[..])
+  due
+    .filter(notice => {
+      person = people.find(notice.to) else return false
+      not (history.last_sent(round.period, notice.to) is some(sent) and tells(sent, notice, person))
+    })
+    .sorted_by(notice => notice.to[..])
+}
+
+fn tells(sent: Sent, notice: Notice, person: Person) -> Bool {
+  sent.chat == notice.chat and unicode.name_key(sent.email) == unicode.name_key(person.email)
 }

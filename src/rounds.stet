@@ -1,4 +1,4 @@
-// What's saved: each round's groups, who was left out, and who came.
+// What's saved: each round's groups, who was left out, who came, and what they were sent.
 import json { Json }
 import time
 import ./problem { Problem }
@@ -36,12 +36,30 @@ pub data Round {
   canceled: List<Members> = [],  // Groups that were planned, and then broken up by a repair.
 }
 
-pub data History { rounds: List<Round> = [] }
-  where are_in_order(rounds), "the rounds have to be in order, and can't overlap"
+// A group as its members are told of it. They're sorted, since their order in the group shows
+// whether a repair added one of them.
+pub data Chat { members: List<Id>, time: Moment }
+
+// Where a message went, and what it invited to. A note that there's no chat has none.
+pub data Sent { email: Text, chat: Chat? }
+
+// A message that has gone to one person, about one round.
+pub data Delivery { period: Period, id: Id, sent: Sent }
+
+pub data History {
+  rounds: List<Round> = [],
+
+  // The last thing sent to each person. It's kept apart from the rounds, to outlast a discard.
+  sent: Map<Period, Map<Id, Sent>> = Map(),
+} where are_in_order(rounds), "the rounds have to be in order, and can't overlap"
 
 pub History is Json { is_saved = true }
 
 pub fn Group.is_upcoming(self, now: Moment) -> Bool { @attendance is :unknown and @time > now }
+
+pub fn Group.chat(self) -> Chat { Chat { members: @members.sorted(), time: @time } }
+
+pub fn Chat.partners_of(self, id: Id) -> List<Id> { @members.filter(member => member != id) }
 
 // Returns the two who were invited as a pair, even if a third has joined them since.
 pub fn Group.pair(self) -> List<Id>? {
@@ -103,7 +121,18 @@ pub fn History.with_round(take self, take round: Round) -> History {
     none => rounds.push(round)
   }
 
-  History { rounds }  // allow(slow-guard): the order is tested once for each command.
+  // allow(slow-guard): the order is tested once for each command.
+  History { rounds, sent: take @sent }
+}
+
+pub fn History.last_sent(self, period: Period, id: Id) -> read Sent? {
+  (try @sent.get(period)).get(id)
+}
+
+pub fn History.record_sent(edit self, deliveries: [Delivery]) {
+  for delivery in deliveries {
+    @sent.get_or_insert(delivery.period, Map())[delivery.id] = delivery.sent
+  }
 }
 
 // Returns the position of the round that has this day in it, or of the latest if there's no day.

@@ -3,7 +3,7 @@ import time
 import zone
 
 pub const chat_length = 30m
-const days_in_round = 14
+pub const days_in_round = 14
 const notice = 1h
 
 // A longer one is likely a day by the 12-hour clock, as in 9:00-5:00.
@@ -82,15 +82,17 @@ pub fn parse_days(text: Str) -> List<Weekday>? {
 pub fn parse_absence(text: Str) -> Absence? {
   if text.equals_no_case_ascii("yes") { return :indefinite }
   var periods = List<Period>()
-  for word in text.words() {
-    (from, to) = word.cut_text("..")
-    first = try time.Date.parse(from)
-    last = try time.Date.parse(to else from)
-    if last < first { return none }
-    periods.push(Period { first, last })
-  }
+  for word in text.words() { periods.push(try parse_period(word)) }
 
   :during(periods)
+}
+
+// Reads "2027-02-01..2027-02-12", or a single date.
+pub fn parse_period(text: Str) -> Period? {
+  (from, to) = text.cut_text("..")
+  first = try time.Date.parse(from)
+  last = try time.Date.parse(to else from)
+  if first <= last { Period { first, last } } else { none }
 }
 
 fn Schedule.works_on(self, day: time.Date) -> Bool {

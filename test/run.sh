@@ -2,7 +2,9 @@
 # Takes the example office through a round with the built program, $PROGRAM.
 set -eu
 
-cp "$(dirname "$0")"/../example/*.csv .
+mkdir office
+cp "$(dirname "$0")"/../example/*.csv office
+cd office
 
 # Runs a command at a given time, and keeps what it prints in the file out.
 coffee() {
@@ -20,6 +22,15 @@ expect_text out 'Round of 2027-01-11 to 2027-01-24'
 expect_text out 'kai  has no half hour'
 expect_text invitations/2027-01-11/eve.txt 'Hello Eve Müller,'
 test ! -e invitations/2027-01-11/fay.txt
+
+# The sheet may be kept outside the office's folder.
+coffee 2027-01-08 outbox
+expect_text out 'Hello Eve Müller,'
+mv out ../mail.csv
+coffee 2027-01-08 sent ../mail.csv
+expect_text out 'Recorded as sent: 8'
+coffee 2027-01-08 outbox
+test "$(cat out)" = round,id,time,with,to,subject,body
 
 coffee 2027-01-08 drop ann
 expect_text out 'Dropped out: ann'
