@@ -8,24 +8,30 @@ pub data Message { to: Id, text: Text }
 
 pub data Letter { email: Text, subject: Text, body: Text }
 
-// All that a message is written from, apart from the roster and the round's dates. Someone who's
-// unmatched has no chat.
-pub data Notice { to: Id, chat: Chat? }
+// All that a message is written from, apart from the roster and the round's dates.
+pub data Notice { to: Id, news: News }
+
+// Only the outbox says that a chat is called off, since that depends on what was sent.
+pub type News = invited(Chat) | unmatched | called_off
+
+pub fn Notice.chat(self) -> read Chat? {
+  if @news is :invited(chat) { chat } else { none }
+}
 
 spec fn invites_to(notice: Notice, group: Group, now: Moment) -> Bool {
   group.attendance is :unknown
     and group.time > now
     and group.members.has(notice.to)
-    and notice.chat is some(chat)
+    and notice.news is :invited(chat)
     and chat.time == group.time
     and chat.members == group.members.sorted()
 }
 
 spec fn is_due(notice: Notice, round: Round, now: Moment) -> Bool {
-  if notice.chat is none {
-    any entry in round.unmatched { entry.id == notice.to }
-  } else {
-    any group in round.groups { invites_to(notice, group, now) }
+  match notice.news {
+    :invited(_) => any group in round.groups { invites_to(notice, group, now) }
+    :unmatched => any entry in round.unmatched { entry.id == notice.to }
+    :called_off => false
   }
 }
 
@@ -41,7 +47,7 @@ spec fn upcoming_chats(groups: [Group], id: Id, now: Moment) -> Int {
 
 pub fn notices(round: Round, now: Moment) -> List<Notice> {
   unmatched = round.unmatched.map(entry => entry.id)
-  chat_notices(round.groups, now) + unmatched.map(id => Notice { to: id, chat: none })
+  chat_notices(round.groups, now) + unmatched.map(id => Notice { to: id, news: :unmatched })
 }
 
 fn chat_notices(groups: [Group], now: Moment) -> List<Notice> {
@@ -57,7 +63,7 @@ fn chat_notices(groups: [Group], now: Moment) -> List<Notice> {
   for group in groups {
     if not group.is_upcoming(now) { continue }
     chat = group.chat()
-    for id in group.members { all.push(Notice { to: id, chat }) }
+    for id in group.members { all.push(Notice { to: id, news: :invited(chat) }) }
   }
 
   all
@@ -129,10 +135,10 @@ fn compose_all(all: [Notice], period: Period, people: Roster) -> List<Message> {
 
 pub fn compose(notice: Notice, period: Period, people: Roster) -> Letter uses nothing {
   person = listed(people, notice.to)
-  middle = if notice.chat is some(chat) {
-    invitation(person, chat, period, people)
-  } else {
-    regrets
+  middle = match notice.news {
+    :invited(chat) => invitation(person, chat, period, people)
+    :unmatched => regrets
+    :called_off => "The coffee chat that you were invited to is off, sorry."
   }
 
   letter(person, period, middle)

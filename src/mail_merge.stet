@@ -19,7 +19,7 @@ pub fn write(rows: [Unsent], people: Roster) -> Text {
 fn cells(row: Unsent, people: Roster) -> List<Text> {
   (period, id) = (row.period, row.notice.to)
   letter = invitations.compose(row.notice, period, people)
-  (start, partners) = match row.notice.chat {
+  (start, partners) = match row.notice.chat() {
     some(chat) => ("{time.Timestamp.of(chat.time)}", chat.partners_of(id).join(" "))
     none => ("", "")
   }

@@ -1015,3 +1015,91 @@ test "recording a sheet and another change act as if one ran after the other" wi
     check_concurrent(first, second)
   })
 }
+
+fn note_that_chat_is_off(name: Str) -> Text {
+  id = name.lower_ascii()
+  """
+    2027-01-11..2027-01-24,{id},,,{id}@example.com,"Coffee round, 2027-01-11 to 2027-01-24","Hello {name},
+
+    The coffee chat that you were invited to is off, sorry.
+
+    This replaces any earlier message about this round."
+
+    """
+}
+
+test "a sheet from before a dropout is recorded as it is, and outlasts a discard" with scenarios {
+  lines = ["Ann", "Bob", "Cat", "Dan", "Eve"].map(name => {
+    "{name.lower_ascii()},{name},{name.lower_ascii()}@example.com,,Europe/London,09:00-17:00,,\n"
+  })
+
+  // An earlier version wrote this history, with no record of what was sent.
+  history = `{"rounds": [{"period": {"first": "2027-01-11", "last": "2027-01-24"}, "groups": [`
+    + `{"members": ["ann", "bob"], "time": "2027-01-14T10:00:00.000Z", "attendance": "unknown"}, `
+    + `{"members": ["dan", "eve"], "time": "2027-01-21T14:00:00.000Z", "attendance": "unknown"}], `
+    + `"unmatched": [], "away": [], "dropped": ["cat"], "canceled": [["ann", "bob", "cat"]]}]}`
+  mailed = [
+    "ann,2027-01-14T10:00:00Z,bob cat,ann@example.com",
+    "bob,2027-01-14T10:00:00Z,ann cat,bob@example.com",
+    "cat,2027-01-14T10:00:00Z,ann bob,cat@example.com",
+    "dan,2027-01-21T14:00:00Z,eve,dan@exmaple.com",
+    "eve,2027-01-21T14:00:00Z,dan,Eve@Example.com",
+  ].map(cells => "2027-01-11..2027-01-24,{cells},\"Hello,\nsee you there.\"\r\n")
+
+  with_round(lines.join(""), [], () => {
+    write_file("history.json", history)
+    write_file("mail.csv", "round,id,time,with,to,body\r\n{mailed.join("")}")
+    expect output("sent mail.csv {friday}") == "Recorded as sent: 5\n"
+    expect waiting(friday) == [
+      "ann 2027-01-14T10:00:00Z bob",
+      "bob 2027-01-14T10:00:00Z ann",
+      "cat",
+      "dan 2027-01-21T14:00:00Z eve",
+    ]
+    expect output("outbox {friday}").contains(note_that_chat_is_off("Cat"))
+
+    expect output("discard 2027-01-11") == "The round of 2027-01-11 and its messages are gone.\n"
+    expect output("outbox --now 2027-01-14T10:00:00Z")
+      == sheet_header + note_that_chat_is_off("Dan") + note_that_chat_is_off("Eve")
+  })
+}
+
+test "the note that a chat is off is the same whatever the cause, and isn't filed" with scenarios {
+  (away, command) = each(("", "drop ann"), ("yes", "repair"), ("", "discard 2027-01-11"))
+  with_round(rows("ann bob"), [group("ann bob")], () => {
+    send_all(friday)
+    write_file("roster.csv", roster_header + row("ann", away: away) + row("bob"))
+    _ = output("{command} {friday}")
+    expect output("outbox {friday}").starts_with(sheet_header + note_that_chat_is_off("ANN"))
+    expect message_to("ann") is none
+    send_all(friday)
+  })
+}
+
+test "no note goes to a leaver, or for a chat whose attendance was taken early" with scenarios {
+  with_two_chats(() => {
+    send_all(friday)
+    write_file("roster.csv", roster_header + rows("bob cat dan"))
+    _ = output("attendance missed cat --round 2027-01-11 {friday}") + output("repair {friday}")
+    expect waiting(friday) == ["bob"] and not output("outbox {friday}").contains("is off")
+  })
+}
+
+test "a round that's planned again replaces its invitations only on the same days" with scenarios {
+  with_round(rows("ann bob"), [group("ann bob", time: "2027-01-20T10:05")], () => {
+    send_all(friday)
+    (first_day, expected) = each(
+      ("2027-01-11", "01-11 invited"),
+      ("2027-01-12", "01-11 off, 01-12 invited"),
+      ("2027-01-10", "01-10 invited, 01-11 off"),
+    )
+
+    _ = output("discard 2027-01-11") + output("plan {first_day} {friday}")
+    to_ann = csv.rows(output("outbox {friday}"), ',').filter(cells => cells[1] == "ann")
+    told = to_ann.map(cells => {
+      "{cells[0][5..10]} {if cells[6].contains("is off") { "off" } else { "invited" }}"
+    })
+
+    expect told.join(", ") == expected
+  })
+}
