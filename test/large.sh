@@ -35,6 +35,17 @@ check_round() {
 
 coffee() { "$PROGRAM" --now 2027-01-01T09:00:00Z "$@" > report; }
 
+# Sends and records the whole outbox, and checks that it's then empty.
+send_all() {
+  coffee outbox
+  mv report mail.csv
+  rows=$(grep -c "^$first\.\." mail.csv)
+  coffee sent mail.csv
+  test "$(cat report)" = "Recorded as sent: $rows"
+  coffee outbox
+  test "$(wc -l < report)" -eq 1
+}
+
 : > met
 for round in $(seq "$rounds"); do
   first=$(awk -v n="$round" 'BEGIN { printf "%d-%02d-04", 2027 + (n - 1) / 12, (n - 1) % 12 + 1 }')
@@ -43,9 +54,18 @@ for round in $(seq "$rounds"); do
 
   # A plan has strangers enough. A repair may repeat a pair, to leave other groups alone.
   test -z "$(pairs report | grep -Fxf met)"
+  send_all
+  test "$rows" -eq "$people"
 
   coffee drop --round "$first" p1 p2 p3
   check_round $((people - 3))
+
+  # Those whom the repair listed get a row, and so do the three who dropped out.
+  listed=$(sed -n 's/^Send the new messages .* to: //p' report | wc -w)
+  send_all
+  test "$rows" -eq $((listed + 3))
+  test "$(grep -c 'is off, sorry' mail.csv)" -eq 3
+
   "$PROGRAM" --now 2099-01-01T00:00:00Z attendance met --rest > report
   pairs report >> met
 done
