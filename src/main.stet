@@ -128,6 +128,21 @@ fn run(command: Command, now: Moment) -> Output {
       and (office.write_invitations never called or office.write_invitations failed Problem(_))
   }
 
+  // Recording a sheet changes no round, and nothing else changes what was sent.
+  claim before office.save_history(saved) {
+    last office.read_history() returned history
+      and if command is :sent(_) {
+        saved.rounds == history.rounds
+      } else {
+        identical(saved.sent, history.sent)
+      }
+  }
+
+  claim if command is :outbox { office.save_history never called }
+  claim if command is :outbox | :sent(_) {
+    office.write_invitations never called and office.remove_invitations never called
+  }
+
   match command {
     :plan(first_day) => plan(first_day else planning.coming_monday(now), now)
     :outbox => Output { report: show_outbox(now) }

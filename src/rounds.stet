@@ -115,6 +115,8 @@ pub fn History.with_round(take self, take round: Round) -> History {
     saved.period == (old round).period or result.rounds.get(at) == saved
   }
 
+  claim identical(result.sent, old @sent)
+
   var rounds = take @rounds
   match rounds.find_where(saved => saved.period == round.period) {
     some(at) => rounds[at] = round
@@ -130,6 +132,17 @@ pub fn History.last_sent(self, period: Period, id: Id) -> read Sent? {
 }
 
 pub fn History.record_sent(edit self, deliveries: [Delivery]) {
+  claim @rounds == old @rounds
+
+  // Of a person's deliveries for a round, the later counts. If there's none, nothing changes.
+  claim every period: Period, id: Id {
+    if deliveries.last_where(row => row.period == period and row.id == id) is some(latest) {
+      @last_sent(period, id) == latest.sent
+    } else {
+      @last_sent(period, id) == (old self).last_sent(period, id)
+    }
+  }
+
   for delivery in deliveries {
     @sent.get_or_insert(delivery.period, Map())[delivery.id] = delivery.sent
   }
