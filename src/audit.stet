@@ -67,6 +67,16 @@ pub fn approves(round: Round, people: Roster, exclusions: Exclusions, now: Momen
 
 // Says whether each upcoming chat can go ahead, by today's roster and exclusions.
 pub fn can_invite(round: Round, people: Roster, exclusions: Exclusions, now: Moment) -> Bool {
+  claim result == every group in round.groups {
+    if group.attendance is :unknown and group.time > now {
+      every id in group.members {
+        people.find(id) is some(person)
+          and person.schedule.allows_chat(round.period, group.time)
+          and every other in group.members { not exclusions.forbids(id, other) }
+      }
+    }
+  }
+
   round.groups.all(group => {
     not group.is_upcoming(now)
       or (keeps_apart(group, exclusions) and are_working(group.members, group.time, round, people))

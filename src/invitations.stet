@@ -27,7 +27,7 @@ spec fn invites_to(notice: Notice, group: Group, now: Moment) -> Bool {
     and chat.members == group.members.sorted()
 }
 
-spec fn is_due(notice: Notice, round: Round, now: Moment) -> Bool {
+pub spec fn is_due(notice: Notice, round: Round, now: Moment) -> Bool {
   match notice.news {
     :invited(_) => any group in round.groups { invites_to(notice, group, now) }
     :unmatched => any entry in round.unmatched { entry.id == notice.to }

@@ -1103,3 +1103,17 @@ test "a round that's planned again replaces its invitations only on the same day
     expect told.join(", ") == expected
   })
 }
+
+test "a pair parted by a new exclusion gets just the row that a dropout's partner does"
+    with scenarios {
+  with_round(rows("ann bob"), [group("ann bob")], () => {
+    send_all(friday)
+    _ = output("drop bob {tuesday}")
+    after_dropout = csv.rows(output("outbox {tuesday}"), ',')[1]
+    _ = output("rejoin bob {tuesday}")
+    write_file("exclusions.csv", "person,avoid\nbob,ann\n")
+    _ = output("repair {tuesday}")
+    expect after_dropout[1] == "ann"
+      and csv.rows(output("outbox {tuesday}"), ',')[1] == after_dropout
+  })
+}
