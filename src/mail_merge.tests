@@ -32,6 +32,16 @@ test "a sheet is read as a spreadsheet may have saved it" {
   expect parse(mark + lines.map(line => line.join(separator) + ending).join("")) == [to_bob()]
 }
 
+test "the punctuation in a body isn't taken for the sheet's separator" {
+  (separator, mark) = (each(",", ";", "\t", "|"), each(",", ";", "\t", "|"))
+  body = "\"Hello Bob{mark}\n\n{"Ann{mark} and Cat\n".repeat(6)}Bye.\""
+  text = "{header.trim()},body\n{invitation},".replace(",", separator) + "{body}\n"
+  expect parse(text) == [to_bob()]
+  expect parse(text.replace("with", "partners")) fails Problem {
+    message: "there's no column with. The first line should be: round,id,time,with,to",
+  }
+}
+
 test "a note that there's no chat has neither a time nor partners" {
   expect parse("{header}2027-01-11..2027-01-24,bob, ,,bob@example.com\n")
     == [Delivery { ..to_bob(), sent: Sent { email: "bob@example.com", chat: none } }]

@@ -10,8 +10,8 @@ pub data Row { line: Int, cells: List<Text> }
 // and blank rows are ignored, but a cell with no heading may have spilled over, so it's refused.
 pub fn read(text: Str, columns: [Str]) -> List<Row> {
   {
-    var reader = csv.named_reader(text, csv.guess_separator(text))
-    reader.rename_columns(name => name.trim().lower_ascii())
+    var reader = csv.named_reader(text, find_separator(text, columns))
+    reader.rename_columns(name => column_name(name))
     if columns.first_where(column => not reader.names.any(name => name == column)) is some(column) {
       fail Problem("there's no column {column}. The first line should be: {columns.join(",")}")
     }
@@ -33,6 +33,21 @@ pub fn read(text: Str, columns: [Str]) -> List<Row> {
   } catch csv.ParseError(e) {
     fail Problem("line {e.line}: {e.kind.message()}")
   }
+}
+
+fn column_name(heading: Str) -> Text { heading.trim().lower_ascii() }
+
+// The lines of a message's body can mislead the guess, so it only breaks a tie.
+fn find_separator(text: Str, columns: [Str]) -> csv.Separator {
+  choices: List<csv.Separator> = [csv.guess_separator(text), ',', ';', '\t', '|']
+  choices.min_by(separator => missing_columns(text, separator, columns))
+    else panic("there are five")
+}
+
+fn missing_columns(text: Str, separator: csv.Separator, columns: [Str]) -> Int {
+  var reader = csv.reader(text, separator)
+  _ = reader.next() catch csv.ParseError(_) { return columns.size }
+  columns.count(column => not reader.row.any(heading => column_name(heading) == column))
 }
 
 pub fn Row.problem(self, message: Str) -> Problem { Problem("line {@line}: {message}") }
