@@ -2,7 +2,8 @@
 
 `coffee` pairs colleagues for a half-hour chat every other week. It favors people from different
 teams who have never met, then those who met longest ago, and makes a trio when the number is odd.
-It writes the invitations, takes attendance, and repairs a round when someone drops out.
+It writes the invitations, remembers who has been told, takes attendance, and repairs a round when
+someone drops out.
 
 ## Try it
 
@@ -11,10 +12,13 @@ It writes the invitations, takes attendance, and repairs a round when someone dr
     cp -r example tmp/office && cd tmp/office
 
     coffee plan                  # two weeks from the coming Monday, or give the first day
-    cat invitations/*/ann.txt    # a message for each person, for you to send
+    coffee outbox > mail.csv     # what's still to be sent, for your mail merge
+    coffee sent mail.csv         # run this once the mail has gone
     coffee drop bob              # regroups as needed, and says who needs a new message
     coffee rejoin bob
     coffee repair                # run this after you edit the roster or the exclusions
+    coffee outbox > mail.csv     # now just those who have to hear of a change
+    coffee sent mail.csv
     coffee show
 
 Once the chats are over, take attendance. One member stands for their group. To try this before the
@@ -40,8 +44,33 @@ A repair, drop or rejoin is refused while its round has a chat whose time has pa
 attendance, and that holds an excluded pair. Take that chat's attendance first. If the two have yet
 to meet, you can part them by dropping one.
 
-A repair lists only what it changed itself. If you lose that list, or a repair was killed or failed,
-run it again and send the round's whole folder. Each message replaces any earlier one.
+A repair lists only what it changed itself, but the outbox has all that's still to be sent. If a
+repair was killed or failed, run it again. Each message replaces any earlier one.
+
+## Sending
+After a plan, a repair, a drop, a rejoin or a discard, run `coffee outbox > mail.csv`, do a mail
+merge with the columns `to`, `subject` and `body`, and then run `coffee sent mail.csv`. The outbox
+changes nothing. Its rows go by round and then by id, and someone on the roster has one if:
+
+1. They're in an upcoming chat, or unmatched in a round that isn't over, and the last thing sent to
+   them for that round had another time, other partners or another email, or nothing was sent.
+2. They're due no such message, but were last invited to a time that's still to come, and the round
+   no longer has that chat, or was discarded. Their row says that the chat is off, and not why.
+
+`outbox` is refused while an upcoming chat holds an excluded pair, or someone who's off the roster
+or not at work then. Repair the rounds that it names.
+
+Before `sent`, you may delete rows that bounced, which then stay in the outbox, or reword a body.
+It records what the sheet says, even if the round has changed since, and of two rows for one person
+and round, the later counts. It needs just these columns, and one bad cell refuses the whole sheet:
+
+| Column | Example | |
+|-|-|-|
+| round | `2027-01-11..2027-01-24` | Always 14 days |
+| id | `ann` | |
+| time | `2027-01-12T10:00:00Z` | The chat's start. Blank, along with `with`, if there's no chat |
+| with | `bob cat` | The partners' ids |
+| to | `ann@example.com` | |
 
 ## The files
 They're in the folder that you run it in. Only the invitations are meant for colleagues to see.
@@ -67,8 +96,8 @@ ways. The file has to exist, even if it has only its first line. After you add o
 round that isn't over.
 
 **history.json** and **invitations/** are written by the program. A plan or a repair replaces that
-round's whole folder of invitations, so keep nothing of your own there. The folder is left empty if
-there's nobody to write to.
+round's whole folder of invitations, so keep nothing of your own there. It has a file for each
+message, apart from notes that a chat is off, and is left empty if there's nobody to write to.
 
 ## What's proved, and what's tested
 **Checked on every plan and repair,** which stops if a check fails:
@@ -80,9 +109,9 @@ there's nobody to write to.
 - A repair keeps every pair that can still meet, even if a third has joined it, and all attendance.
 - A repair leaves a chat whose time has passed as it was, unless one of its members has dropped out.
 
-It's proved that no invitation is written unless those checks passed, and that passing implies each
-of those rules. That a valid command does pass them is only tested. So is reading the files, and the
-time zones' rules are taken on trust.
+It's proved that no invitation is written to a round's folder unless those checks passed, and that
+passing implies each of those rules. That a valid command does pass them is only tested. So is
+reading the files, and the time zones' rules are taken on trust.
 
 **Proved:**
 - Two people are remembered as having met only if both are recorded as having come to the same chat,
@@ -102,6 +131,17 @@ time zones' rules are taken on trust.
   names, are only tested.
 - The rounds that are found to need a repair are just those that have an upcoming chat with an
   excluded pair. That each plan, repair, drop and rejoin prints them, in order, is only tested.
+- The outbox finds a row in just the two cases under "Sending". So anyone on the roster who was last
+  invited to a time that's still to come has that very chat, or has a row. The rows' order, that
+  none is repeated, and printing them as a sheet are only tested.
+- The outbox is refused just if an upcoming chat holds an excluded pair, or someone who's off the
+  roster or not at work then, and no row invites anyone to such a chat. Which rounds the refusal
+  names is only tested.
+- Given what someone was sent, which row they get goes only by their own place in the round and
+  whether it's over, and not by why they have that place.
+- Recording a sheet changes no round and no message, and no other command changes what was sent.
+  Each person's last row for a round is what's remembered. Reading the sheet, and that the command
+  saves those rows, are only tested.
 - A command that's refused hasn't written the history or any message. For a wrong command line or
   a missing roster, that's only tested. A write that fails isn't a refusal.
 - Putting a round in the history changes no other round. A command that saves takes the lock before
@@ -122,6 +162,11 @@ time zones' rules are taken on trust.
   it falls outside the round's days in UTC.
 - Without `--round`, no attendance is overwritten in a round before the latest to have begun.
 - An id for a group is refused after `--without`, and so is a night shift of more than 14 hours.
-- The history survives a kill, a power cut, a failing disk, and two commands at once.
+- A row has the same words as the person's file, and recording a whole sheet empties the outbox.
+  The rows are compared with a plain model over the drawn rounds, with sheets recorded late and in
+  part.
+- The history survives a kill, a power cut, a failing disk, and two commands at once, `sent` among
+  them.
 
 Planning takes under a second for 2,000 people, and about 12 seconds and 500 MB for 10,000.
+`outbox` and `sent` take under a second for 10,000.
