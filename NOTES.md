@@ -1,7 +1,9 @@
 # Notes
 
 ## Open questions about the spec
-None.
+- Should a chat be movable to a time outside a member's working hours, if they agreed on it? The
+  ticket for `move` allows any whole minute, but a move writes invitations, so rule 5 is kept and
+  the move is refused. For now, widen their hours in the roster until the chat has begun.
 
 ## Rules that must always hold
 1. Every available person is in exactly one group, or on the unmatched list with a true reason.
@@ -17,12 +19,15 @@ None.
    chat and each unmatched person, and nothing else. Other rounds' folders are untouched.
 10. A command that's refused changes neither the history nor any message.
 11. A chat whose time has passed is broken up only when one of its members drops out.
-12. A plan, repair, drop or rejoin never succeeds in silence while any round has an upcoming chat
-    with an excluded pair.
+12. A plan, repair, drop, rejoin or move never succeeds in silence while any round has an upcoming
+    chat with an excluded pair.
 13. Anyone on the roster who was last sent an invitation for a time still to come either has that
     very chat, or has a row in any sheet that `outbox` now prints.
 14. No row of the outbox invites an excluded pair.
 15. Recording a sheet changes no group and no attendance. No other command changes what was sent.
+16. A move changes no group's members, no attendance, and no other chat's time.
+17. Straight after a move to another time, any sheet that `outbox` prints gives the new time to each
+    member who was last sent the old one.
 
 ## Other rules
 Planning
@@ -81,6 +86,17 @@ Repairs
   doesn't drop, whoever asked for the exclusion.
 - A round that's over can't be repaired. It's over once its last day has passed and no chat is still
   to come, as one may be west of UTC or on a night shift.
+
+Moving a chat
+- Rules 2 and 5 hold for a move too, even to the time that the chat already has. So it's refused if
+  the chat holds an excluded pair, or someone who's off the roster or not at work for all of it.
+- The round's days go by the members' own clocks, as in a plan. So a time can be in the round though
+  its date in UTC isn't, and the other way around.
+- A move writes only its own members' messages. It isn't held up by another chat that needs a repair,
+  or by a newcomer, and it mends neither.
+- It leaves the unmatched and their reasons alone. If a pair that was put off could now take one of
+  them, the next repair does that.
+- A chat in a round that's over can't be moved.
 
 Sending
 - What was sent is remembered by the round's days. If a discarded round is planned again from
