@@ -32,10 +32,7 @@ pub fn choose_round(history: History, day: time.Date?, now: Moment, named: [Id] 
 
 // Returns the positions of the groups that these people are in.
 pub fn groups_of(round: Round, ids: [Id]) -> List<Size> {
-  ids.map(id => {
-    round.groups.find_where(group => group.members.has(id))
-      else fail Problem("{id} has no group in the round of {round.period.first}")
-  })
+  ids.map(id => round.position_of_group(id))
 }
 
 // Returns the positions of the groups whose time has come, and that have no attendance yet.

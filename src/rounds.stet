@@ -84,6 +84,11 @@ pub fn Round.group_of(self, id: Id) -> read Group? {
   @groups.first_where(group => group.members.has(id))
 }
 
+pub fn Round.position_of_group(self, id: Id) -> Size {
+  @groups.find_where(group => group.members.has(id))
+    else fail Problem("{id} has no group in the round of {@period.first}")
+}
+
 pub fn Round.is_unmatched(self, id: Id) -> Bool { @unmatched.any(entry => entry.id == id) }
 
 // Chats go by their members' clocks, so one can fall before the round's first day in UTC.

@@ -1,0 +1,60 @@
+import ./helpers { at, group, ids, met, roster_of, round_of, row, rows }
+import ./rounds { Group }
+
+// It's the round's second day, and a group meets on its second Wednesday unless a test says so.
+fn moved(groups: [Group], start: Moment, lines: Str = rows("a b c d e")) -> List<Group> {
+  round = round_of("2027-01-11", groups)
+  move_chat(round, ids("a")[0], start, roster_of(lines), at("2027-01-12T09:00")).groups
+}
+
+test "a chat takes its new time and its place in the order, even if its old time has passed" {
+  ours = group("b a", time: each("2027-01-11T10:00", "2027-01-14T10:00", "2027-01-22T10:00"))
+  groups = [ours, met("c d")].sorted_by(group => group.time)
+  expect moved(groups, at("2027-01-12T09:01"))
+    == [group("b a", time: "2027-01-12T09:01"), met("c d")]
+  expect moved(groups, at("2027-01-21T16:30"))
+    == [met("c d"), group("b a", time: "2027-01-21T16:30")]
+}
+
+test "a trio that began as a pair is still known as one" {
+  trio = Group { ..group("a b c"), joiner: ids("c")[0] }
+  expect moved([trio], at("2027-01-14T15:00")) == [Group { ..trio, time: at("2027-01-14T15:00") }]
+}
+
+test "there has to be a chat, with no attendance" {
+  start = at("2027-01-14T15:00")
+  expect moved([group("b c")], start) fails Problem { message }
+    and message == "a has no group in the round of 2027-01-11"
+  expect moved([each(met("a b"), group("a b", :missed))], start) fails Problem { message }
+    and message == "a's chat has its attendance. To move it, first set that to unknown"
+}
+
+test "the new time has to be a whole minute that's still to come, and in the round" {
+  (start, reason) = each(
+    (at("2027-01-12T09:00"), "has to be later than now"),
+    (at("2027-01-11T15:00"), "has to be later than now"),
+    (at("2027-01-14T15:00") + 30s, "has to be a whole minute"),
+    (at("2027-01-14T15:00") + 1us, "has to be a whole minute"),
+    (at("2027-01-25T10:00"), "is outside the round of 2027-01-11 to 2027-01-24"),
+    (at("9999-12-31T23:59") + 10h, "is outside the round of 2027-01-11 to 2027-01-24"),
+  )
+
+  expect moved([group("a b")], start) fails Problem { message }
+    and message == "the new time {reason}"
+}
+
+test "the round's days go by the members' clocks" {
+  (place, hours, inside, outside) = each(
+    ("Pacific/Auckland", "09:00-17:00", "2027-01-24T20:00", "2027-02-07T20:00"),
+    ("America/Los_Angeles", "09:00-17:00", "2027-02-08T00:30", "2027-01-25T00:30"),
+    ("UTC", "22:00-06:00", "2027-02-08T05:30", "2027-02-08T22:00"),
+  )
+
+  people =
+    roster_of(ids("a b").map(id => row(id, "", hours, "mon-sun").replace("UTC", place)).join(""))
+  round = round_of("2027-01-25", [group("a b", time: "2027-01-27T23:00")])
+  (id, now) = (ids("a")[0], at("2027-01-12T09:00"))
+  expect move_chat(round, id, at(inside), people, now).groups == [group("a b", time: inside)]
+  expect move_chat(round, id, at(outside), people, now) fails Problem { message }
+    and message.contains("outside the round")
+}
