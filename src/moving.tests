@@ -1,10 +1,23 @@
-import ./helpers { at, group, ids, met, roster_of, round_of, row, rows }
+import ./helpers { at, exclusions_of, group, ids, met, roster_of, round_of, row, rows }
 import ./rounds { Group }
 
 // It's the round's second day, and a group meets on its second Wednesday unless a test says so.
-fn moved(groups: [Group], start: Moment, lines: Str = rows("a b c d e")) -> List<Group> {
+fn moved(
+  groups: [Group],
+  start: Moment,
+  lines: Str = rows("a b c d e"),
+  excluded: Str = "",
+) -> List<Group> {
   round = round_of("2027-01-11", groups)
-  move_chat(round, ids("a")[0], start, roster_of(lines), at("2027-01-12T09:00")).groups
+  people = roster_of(lines)
+  move_chat(
+    round,
+    ids("a")[0],
+    start,
+    people,
+    exclusions_of(excluded, people),
+    at("2027-01-12T09:00"),
+  ).groups
 }
 
 test "a chat takes its new time and its place in the order, even if its old time has passed" {
@@ -54,7 +67,34 @@ test "the round's days go by the members' clocks" {
     roster_of(ids("a b").map(id => row(id, "", hours, "mon-sun").replace("UTC", place)).join(""))
   round = round_of("2027-01-25", [group("a b", time: "2027-01-27T23:00")])
   (id, now) = (ids("a")[0], at("2027-01-12T09:00"))
-  expect move_chat(round, id, at(inside), people, now).groups == [group("a b", time: inside)]
-  expect move_chat(round, id, at(outside), people, now) fails Problem { message }
+  expect move_chat(round, id, at(inside), people, Exclusions(), now).groups
+    == [group("a b", time: inside)]
+  expect move_chat(round, id, at(outside), people, Exclusions(), now) fails Problem { message }
     and message.contains("outside the round")
+}
+
+test "every member has to be at work for the whole chat" {
+  start = at("2027-01-14T15:00")
+  expect moved([group("a b c")], start, rows("a b") + row("c", hours: "15:00-15:30"))[0].time
+    == start
+  third = each(
+    row("c", hours: "09:00-15:29"),
+    row("c", hours: "15:01-17:00"),
+    row("c", days: "mon-wed"),
+    row("c", away: "2027-01-14"),
+    row("c", away: "yes"),
+  )
+
+  expect moved([group("a b c")], start, rows("a b") + third) fails Problem { message }
+    and message == "that half hour is outside c's working hours in this round, or they're away"
+  expect moved([group("a b c")], start, rows("a b")) fails Problem { message }
+    and message == "c isn't on the roster"
+}
+
+test "a chat that holds an excluded pair can't be moved, but another chat can" {
+  start = at("2027-01-14T15:00")
+  trio = group("a b c", time: each("2027-01-11T10:00", "2027-01-14T15:00", "2027-01-20T10:00"))
+  expect moved([trio], start, excluded: each("a,b\n", "c,b\n")) fails Problem { message }
+    and message == "a's chat holds an excluded pair, so the round of 2027-01-11 needs a repair"
+  expect moved([trio, group("d e")], start, excluded: "d,e\na,d\n")[0].time == start
 }
