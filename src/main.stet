@@ -8,6 +8,7 @@ import ./audit
 import ./exclusions { Exclusions }
 import ./invitations
 import ./mail_merge
+import ./moving
 import ./office
 import ./outbox
 import ./planning
@@ -34,6 +35,8 @@ type Command =
   | show(Which)
   // record these people's groups as met, missed or unknown
   | attendance(outcome: Outcome, Attendance)
+  // give this person's chat the time that its members agreed on
+  | move(id: Text, time: Moment, Which)
   // take people out of the round, and regroup their partners
   | drop(ids: Names, Which)
   // bring back people who dropped out
@@ -96,6 +99,7 @@ claim never uses files except [
   office.lock,
   office.save_history,
   office.write_invitations,
+  office.update_invitations,
   office.remove_invitations,
 ]
 
@@ -149,6 +153,7 @@ fn run(command: Command, now: Moment) -> Output {
     :sent(file) => Output { report: record_sent(file) }
     :show(which) => Output { report: show(which.round) }
     :attendance(outcome, options) => Output { report: take_attendance(outcome, options, now) }
+    :move(id, start, which) => move_chat(parse_id(id), start, which.round, now)
     :drop(ids, which) => mend(which.round, now, leaving: parse_ids(ids))
     :rejoin(ids, which) => mend(which.round, now, returning: parse_ids(ids))
     :repair(which) => mend(which.round, now)
@@ -236,8 +241,24 @@ fn mend(day: time.Date?, now: Moment, leaving: [Id] = [], returning: [Id] = []) 
   for id in returning { repair.rejoin(edit round, id, people) }
   round = repair.repair(round, people, exclusions, history.rounds[..chosen], now)
   reminder = publish(history, round, people, exclusions, now)
+  describe_change(history.rounds[chosen], round, reminder, now)
+}
 
-  outdated = invitations.outdated(history.rounds[chosen], round, now)
+fn move_chat(id: Id, start: Moment, day: time.Date?, now: Moment) -> Output {
+  _lock = office.lock()
+  people = office.read_roster()
+  exclusions = office.read_exclusions(people)
+  history = office.read_history()
+  saved = history.rounds[repair.choose_round(history, day, now)]
+  round = moving.move_chat(saved, id, start, people, exclusions, now)
+
+  // The rest of the round may be waiting for a repair, so nobody else is written to.
+  office.update_invitations(round, round.groups[round.position_of_group(id)], people, now)
+  describe_change(saved, round, save_round(history, round, exclusions, now), now)
+}
+
+fn describe_change(before: Round, round: Round, reminder: Str, now: Moment) -> Output {
+  outdated = invitations.outdated(before, round, now)
   to_send = if outdated.is_empty() {
     "Nobody needs a new message.\n"
   } else {
@@ -288,8 +309,13 @@ fn publish(
     panic("the repair broke a rule, so nothing was saved")
   }
 
-  // The history comes last, so a command that's cut short can simply be run again.
   office.write_invitations(round, people, now)
+  save_round(history, round, exclusions, now)
+}
+
+// This comes after the messages, so a command that's cut short can simply be run again. It returns
+// a line for each round that needs a repair.
+fn save_round(take history: History, round: Round, exclusions: Exclusions, now: Moment) -> Text {
   updated = history.with_round(round)
   office.save_history(updated)
   report.repair_reminder(repair.rounds_to_repair(updated, exclusions, now))

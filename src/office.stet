@@ -9,7 +9,7 @@ import ./invitations
 import ./mail_merge
 import ./problem { Problem }
 import ./roster { Roster }
-import ./rounds { Delivery, History, Round }
+import ./rounds { Delivery, Group, History, Round }
 
 // Commands that change anything hold this throughout, so they take turns.
 pub fn lock() -> io.Lock { io.lock("./") }
@@ -61,6 +61,15 @@ pub fn write_invitations(round: Round, people: Roster, now: Moment) {
     for message in messages { tree.add_file("{message.to}.txt", add => add(message.text)) }
   }) catch e {
     fail Problem("{invitation_folder(round)} couldn't be written: {e}")
+  }
+}
+
+// Replaces the messages to one group's members, and leaves the rest of the round's folder alone.
+pub fn update_invitations(round: Round, group: Group, people: Roster, now: Moment) {
+  messages = invitations.messages(Round { period: round.period, groups: [group] }, people, now)
+  io.make_folders("invitations/{round.period.first}")
+  for message in messages {
+    io.save("invitations/{round.period.first}/{message.to}.txt", message.text)
   }
 }
 
