@@ -247,6 +247,7 @@ test "a dropout that can't be right is refused" with scenarios {
 table Change | arguments: Str {
   plan       | "plan 2027-01-25"
   drop       | "drop bob --round 2027-01-11"
+  move       | "move ann 2027-01-14T15:00:00Z --round 2027-01-11"
   attendance | "attendance met ann"
   discard    | "discard 2027-01-11"
 }
@@ -262,7 +263,7 @@ test "two commands at once act as if one ran after the other" with scenarios {
 
 test "a change that's cut short is saved whole or not at all" with scenarios {
   set_time_limit(120s)
-  change = each(Change.drop, Change.attendance, Change.discard)
+  change = each(Change.drop, Change.move, Change.attendance, Change.discard)
   with_office(() => {
     _ = output("plan {friday}")
     check_all_or_nothing("{change.arguments} {tuesday}", reads: ["show"])
@@ -1254,5 +1255,57 @@ test "a move that's badly written, or can't be right, changes nothing" with scen
     expect refusal("move dan 2027-01-14T16:00:00Z {monday}").contains("cat's working hours")
     write_file("exclusions.csv", "person,avoid\nbob,ann\n")
     expect refusal("{move_ann} {monday}").contains("holds an excluded pair")
+  })
+}
+
+test "a move goes ahead while the rest of its round needs a repair, and writes to nobody else"
+    with scenarios {
+  (lines, excluded, reminder) = each(
+    (rows("ann bob cat dan eve new"), "", ""),
+    (rows("ann bob cat dan"), "", ""),
+    (rows("ann bob cat eve"), "", ""),
+    (rows("ann bob cat eve") + row("dan", away: "yes"), "", ""),
+    (rows("ann bob cat dan eve"), "cat,dan\n", "The round of 2027-01-11 needs a repair.\n"),
+  )
+
+  with_round(lines, [], () => {
+    round = round_of("2027-01-11", [group("ann bob"), group("cat dan")], unmatched: "eve")
+    write_history([round])
+    write_file("exclusions.csv", "person,avoid\n{excluded}")
+    printed = if each(false, true) {
+      unread("{move_ann} {monday}")
+    } else {
+      output("{move_ann} {monday}")
+    }
+
+    expect printed.ends_with(
+      "\n{reminder}Send the new messages in invitations/2027-01-11 to: ann, bob\n"
+    )
+    expect saved_round()
+      == Round { ..round, groups: [group("ann bob", time: "2027-01-14T15:00"), group("cat dan")] }
+    expect files_below("invitations/2027-01-11").keys().sorted() == ["ann.txt", "bob.txt"]
+  })
+}
+
+test "a move points out an excluded pair in another round" with scenarios {
+  with_three_chats(() => {
+    write_history([
+      saved_round(),
+      round_of("2027-01-25", [group("ann cat", time: "2027-01-26T10:00")]),
+    ])
+    write_file("exclusions.csv", "person,avoid\ncat,ann\n")
+    expect output("{move_ann} --round 2027-01-11 {monday}")
+      == "{after_move}The round of 2027-01-25 needs a repair.\n"
+        + "Send the new messages in invitations/2027-01-11 to: ann, bob\n"
+  })
+}
+
+test "a pair that was put off takes a third only at the next repair" with scenarios {
+  with_round(rows("ann bob cat"), [group("ann bob", time: "2027-01-12T10:00")], () => {
+    expect output("repair {wednesday}").contains("cat  everyone they could meet is in a group")
+    note = message_to("cat")
+    expect output("move ann 2027-01-14T15:07:00Z {wednesday}").ends_with(" to: ann, bob\n")
+    expect saved_round().is_unmatched(ids("cat")[0]) and message_to("cat") == note
+    expect output("repair {wednesday}").contains("ann, bob, cat  Thu 2027-01-14 15:07 UTC\n")
   })
 }
