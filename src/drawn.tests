@@ -3,6 +3,7 @@ import random
 import ./attendance { Outcome }
 import ./exclusions { Exclusions }
 import ./helpers { at, day, exclusions_of, ids, roster_of, row }
+import ./moving
 import ./planning
 import ./repair
 import ./roster { Id, Roster }
@@ -14,7 +15,7 @@ pub data Step { before: Round, after: Round, people: Roster, exclusions: Exclusi
 // What the office manager's two files hold. Someone who isn't on the roster has no row.
 type Files { rows: Map<Text, Text> = Map(), excluded: List<(Id, Id)> = [] }
 
-type Event = drop | rejoin | exclude | forgive | edit_row | leave | attendance | wait
+type Event = drop | rejoin | exclude | forgive | edit_row | leave | attendance | move | wait
 
 // Returns a row that may have any time zone, a night shift, a very short day or days away.
 pub fn unusual_row(edit rng: random.Rng, id: Str) -> Text {
@@ -105,6 +106,15 @@ fn happen(edit rng: random.Rng, id: Id, edit files: Files, edit round: Round, ed
       if group.members.any(member => round.dropped.has(member)) { return }
       outcome = pick(edit rng, Outcome.all)
       attendance.record(edit round, attendance.groups_of(round, [id]), outcome, [])
+    }
+    :move => if not round.dropped.any(other => round.group_of(other) is not none) {
+      // Most times don't suit, so several are tried.
+      (people, exclusions) = files.read()
+      for _ in 0..20 {
+        start = now + 1m * rng.below(7 * 24 * 60)
+        round = moving.move_chat(round, id, start, people, exclusions, now) catch _ { continue }
+        return
+      }
     }
     :wait => now += 1m * rng.below(7 * 24 * 60)
   }

@@ -1,5 +1,11 @@
+import random
+import ./audit
+import ./drawn
+import ./invitations
+import ./outbox
 import ./helpers { at, exclusions_of, group, ids, met, roster_of, round_of, row, rows }
-import ./rounds { Group }
+import ./repair
+import ./rounds { Delivery, Group, History, Sent }
 
 // It's the round's second day, and a group meets on its second Wednesday unless a test says so.
 fn moved(
@@ -97,4 +103,59 @@ test "a chat that holds an excluded pair can't be moved, but another chat can" {
   expect moved([trio], start, excluded: each("a,b\n", "c,b\n")) fails Problem { message }
     and message == "a's chat holds an excluded pair, so the round of 2027-01-11 needs a repair"
   expect moved([trio, group("d e")], start, excluded: "d,e\na,d\n")[0].time == start
+}
+
+// Returns a history in which each member of each chat, past or not, was sent their invitation.
+fn all_sent(round: Round) -> History {
+  var history = History { rounds: [round] }
+  for group in round.groups {
+    history.record_sent(group.members.map(id => Delivery {
+      period: round.period,
+      id,
+      sent: Sent { email: "{id}@example.com", chat: group.chat() },
+    }))
+  }
+
+  history
+}
+
+test "a move in a drawn round changes one time, tells just those members, and lasts" {
+  set_time_limit(120s)
+  var rng = random.new(0), put_off = 0, refused = 0
+  drawn.for_each_step(step => {
+    (round, people, exclusions, now) = (step.after, step.people, step.exclusions, step.now)
+    for was in round.groups {
+      id = was.members[rng.below(was.members.size)]
+      start = now + 1m * (rng.below(7 * 24 * 60) - 60)
+      expected = Group { ..was, time: start }
+      is_allowed = expected.is_upcoming(now)
+        and audit.can_invite(Round { ..round, groups: [expected] }, people, exclusions, now)
+      after = move_chat(round, id, start, people, exclusions, now) catch _ {
+        expect not is_allowed
+        refused += 1
+        continue
+      }
+
+      expect is_allowed and Round { ..after, groups: round.groups } == round
+      expect after.groups.filter(group => group != expected)
+        == round.groups.filter(group => group != was)
+      expect after.groups.has(expected) and after.groups.map(group => group.time).is_sorted()
+
+      listed: List<Id> = if start == was.time { [] } else { was.members.sorted() }
+      expect invitations.outdated(round, after, now) == listed
+      invited = outbox.unsent(all_sent(round).with_round(after), people, exclusions, now)
+        .filter(row => row.notice.news is not :unmatched)
+      expect invited.map(row => row.notice.to) == listed
+      expect invited.all(row => row.notice.chat() == expected.chat())
+
+      // With nobody left over to join it, the chat is no reason for a repair to change anything.
+      if round.unmatched.is_empty() {
+        expect repair.repair(after, people, exclusions, [], now) == after
+      }
+
+      if was.time <= now { put_off += 1 }
+    }
+  })
+
+  expect put_off > 50 and refused > 50
 }

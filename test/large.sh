@@ -66,6 +66,17 @@ for round in $(seq "$rounds"); do
   test "$rows" -eq $((listed + 3))
   test "$(grep -c 'is off, sorry' mail.csv)" -eq 3
 
+  # The first chat is put off by a minute, and only its members hear of that.
+  coffee show --round "$first"
+  id=$(sed -n '3s/^  \(p[0-9]*\),.*/\1/p' report)
+  start=$(sed -n '3s/.* \([0-9-]*\) \([0-9:]*\)0 UTC$/\1T\21:00Z/p' report)
+  coffee move "$id" "$start" --round "$first"
+  check_round $((people - 3))
+  members=$(($(pairs report | grep -c "^$id,") + 1))
+  send_all
+  test "$rows" -eq "$members"
+  test "$(grep -c ",$start," mail.csv)" -eq "$members"
+
   "$PROGRAM" --now 2099-01-01T00:00:00Z attendance met --rest > report
   pairs report >> met
 done
