@@ -112,7 +112,8 @@ fn happen(edit rng: random.Rng, id: Id, edit files: Files, edit round: Round, ed
       (people, exclusions) = files.read()
       for _ in 0..20 {
         start = now + 1m * rng.below(7 * 24 * 60)
-        round = moving.move_chat(round, id, start, people, exclusions, now) catch _ { continue }
+        moved = moving.move_chat(round, id, start, people, exclusions, now) catch _ { continue }
+        round = moved.round
         return
       }
     }

@@ -80,7 +80,7 @@ Attendance is cli.Cli { round as "--round DATE" }
 Named is cli.Cli { group as "IDS", without as "--without ID" }
 
 // Invitations are only written for a round that passed the audit, against the exclusions and the
-// history as they were last read. The next claim rules out any other way to write them.
+// history as they were last read.
 claim before office.write_invitations(round, people, now) {
   last office.read_exclusions(people) returned exclusions
     and audit.approves(round, people, exclusions, now) returned true
@@ -88,6 +88,13 @@ claim before office.write_invitations(round, people, now) {
     and if history.round_for(round.period) is some(saved) {
       audit.approves_repair(saved, round, people, exclusions, now) returned true
     }
+}
+
+// A move writes them for just one chat, which has to be able to go ahead. The last of these claims
+// rules out any other way to write them.
+claim before office.update_invitations(round, group, people, _) {
+  last office.read_exclusions(people) returned exclusions
+    and moving.can_meet_at(group.members, group.time, round.period, people, exclusions)
 }
 
 // A command that saves takes the lock, and does so before it reads the history.
@@ -129,6 +136,7 @@ fn run(command: Command, now: Moment) -> Output {
   claim if fails Problem(_) {
     office.save_history never called
       and office.remove_invitations never called
+      and office.update_invitations never called
       and (office.write_invitations never called or office.write_invitations failed Problem(_))
   }
 
@@ -144,7 +152,9 @@ fn run(command: Command, now: Moment) -> Output {
 
   claim if command is :outbox { office.save_history never called }
   claim if command is :outbox | :sent(_) {
-    office.write_invitations never called and office.remove_invitations never called
+    office.write_invitations never called
+      and office.update_invitations never called
+      and office.remove_invitations never called
   }
 
   match command {
@@ -245,15 +255,22 @@ fn mend(day: time.Date?, now: Moment, leaving: [Id] = [], returning: [Id] = []) 
 }
 
 fn move_chat(id: Id, start: Moment, day: time.Date?, now: Moment) -> Output {
+  // It reports success only once the moved chat's messages and its round have both been written.
+  claim if succeeds {
+    last moving.move_chat(_, id, start, _, _, now) returned moved
+      and office.update_invitations(moved.round, moved.group, _, now) returned _
+      and any office.save_history(updated) returned _ { updated.rounds.has(moved.round) }
+  }
+
   _lock = office.lock()
   people = office.read_roster()
   exclusions = office.read_exclusions(people)
   history = office.read_history()
   saved = history.rounds[repair.choose_round(history, day, now)]
-  round = moving.move_chat(saved, id, start, people, exclusions, now)
+  moving.Move { round, group } = moving.move_chat(saved, id, start, people, exclusions, now)
 
   // The rest of the round may be waiting for a repair, so nobody else is written to.
-  office.update_invitations(round, round.groups[round.position_of_group(id)], people, now)
+  office.update_invitations(round, group, people, now)
   describe_change(saved, round, save_round(history, round, exclusions, now), now)
 }
 
@@ -281,8 +298,8 @@ fn discard(day: time.Date) -> Text {
   "The round of {round.period.first} and its messages are gone.\n"
 }
 
-// Every command that makes or changes groups ends here. It changes one round, and returns a line
-// for each other that needs a repair.
+// Every command that makes groups or changes their members ends here. It changes one round, and
+// returns a line for each other that needs a repair.
 fn publish(
   take history: History,
   round: Round,

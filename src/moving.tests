@@ -23,7 +23,7 @@ fn moved(
     people,
     exclusions_of(excluded, people),
     at("2027-01-12T09:00"),
-  ).groups
+  ).round.groups
 }
 
 test "a chat takes its new time and its place in the order, even if its old time has passed" {
@@ -73,7 +73,7 @@ test "the round's days go by the members' clocks" {
     roster_of(ids("a b").map(id => row(id, "", hours, "mon-sun").replace("UTC", place)).join(""))
   round = round_of("2027-01-25", [group("a b", time: "2027-01-27T23:00")])
   (id, now) = (ids("a")[0], at("2027-01-12T09:00"))
-  expect move_chat(round, id, at(inside), people, Exclusions(), now).groups
+  expect move_chat(round, id, at(inside), people, Exclusions(), now).round.groups
     == [group("a b", time: inside)]
   expect move_chat(round, id, at(outside), people, Exclusions(), now) fails Problem { message }
     and message.contains("outside the round")
@@ -130,12 +130,14 @@ test "a move in a drawn round changes one time, tells just those members, and la
       expected = Group { ..was, time: start }
       is_allowed = expected.is_upcoming(now)
         and audit.can_invite(Round { ..round, groups: [expected] }, people, exclusions, now)
-      after = move_chat(round, id, start, people, exclusions, now) catch _ {
+      result = move_chat(round, id, start, people, exclusions, now) catch _ {
         expect not is_allowed
         refused += 1
         continue
       }
 
+      after = result.round
+      expect result.group == expected
       expect is_allowed and Round { ..after, groups: round.groups } == round
       expect after.groups.filter(group => group != expected)
         == round.groups.filter(group => group != was)

@@ -5,7 +5,7 @@ import ./exclusions { Exclusions }
 import ./invitations { Notice, is_due }
 import ./problem { Problem }
 import ./roster { Id, Roster }
-import ./rounds { Chat, History, Round, Sent }
+import ./rounds { Chat, Group, History, Round, Sent }
 import ./schedule { Period }
 
 // A row of the outbox, before it's put into words.
@@ -232,6 +232,33 @@ pub proof fn cause_is_hidden(
       is_owed(notice, a, history, people, now) == is_owed(notice, b, history, people, now)
     }
   }
+}
+
+// A member of an upcoming chat who was last sent another time gets a row with this one.
+pub proof fn new_time_has_row(
+  round: Round,
+  group: Group,
+  id: Id,
+  history: History,
+  people: Roster,
+  exclusions: Exclusions,
+  now: Moment,
+) {
+  require history.round_for(round.period) == round, round.groups.has(group)
+  require group.is_upcoming(now), group.members.has(id), people.find(id) is not none
+  require history.last_sent(round.period, id) is some(sent)
+    and sent.chat is some(told)
+    and told.time != group.time
+
+  spec row = Unsent {
+    period: round.period,
+    notice: Notice { to: id, news: :invited(group.chat()) },
+  }
+
+  claim if unsent(history, people, exclusions, now) returns rows { rows.has(row) }
+
+  prove is_due(row.notice, round, now)
+  prove is_waiting(row, history, people, now)
 }
 
 proof fn misled_has_row(period: Period, id: Id, history: History, people: Roster, now: Moment) {
