@@ -127,7 +127,6 @@ pub proof fn member_is_told(
   if move_chat(round, id, start, people, exclusions, now) returns moved
       and moved.group.members.has(member)
       and history.round_for(round.period) == moved.round {
-    prove moved.round.groups.has(moved.group)
     outbox.new_time_has_row(moved.round, moved.group, member, history, people, exclusions, now)
   }
 }

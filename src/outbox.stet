@@ -258,7 +258,6 @@ pub proof fn new_time_has_row(
   claim if unsent(history, people, exclusions, now) returns rows { rows.has(row) }
 
   prove is_due(row.notice, round, now)
-  prove is_waiting(row, history, people, now)
 }
 
 proof fn misled_has_row(period: Period, id: Id, history: History, people: Roster, now: Moment) {
