@@ -92,8 +92,8 @@ Moving a chat
   the chat holds an excluded pair, or someone who's off the roster or not at work for all of it.
 - The round's days go by the members' own clocks, as in a plan. So a time can be in the round though
   its date in UTC isn't, and the other way around.
-- A move writes only its own members' messages. It isn't held up by another chat that needs a repair,
-  or by a newcomer, and it mends neither.
+- A move writes only its own members' messages. It isn't held up by another chat that needs a
+  repair, or by a newcomer, and it mends neither.
 - It leaves the unmatched and their reasons alone. If a pair that was put off could now take one of
   them, the next repair does that.
 - A chat in a round that's over can't be moved.

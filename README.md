@@ -2,8 +2,8 @@
 
 `coffee` pairs colleagues for a half-hour chat every other week. It favors people from different
 teams who have never met, then those who met longest ago, and makes a trio when the number is odd.
-It writes the invitations, remembers who has been told, takes attendance, and repairs a round when
-someone drops out.
+It writes the invitations, remembers who has been told, moves a chat to another time, takes
+attendance, and repairs a round when someone drops out.
 
 ## Try it
 
@@ -36,21 +36,36 @@ has no attendance. If it's unclear which round you mean, you're asked for `--rou
 code is 1 for a refusal or a failure, 2 for a wrong command line, and 3 if only the output was lost.
 The lines that say which rounds need a repair and which messages to send then go to standard error.
 
-A plan, repair, drop or rejoin changes one round only. For each other round that has an upcoming
-chat with an excluded pair, oldest first, it prints a line such as "The round of 2027-01-25 needs a
-repair."
+A plan, repair, drop, rejoin or move changes one round only. For each round that's left with an
+upcoming chat with an excluded pair, oldest first, it prints a line such as "The round of 2027-01-25
+needs a repair."
 
 A repair, drop or rejoin is refused while its round has a chat whose time has passed, that has no
 attendance, and that holds an excluded pair. Take that chat's attendance first. If the two have yet
 to meet, you can part them by dropping one.
 
 A repair lists only what it changed itself, but the outbox has all that's still to be sent. If a
-repair was killed or failed, run it again. Each message replaces any earlier one.
+repair or a move was killed or failed, run it again. Each message replaces any earlier one.
+
+## Moving a chat
+When a chat's members agree on another time, record it, even if the old time has passed:
+
+    coffee move ann 2027-01-14T15:00:00Z
+    coffee move dan 2027-01-15T15:10:00+01:00 --round 2027-01-11
+
+One member stands for their group. The time is written as for `--now`, and needs no hour's notice.
+The command rewrites those members' messages, and prints the round and who needs a new message. From
+then on it's a chat like any other at that time. A move is refused if:
+
+- The person has no group in the round, or the chat has attendance.
+- The new time isn't later than now, isn't a whole minute, or is outside the round.
+- A member is off the roster, or is away or outside their working hours for any of the half hour.
+- The chat holds an excluded pair.
 
 ## Sending
-After a plan, a repair, a drop, a rejoin or a discard, run `coffee outbox > mail.csv`, do a mail
-merge with the columns `to`, `subject` and `body`, and then run `coffee sent mail.csv`. The outbox
-changes nothing. Its rows go by round and then by id, and someone on the roster has one if:
+After a plan, repair, drop, rejoin, move or discard, run `coffee outbox > mail.csv`, do a mail merge
+with the columns `to`, `subject` and `body`, and then run `coffee sent mail.csv`. The outbox changes
+nothing. Its rows go by round and then by id, and someone on the roster has one if:
 
 1. They're in an upcoming chat, or unmatched in a round that isn't over, and the last thing sent to
    them for that round had another time, other partners or another email, or nothing was sent.
@@ -109,9 +124,9 @@ message, apart from notes that a chat is off, and is left empty if there's nobod
 - A repair keeps every pair that can still meet, even if a third has joined it, and all attendance.
 - A repair leaves a chat whose time has passed as it was, unless one of its members has dropped out.
 
-It's proved that no invitation is written to a round's folder unless those checks passed, and that
-passing implies each of those rules. That a valid command does pass them is only tested. So is
-reading the files, and the time zones' rules are taken on trust.
+It's proved that no invitation is written to a round's folder unless those checks passed, or it's
+for a moved chat as below, and that passing implies each of those rules. That a valid command does
+pass them is only tested. So is reading the files, and the time zones' rules are taken on trust.
 
 **Proved:**
 - Two people are remembered as having met only if both are recorded as having come to the same chat,
@@ -130,7 +145,15 @@ reading the files, and the time zones' rules are taken on trust.
   of whom neither has dropped out. That each repair, drop and rejoin asks this, and whom the refusal
   names, are only tested.
 - The rounds that are found to need a repair are just those that have an upcoming chat with an
-  excluded pair. That each plan, repair, drop and rejoin prints them, in order, is only tested.
+  excluded pair. That each plan, repair, drop, rejoin and move prints them, in order, is only
+  tested.
+- Given its round, a move is refused in just the cases under "Moving a chat". So it writes no
+  invitation for an excluded pair, or for a time when a member isn't at work. Choosing the round,
+  and which reason a refusal gives, are only tested.
+- A move gives that person's chat the new time, and changes nothing else in the round but the order
+  of its groups. That they're then in order of time is only tested.
+- Once the history has the moved round, any outbox has a row with the new time for each member who
+  was last sent another time. Printing it as a sheet is only tested.
 - The outbox finds a row in just the two cases under "Sending". So anyone on the roster who was last
   invited to a time that's still to come has that very chat, or has a row. The rows' order, that
   none is repeated, and printing them as a sheet are only tested.
@@ -152,7 +175,9 @@ reading the files, and the time zones' rules are taken on trust.
   trios as that takes. This is compared with trying every grouping, for up to 11 people.
 - No single swap would improve a plan. It may still not be the best plan there is.
 - A repair with nothing to mend changes no group. This is tried after each step of 400 drawn rounds,
-  with dropouts, new exclusions, roster edits, night shifts and changes of the clocks.
+  with dropouts, moves, new exclusions, roster edits, night shifts and changes of the clocks.
+- A move rewrites its own members' messages and no others, and a repair with nothing to mend keeps
+  the new time.
 - A message names the right partners, and gives the time by the reader's clock.
 - A plan, repair, drop or rejoin is saved however few messages it leaves. The round's folder then
   has one for each member of an upcoming chat and each unmatched person, and nothing else.
@@ -165,8 +190,8 @@ reading the files, and the time zones' rules are taken on trust.
 - A row has the same words as the person's file, and recording a whole sheet empties the outbox.
   The rows are compared with a plain model over the drawn rounds, with sheets recorded late and in
   part.
-- The history survives a kill, a power cut, a failing disk, and two commands at once, `sent` among
-  them.
+- The history survives a kill, a power cut, a failing disk, and two commands at once, `sent` and
+  `move` among them.
 
 Planning takes under a second for 2,000 people, and about 12 seconds and 500 MB for 10,000.
-`outbox` and `sent` take under a second for 10,000.
+`outbox`, `sent` and `move` take under a second for 10,000.

@@ -90,8 +90,7 @@ claim before office.write_invitations(round, people, now) {
     }
 }
 
-// A move writes them for just one chat, which has to be able to go ahead. The last of these claims
-// rules out any other way to write them.
+// A move writes them for just one chat, which has to be able to go ahead.
 claim before office.update_invitations(round, group, people, _) {
   last office.read_exclusions(people) returned exclusions
     and moving.can_meet_at(group.members, group.time, round.period, people, exclusions)
@@ -101,6 +100,7 @@ claim before office.update_invitations(round, group, people, _) {
 claim before office.save_history(_) { office.lock returned _ }
 claim before office.lock() { not office.read_history called }
 
+// There's no other way to write an invitation or the history.
 claim never uses files except [
   files.read,
   office.lock,
