@@ -62,6 +62,9 @@ then on it's a chat like any other at that time. A move is refused if:
 - A member is off the roster, or is away or outside their working hours for any of the half hour.
 - The chat holds an excluded pair.
 
+The round's days and the days away go by each member's own clock, and a night shift belongs to the
+day that it begins on. A chat in a round that's over can't be moved.
+
 ## Sending
 After a plan, repair, drop, rejoin, move or discard, run `coffee outbox > mail.csv`, do a mail merge
 with the columns `to`, `subject` and `body`, and then run `coffee sent mail.csv`. The outbox changes
@@ -70,7 +73,8 @@ nothing. Its rows go by round and then by id, and someone on the roster has one 
 1. They're in an upcoming chat, or unmatched in a round that isn't over, and the last thing sent to
    them for that round had another time, other partners or another email, or nothing was sent.
 2. They're due no such message, but were last invited to a time that's still to come, and the round
-   no longer has that chat, or was discarded. Their row says that the chat is off, and not why.
+   no longer has that chat, with that time and those members, or was discarded. Their row says that
+   the chat is off, and not why.
 
 `outbox` is refused while an upcoming chat holds an excluded pair, or someone who's off the roster
 or not at work then. Repair the rounds that it names.
@@ -115,60 +119,71 @@ round's whole folder of invitations, so keep nothing of your own there. It has a
 message, apart from notes that a chat is off, and is left empty if there's nobody to write to.
 
 ## What's proved, and what's tested
-**Checked on every plan and repair,** which stops if a check fails:
+The proofs cover what the program decides. The steps around each decision are only tested: reading
+the files and the command line, finding the round or group that you mean, telling when a round is
+over, asking for the decision with the right data, and writing or printing its answer in the right
+words and order. The time zones' rules are taken on trust.
+
+**Checked on every plan, repair, drop and rejoin,** which stops if a check fails:
 - Everyone who's available and hasn't dropped out is in exactly one group, or unmatched.
 - Nobody on the roster who has dropped out is in a group.
 - Everyone who's unmatched is available, and their reason is true, as src/reasons.stet defines it.
+  A later move or roster edit can make it out of date.
 - No group that's still without attendance holds an excluded pair.
-- Each upcoming chat is within a working day of each member, which isn't one of their days away.
-- A repair keeps every pair that can still meet, even if a third has joined it, and all attendance.
+- Each upcoming chat is within a shift of each member, and that shift doesn't begin on a day away.
+- A repair keeps all attendance, and every pair that can still meet, even if a third has joined it.
+  The pair may get a new time.
 - A repair leaves a chat whose time has passed as it was, unless one of its members has dropped out.
 
-It's proved that no invitation is written to a round's folder unless those checks passed, or it's
-for a moved chat as below, and that passing implies each of those rules. That a valid command does
-pass them is only tested. So is reading the files, and the time zones' rules are taken on trust.
+It's proved that a round that passes these checks keeps those rules, and that these commands write
+no invitation until it has passed. That a valid command does pass is only tested.
 
-**Proved:**
-- Two people are remembered as having met only if both are recorded as having come to the same chat,
-  and no such meeting is forgotten. A missed chat, or someone marked absent, is never recorded as
-  met. Finding the group that you mean, saving it, and how it steers the next plan are only tested.
-- For a given roster and dates, a person's message depends only on who's in their group and when it
-  meets, or on their being unmatched. So its words can't show the reason for that, the cause of a
-  repair, or who joined a trio. This doesn't cover what colleagues might guess from the groups
-  themselves, as when two who were parted learn that both have new partners.
+**Proved of attendance and repairs:**
+- Two people count as having met if, and only if, the history says that both came to the same chat.
+  How that steers the next plan is only tested.
+- A missed chat, or someone marked absent, is never recorded as met.
+- A past chat holds up a repair if, and only if, it has no attendance and holds an excluded pair of
+  whom neither has dropped out.
+- The rounds that are found to need a repair are exactly those that have an upcoming chat with an
+  excluded pair.
+
+**Proved of messages:**
 - There's one message for each place in an upcoming chat or on the unmatched list, and no other.
-  Writing them to the folder is only tested.
-- Those listed for a new message are just the ones who are newly unmatched, or whose upcoming chat
-  is new or has other members or another time, whatever the cause. That the command compares the
-  right two rounds, and prints that list, is only tested.
-- A round's past chats hold up its repair just if one has no attendance, and holds an excluded pair
-  of whom neither has dropped out. That each repair, drop and rejoin asks this, and whom the refusal
-  names, are only tested.
-- The rounds that are found to need a repair are just those that have an upcoming chat with an
-  excluded pair. That each plan, repair, drop, rejoin and move prints them, in order, is only
-  tested.
-- Given its round, a move is refused in just the cases under "Moving a chat". So it writes no
-  invitation for an excluded pair, or for a time when a member isn't at work. Choosing the round,
-  and which reason a refusal gives, are only tested.
+- For a given roster and dates, a person's message depends only on their partners and time, or on
+  their being unmatched. So its words can't show why they're unmatched, what caused a repair, or who
+  joined a trio. Colleagues might still guess from the groups, as when two who were parted learn
+  that both have new partners.
+- Those listed for a new message are exactly the ones who are newly unmatched, or whose upcoming
+  chat is new or has other members or another time, whatever the cause.
+
+**Proved of moves:**
+- Once its round is found, a move is refused in exactly the cases listed under "Moving a chat". It
+  writes no invitation for an excluded pair, or for a time when a member isn't at work.
 - A move gives that person's chat the new time, and changes nothing else in the round but the order
-  of its groups. That they're then in order of time is only tested.
-- Once the history has the moved round, any outbox has a row with the new time for each member who
-  was last sent another time. Printing it as a sheet is only tested.
-- The outbox finds a row in just the two cases under "Sending". So anyone on the roster who was last
-  invited to a time that's still to come has that very chat, or has a row. The rows' order, that
-  none is repeated, and printing them as a sheet are only tested.
-- The outbox is refused just if an upcoming chat holds an excluded pair, or someone who's off the
-  roster or not at work then, and no row invites anyone to such a chat. Which rounds the refusal
-  names is only tested.
-- Given what someone was sent, which row they get goes only by their own place in the round and
-  whether it's over, and not by why they have that place.
-- Recording a sheet changes no round and no message, and no other command changes what was sent.
-  Each person's last row for a round is what's remembered. Reading the sheet, and that the command
-  saves those rows, are only tested.
+  of its groups.
+- Straight after a move, the outbox has the new time for each member who was last sent another,
+  unless the outbox is refused. If that row is still unsent when the chat begins or gets its
+  attendance, and the old time is still to come, it becomes a note that the chat is off.
+
+**Proved of sending:**
+- The outbox has a row in exactly the two cases under "Sending". So anyone on the roster who was
+  last invited to a time that's still to come has that very chat, or has a row. That no row is
+  repeated is only tested.
+- Once the files are read, the outbox is refused if, and only if, an upcoming chat holds an excluded
+  pair, or someone who's off the roster or not at work then. No row invites anyone to such a chat.
+- Which row someone gets depends on what they were sent, their own place in the round and whether
+  it's over, and never on why they have that place.
+- Recording a sheet remembers each person's last row for a round, and changes no round and no
+  message. No other command changes what was sent.
+
+**Proved of saving:**
 - A command that's refused hasn't written the history or any message. For a wrong command line or
-  a missing roster, that's only tested. A write that fails isn't a refusal.
-- Putting a round in the history changes no other round. A command that saves takes the lock before
-  it reads the history. That it holds the lock to the end is only tested.
+  a missing roster, that's only tested. A write that fails isn't a refusal, and may leave some
+  messages changed.
+- Putting a round in the history changes no other round. That each command saves its round that way
+  is only tested.
+- A command that saves takes the lock before it reads the history. That it holds the lock to the end
+  is only tested.
 
 **Only tested:**
 - A plan places as many people as possible, gives priority to those who sat out, and uses as few
