@@ -50,3 +50,76 @@ Bob work 09:00-17:00 in London, and `plan` on 2027-01-08 has given them 13 Janua
 6. **A move that fails can leave its members with different times.** If bob.txt can't be written,
    the move exits with 1 and names that file. By then ann.txt has the new time, while the history
    has the old one, until the move or a repair is run again.
+
+## 2027-01-07, again, looking where the review above didn't (cae3fb7)
+**One small bug,** in who is paired when someone has to sit out. Six more gaps follow it.
+
+### Bug: a plan repeats a pair while a stranger who could take the place sits out
+Everyone is in Europe/London, with no team, no days away and no exclusions.
+
+| id | hours | days |
+|-|-|-|
+| ann | 09:00-17:00 | |
+| bob | 09:00-17:00 | fri |
+| cat | 09:00-17:00 | wed |
+| dan | 09:00-13:00 | mon |
+| eve | 13:00-17:00 | wed |
+| fay | 09:00-17:00 | fri |
+| gus | 09:00-13:00 | wed |
+
+    coffee --now 2027-01-08T09:00:00Z plan    # ann-dan, cat-eve and bob-fay, and Gus sits out
+    coffee --now 2027-01-23T09:00:00Z attendance met --rest
+    coffee --now 2027-01-23T09:00:00Z plan
+
+- **What it did:** the second plan is cat-gus, bob-fay and ann-dan, and Eve sits out. So Ann meets
+  Dan again, two weeks after their last chat.
+- **The right answer:** a plan at least as good as that one with Dan and Eve swapped. Ann and Eve
+  have never met, and share Wednesday afternoons. Neither Dan nor Eve has ever sat out, and just as
+  many people are placed, so neither of NOTES.md's reasons for a repeat applies. SPEC.md favors
+  strangers, and README.md says "No single swap would improve a plan."
+
+It happens with teams too, even in a first round. With everyone on 09:00-17:00 in London, put ann
+(fri), bob (wed) and eve (wed-fri) in Design, and cat (mon) and dan (mon-fri) in Sales. The plan on
+2027-01-08 is cat-dan and bob-eve, both teammates, and Ann sits out, though she could meet Dan.
+
+It's rare: 18 of the 12,000 plans below had such a swap. None had one between two groups.
+
+### What was tried, on the built program
+- 1,000 random offices of 3 to 13 people, for 12 rounds each, with part-timers, exclusions, nine
+  time zones, and chats that were missed, partly attended or never recorded. A separate model tried
+  every grouping and every swap, and checked the turns at sitting out, the trios, each message's
+  local time and `history ID`.
+- 900 runs of `plan`, `drop`, `move`, `sent`, `attendance` and `discard`, each sent a kill at a
+  random moment and then run again. All ended with the same files as a run that wasn't killed.
+- 6,001 to 8,001 people in six shapes, such as one team, a team for each zone and short rotas, with
+  2,000 dropping out, rejoining or being added in mid-round: 7 s at worst.
+- Ids such as `con`, `help`, `a..b` and one of 200 bytes, byte-order marks, CR LF, Latin-1 and
+  invisible characters in names. Folders of messages that are missing, private or behind a link.
+
+Power cuts weren't tried.
+
+### For the owner to decide
+Unless it says otherwise, Ann, Bob, Cat and Dan work 09:00-17:00 in London, and `plan` on 2027-01-08
+has given them ann-dan on the 19th and bob-cat on the 21st.
+
+1. **An exclusion can be passed over without a word.** Before that plan, give exclusions.csv the
+   heading `person,avoid,also avoid` and the row `ann,bob,dan`. Ann is paired with Dan, since other
+   columns are ignored. So she is with a column `why`, and ditto marks typed in a text editor:
+   `ann,cat,"` and then `ann,dan,"`, which CSV reads as one row. Should such files be refused?
+2. **A late correction lands on a chat that hasn't happened.** Record the round as met, and plan the
+   next. On the 25th, `attendance missed ann`, meant for the 19th, marks her chat of 4 February as
+   missed, and a later `attendance met --rest` leaves that as it is. Only the printed round shows
+   the slip. Should attendance for a chat that's still to come need `--round`?
+3. **Dropping someone after their chat erases it.** Ann and Dan meet, and on the 20th, before
+   attendance is taken, you run `drop dan`. Their chat is "called off", and Ann is invited to a
+   second. `attendance met ann` then records that she met Bob and Cat. Rule 11 allows this. Should
+   `drop` ask for the attendance first?
+4. **Ids with leading zeros may not survive a spreadsheet.** If `0012` and `0034` come back as `12`
+   and `34`, `sent` says "Recorded as sent: 2", but their rows stay in the outbox. If both then drop
+   out, neither is told that the chat is off. Should `sent` point out ids that it has never seen?
+5. **`EST` is accepted as a time zone, and has no summer time.** In July, someone in New York who's
+   listed that way is invited to "11:30 EST, by your own clock", while their partner in
+   America/New_York is told 12:30.
+6. **A repair takes no account of a round that was planned ahead.** Add Eve and Fay before the first
+   plan, and run `plan 2027-01-25` too, which pairs Cat with Dan. `drop ann eve --round 2027-01-11`
+   then pairs them on the 22nd as well. Nothing says that they now have two chats in a row.
