@@ -1309,3 +1309,54 @@ test "a pair that was put off takes a third only at the next repair" with scenar
     expect output("repair {wednesday}").contains("ann, bob, cat  Thu 2027-01-14 15:07 UTC\n")
   })
 }
+
+// Returns the roster's row for someone in London, who is called "Ann X" if their id is ann.
+fn londoner(
+  id: Str,
+  team: Str = "",
+  hours: Str = "09:00-17:00",
+  days: Str = "",
+  away: Str = "",
+) -> Text {
+  name = "{id[..1].upper_ascii()}{id[1..]} X"
+  "{id},{name},{id}@example.com,{team},Europe/London,{hours},{days},{away}\n"
+}
+
+fn londoners(names: Str) -> Text { names.words().map(id => londoner(id)).join("") }
+
+// There are no exclusions, and nothing has been planned.
+fn with_roster(lines: Str, scene: fn()) {
+  with_office(() => {
+    write_file("roster.csv", roster_header + lines)
+    write_file("exclusions.csv", "person,avoid\n")
+    scene()
+  })
+}
+
+test "an exclusion in an extra column is refused, and the column is named" with scenarios {
+  with_roster(londoners("ann bob cat dan"), () => {
+    write_file("exclusions.csv", "person,avoid,also avoid\nann,bob,dan\n")
+    expect refusal("plan {friday}")
+      == "exclusions.csv: there can't be a column \"also avoid\". "
+        + "The only ones allowed are: person,avoid,why"
+  })
+}
+
+test "ditto marks can't hide an exclusion or a person" with scenarios {
+  (file, text) = each(
+    ("exclusions.csv", "person,avoid,why\nann,bob,asked in person\nann,cat,\"\nann,dan,\"\n"),
+    (
+      "roster.csv",
+      roster_header.replace("\n", ",note\n")
+        + londoner("ann").replace("\n", ",new starter\n")
+        + londoners("bob cat").replace("\n", ",\"\n")
+        + londoner("dan").replace("\n", ",\n"),
+    ),
+  )
+
+  with_roster(londoners("ann bob cat dan"), () => {
+    write_file(file, text)
+    expect refusal("plan {friday}")
+      == "{file}: line 3: a cell can't hold a line break. Look for a stray \" or a ditto mark"
+  })
+}
