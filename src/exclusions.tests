@@ -1,4 +1,5 @@
-import ./helpers { roster_of, rows }
+import random
+import ./helpers { random_remark, roster_of, rows }
 import ./problem { Problem }
 
 fn read(text: Str) -> Exclusions { parse(text, roster_of(rows("ann bob cat"))) }
@@ -30,4 +31,42 @@ test "a second id is refused even if a spreadsheet has padded the first line for
   expect read("person,avoid,\nann,bob,cat\n") fails Problem {
     message: "line 2: \"cat\" is in a column that has no heading",
   }
+}
+
+// It goes by the lines as they were typed, and not by the rows that CSV makes of them.
+test "every exclusion that's typed counts, or the file is refused" {
+  people = roster_of(rows("p0 p1 p2 p3 p4 p5 p6 p7"))
+  var accepted = 0, refused = 0
+  for seed in 0..3000 {
+    var rng = random.new(seed), listed = List<(Text, Text)>()
+    extras = ["why", "also avoid", "", "\""].filter(_ => rng.chance(0.3))
+    var lines: List<Text> = [(["person", "avoid"] + extras).join(",")]
+    for number in 0..rng.below(5) {
+      (person, avoided, other) = ("p{number}", "p{4 + rng.below(4)}", "p{4 + rng.below(4)}")
+      var cells: List<Text> = [person, avoided]
+      listed.push((person, avoided))
+      for heading in extras {
+        if heading == "why" or rng.chance(0.7) {
+          cells.push(random_remark(edit rng))
+        } else {
+          cells.push(other)
+          listed.push((person, other))
+        }
+      }
+
+      lines.push(cells.join(","))
+    }
+
+    text = lines.join(if rng.chance(0.5) { "\n" } else { "\r\n" })
+    exclusions = parse(text, people) catch _ {
+      expect extras.any(heading => heading != "why") or text.contains("\"")
+      refused += 1
+      continue
+    }
+
+    expect Set.of(exclusions.pairs()) == Set.of(listed)
+    accepted += 1
+  }
+
+  expect accepted > 500 and refused > 500
 }

@@ -92,6 +92,12 @@ pub fn random_exclusions(edit rng: random.Rng, size: Size) -> Text {
   lines
 }
 
+// Returns a remark as someone might type it into a file, where quotes can join two lines.
+pub fn random_remark(edit rng: random.Rng) -> Str {
+  remarks = ["", "", "as asked", "\"a, b\"", "\"\"\"\"", "\"", "\"", "\"see below", "as above\""]
+  remarks[rng.below(remarks.size)]
+}
+
 // Returns a small pool, some of whom have met or sat out.
 pub fn random_pool(seed: Int) -> Pool {
   var rng = random.new(seed)

@@ -1,4 +1,5 @@
-import ./helpers { fortnight, roster_header, roster_of, row, rows }
+import random
+import ./helpers { fortnight, random_remark, roster_header, roster_of, row, rows }
 
 fn refusal(text: Str) -> Text {
   _ = parse(text) catch problem { return problem.message }
@@ -64,4 +65,34 @@ test "an email is used twice whatever its case, even beyond ASCII" {
   twin = each("ZOË", "zoe\u{308}")
   expect refusal(roster_header + row("a").replace("a@", "zoë@") + row("b").replace("b@", "{twin}@"))
     == "line 3: the email {twin}@example.com is used twice"
+}
+
+// It goes by the lines as they were typed, and not by the rows that CSV makes of them.
+test "every person who's typed counts, or the roster is refused" {
+  var accepted = 0, refused = 0
+  for seed in 0..3000 {
+    var rng = random.new(seed)
+    listed = List.filled_by(rng.below(5), number => "p{number}")
+    var lines: List<Text> = [roster_header.trim()]
+    for id in listed { lines.push(row(id).trim()) }
+    for heading in ["note", "desk", "\""].filter(_ => rng.chance(0.4)) {
+      is_first = rng.chance(0.5)
+      for at in 0..lines.size {
+        cell = if at == 0 { heading } else { random_remark(edit rng) }
+        lines[at] = if is_first { "{cell},{lines[at]}" } else { "{lines[at]},{cell}" }
+      }
+    }
+
+    text = lines.join(if rng.chance(0.5) { "\n" } else { "\r\n" })
+    people = parse(text) catch _ {
+      expect text.contains("\"")
+      refused += 1
+      continue
+    }
+
+    expect people.people.map(person => "{person.id}") == listed
+    accepted += 1
+  }
+
+  expect accepted > 500 and refused > 500
 }
