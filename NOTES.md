@@ -28,6 +28,7 @@
 16. A move changes no group's members, no attendance, and no other chat's time.
 17. Straight after a move to another time, any sheet that `outbox` prints gives the new time to each
     member who was last sent the old one.
+18. Every person and exclusion that's listed counts, or the file is refused.
 
 ## Other rules
 Planning
@@ -55,7 +56,8 @@ The roster and the exclusions
 - An exclusion that names someone who isn't on the roster is refused, since it may be a typo. When a
   person leaves, remove their exclusions too, or keep their row with `away` set to `yes`.
 - In either file, anything in a column with no heading is refused, since it may be a second id or
-  date that would be ignored.
+  date that would be ignored. A column that's blank throughout, heading and all, is passed over.
+- A line break is an LF or a CR. It's refused in a heading too, and at either end of a cell.
 - A night shift belongs to the day that it begins on, for `days` and `away`.
 - Hours that end at `00:00` count as a night shift, so `09:00-00:00` is too long, while
   `09:00-23:59` is accepted.

@@ -110,9 +110,13 @@ Hours whose end is earlier on the clock than their start may span 14 hours at mo
 is accepted and `9:00-5:00` is refused. Hours within one day have no limit, and `1:00-5:00` still
 means the small hours.
 
-**exclusions.csv** has the columns `person` and `avoid`, with an id in each. An exclusion holds both
-ways. The file has to exist, even if it has only its first line. After you add one, repair each
-round that isn't over.
+**exclusions.csv** has the columns `person` and `avoid`, with an id in each, and may have `why`,
+whose words have no effect. Any other heading is refused, so give each exclusion a row of its own.
+An exclusion holds both ways. The file has to exist, even if it has only its first line. After you
+add one, repair each round that isn't over.
+
+In both files, a cell that holds a line break is refused, with the line where its row begins. A `"`
+typed as a ditto mark can make such a cell, out of the rows below it.
 
 **history.json** and **invitations/** are written by the program. A plan or a repair replaces that
 round's whole folder of invitations, so keep nothing of your own there. It has a file for each
@@ -186,6 +190,8 @@ no invitation until it has passed. That a valid command does pass is only tested
   is only tested.
 
 **Only tested:**
+- Every person and exclusion that's listed counts, or the file is refused. This is tried on drawn
+  files with extra columns and stray quotes.
 - A plan places as many people as possible, gives priority to those who sat out, and uses as few
   trios as that takes. This is compared with trying every grouping, for up to 11 people.
 - No single swap would improve a plan. It may still not be the best plan there is.

@@ -27,10 +27,11 @@ fn Exclusions.add(edit self, person: Str, avoided: Str) {
 
 pub fn Exclusions.pairs(self) -> List<(Text, Text)> { @pairs.keys() }
 
-// An id that isn't on the roster is refused, since a typo would let two people meet.
+// An id that isn't on the roster is refused, since a typo would let two people meet. So is an
+// unknown column, which may hold more ids.
 pub fn parse(text: Str, people: Roster) -> Exclusions {
   var exclusions = Exclusions()
-  for row in sheet.read(text, ["person", "avoid"]) {
+  for row in sheet.read(text, ["person", "avoid"], optional: ["why"]) {
     person = known_id(row, row.cells[0], people)
     avoided = known_id(row, row.cells[1], people)
     if person == avoided { fail row.problem("it names the same person twice") }

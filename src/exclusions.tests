@@ -5,7 +5,7 @@ import ./problem { Problem }
 fn read(text: Str) -> Exclusions { parse(text, roster_of(rows("ann bob cat"))) }
 
 test "an exclusion holds both ways, however its ids are typed" {
-  exclusions = read("Person,Avoid,Note\n ANN ,bob,asked in May\n")
+  exclusions = read("Person,Avoid,Why\n ANN ,bob,asked in May\n")
   expect exclusions.forbids("ann", "bob") and exclusions.forbids("bob", "ann")
   expect not exclusions.forbids("ann", "cat")
 }
@@ -31,6 +31,24 @@ test "a second id is refused even if a spreadsheet has padded the first line for
   expect read("person,avoid,\nann,bob,cat\n") fails Problem {
     message: "line 2: \"cat\" is in a column that has no heading",
   }
+}
+
+test "any other heading is named as it was typed, even if its column is empty" {
+  (headings, names) = each(
+    ("person,avoid, Note ", `"Note"`),
+    ("person,aviod", `"aviod"`),
+    ("also,why,person,avoid,also", `"also" or "also"`),
+    ("person;avoid;2;3", `"2" or "3"`),
+  )
+
+  expect read("{headings}\n") fails Problem {
+    message: "there can't be a column {names}. The only ones allowed are: person,avoid,why",
+  }
+}
+
+test "the words under why have no effect, and a padded first line is no heading" {
+  exclusions = read("why,person,avoid,\ncat,ann,bob,\n\"bob, cat\",,,\n")
+  expect exclusions.pairs() == [("ann", "bob")]
 }
 
 // It goes by the lines as they were typed, and not by the rows that CSV makes of them.

@@ -29,7 +29,8 @@ fn cells(row: Unsent, people: Roster) -> List<Text> {
 
 // The subject and the body may have been reworded or removed, so they aren't read.
 pub fn parse(text: Str) -> List<Delivery> {
-  sheet.read(text, ["round", "id", "time", "with", "to"]).map(row => parse_delivery(row))
+  sheet.read(text, ["round", "id", "time", "with", "to"], allows_line_breaks: true)
+    .map(row => parse_delivery(row))
 }
 
 fn parse_delivery(row: sheet.Row) -> Delivery {

@@ -35,8 +35,8 @@ test "a bad cell is refused with its line" {
   (good, bad, message) = each(
     ("ann,", "../ann,", "the id"),
     ("ANN", "", "the name"),
-    ("ANN", "\"A\nBcc: x\"", "the name"),
-    ("Sales", "\"Sales\nand more\"", "the team"),
+    ("ANN", "A\u{2028}Bcc: x", "the name"),
+    ("Sales", "Sales\u{2028}and more", "the team"),
     ("@", " at ", "the email"),
     ("UTC", "Mars/Olympus", "the timezone"),
     ("09:00", "nine", "hours"),
@@ -46,6 +46,12 @@ test "a bad cell is refused with its line" {
 
   line = row("ann", "Sales", days: "mon", away: "yes").replace(good, bad)
   expect refusal(roster_header + line).starts_with("line 2: {message} should be")
+}
+
+test "a line break in a name or a team is refused" {
+  (good, bad) = each(("ANN", "\"A\nBcc: x\""), ("Sales", "\"Sales\nand more\""))
+  expect refusal(roster_header + row("ann", "Sales").replace(good, bad))
+    .starts_with("line 2: a cell can't hold a line break.")
 }
 
 test "a missing column or cell is refused" {

@@ -8,9 +8,23 @@ pub data Row { line: Int, cells: List<Text> }
 
 // Every column has to be there, so that a misspelled heading can't hide its cells. Other columns
 // and blank rows are ignored, but a cell with no heading may have spilled over, so it's refused.
-pub fn read(text: Str, columns: [Str]) -> List<Row> {
+// If `optional` is given, it lists the only other columns that there may be.
+pub fn read(
+  text: Str,
+  columns: [Str],
+  optional: [Str]? = none,
+  allows_line_breaks: Bool = false,
+) -> List<Row> {
   {
-    var reader = csv.named_reader(text, find_separator(text, columns))
+    separator = find_separator(text, columns)
+
+    // The headings are checked as they were typed, before they're trimmed or compared.
+    var top = csv.reader(text, separator)
+    _ = top.next()
+    if not allows_line_breaks { check_one_line(top) }
+    if optional is some(others) { check_headings(top.row, columns + others) }
+
+    var reader = csv.named_reader(text, separator)
     reader.rename_columns(name => column_name(name))
     if columns.first_where(column => not reader.names.any(name => name == column)) is some(column) {
       fail Problem("there's no column {column}. The first line should be: {columns.join(",")}")
@@ -18,6 +32,7 @@ pub fn read(text: Str, columns: [Str]) -> List<Row> {
 
     var rows = List<Row>()
     while reader.next() {
+      if not allows_line_breaks { check_one_line(reader) }
       for at, heading in reader.names {
         cell = unicode.trim(reader.row[at])
         if heading.is_empty() and not cell.is_empty() {
@@ -33,6 +48,25 @@ pub fn read(text: Str, columns: [Str]) -> List<Row> {
   } catch csv.ParseError(e) {
     fail Problem("line {e.line}: {e.kind.message()}")
   }
+}
+
+// Two stray quotes make one cell of all that's between them, which would hide the rows there.
+fn check_one_line(reader: csv.Reader) {
+  if reader.row.any(cell => cell.has('\n') or cell.has('\r')) {
+    fail Problem(
+      "line {reader.line}: a cell can't hold a line break. Look for a stray \" or a ditto mark"
+    )
+  }
+}
+
+fn check_headings(headings: [Text], allowed: [Str]) {
+  unknown = headings.filter(heading => {
+    not (heading.is_blank() or allowed.any(column => column == column_name(heading)))
+  })
+
+  if unknown.is_empty() { return }
+  names = unknown.map(heading => "\"{heading.trim()}\"").join(" or ")
+  fail Problem("there can't be a column {names}. The only ones allowed are: {allowed.join(",")}")
 }
 
 fn column_name(heading: Str) -> Text { heading.trim().lower_ascii() }

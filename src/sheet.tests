@@ -11,3 +11,14 @@ test "a cell is only ever ignored if it's blank, or under a heading of its own" 
     expect read(text, ["id"]).map(row => row.cells[0]).join(" ") == cells[1]
   }
 }
+
+test "a line break in any cell is refused by its row's first line, unless it's allowed" {
+  var cells: List<List<Text>> = [["id", "note"], ["ann", "x"], ["", ""], ["bob", "y"]]
+  (row, column, gap) = (each(0..4), each(0..2), each("\n", "\r\n", "\r", "\n\n"))
+  cell = cells[row][column]
+  cells[row][column] = each("\"{gap}{cell}\"", "\"{cell}{gap}\"")
+  text = cells.map(line => "\n{line.join(",")}\n").join("")
+  expect read(text, ["id"]) fails Problem { message }
+    and message.starts_with("line {2 * row + 2}: a cell can't hold a line break.")
+  expect read(text, ["id"], allows_line_breaks: true).map(found => found.cells[0]) == ["ann", "bob"]
+}
