@@ -1360,3 +1360,28 @@ test "ditto marks can't hide an exclusion or a person" with scenarios {
       == "{file}: line 3: a cell can't hold a line break. Look for a stray \" or a ditto mark"
   })
 }
+
+// The plan has given Ann and Dan the 19th at 16:30, and Bob and Cat the 21st at 14:00.
+fn with_london_plan(scene: fn()) {
+  with_roster(londoners("ann bob cat dan"), () => {
+    expect output("plan {friday}")
+      .contains("ann, dan  Tue 2027-01-19 16:30 UTC\n  bob, cat  Thu 2027-01-21 14:00 UTC\n")
+    scene()
+  })
+}
+
+test "a drop is refused whole if it could erase a chat that took place" with scenarios {
+  (words, now, named) = each(
+    ("dan", "20T09:00", "dan"),
+    ("cat dan", "20T09:00", "dan"),
+    ("Dan dan", "19T16:30", "dan"),
+    ("cat dan ann", "21T14:00", "ann, dan, cat"),
+  )
+
+  with_london_plan(() => {
+    write_file("exclusions.csv", "person,avoid\n{each("", "ann,dan\n")}")
+    expect refusal("drop {words} --now 2027-01-{now}:00Z")
+      == "in the round of 2027-01-11, the time has passed for the chat of: {named}. "
+        + "Take its attendance, or add --not-met if they didn't have that chat"
+  })
+}
