@@ -38,7 +38,7 @@ type Command =
   // give this person's chat the time that its members agreed on
   | move(id: Text, time: Moment, Which)
   // take people out of the round, and regroup their partners
-  | drop(ids: Names, Which)
+  | drop(ids: Names, Drop)
   // bring back people who dropped out
   | rejoin(ids: Names, Which)
   // update the round after a change to the roster or the exclusions
@@ -51,6 +51,11 @@ type Command =
 type Names = List<Text> where it.size > 0
 
 data Which {
+  round: time.Date?,  // any day of the round that you mean
+}
+
+data Drop {
+  not_met: Bool,      // they didn't have their chat, though its time has passed
   round: time.Date?,  // any day of the round that you mean
 }
 
@@ -76,6 +81,7 @@ data Output { report: Text, to_do: Text? = none }
 
 Options is cli.Cli { now as "--now TIME", command as "COMMAND" }
 Which is cli.Cli { round as "--round DATE" }
+Drop is cli.Cli { round as "--round DATE" }
 Attendance is cli.Cli { round as "--round DATE" }
 Named is cli.Cli { group as "IDS", without as "--without ID" }
 
@@ -150,6 +156,15 @@ fn run(command: Command, now: Moment) -> Output {
       }
   }
 
+  // A chat whose time has passed may have happened, so only --not-met can break it up. A discard
+  // forgets its whole round.
+  claim before office.save_history(saved) {
+    last office.read_history() returned history
+      and (command is :discard(_)
+        or (command is :drop(_, options) and options.not_met)
+        or keeps_past_chats(history, saved, now))
+  }
+
   claim if command is :outbox { office.save_history never called }
   claim if command is :outbox | :sent(_) {
     office.write_invitations never called
@@ -164,11 +179,23 @@ fn run(command: Command, now: Moment) -> Output {
     :show(which) => Output { report: show(which.round) }
     :attendance(outcome, options) => Output { report: take_attendance(outcome, options, now) }
     :move(id, start, which) => move_chat(parse_id(id), start, which.round, now)
-    :drop(ids, which) => mend(which.round, now, leaving: parse_ids(ids))
+    :drop(ids, options) => mend(options.round, now, leaving: parse_ids(ids))
     :rejoin(ids, which) => mend(which.round, now, returning: parse_ids(ids))
     :repair(which) => mend(which.round, now)
     :history(id) => Output { report: show_history(id) }
     :discard(day) => Output { report: discard(day) }
+  }
+}
+
+spec fn keeps_past_chats(before: History, after: History, now: Moment) -> Bool {
+  every earlier in before.rounds {
+    any round in after.rounds {
+      round.period == earlier.period and every was in earlier.groups {
+        if was.time <= now {
+          any group in round.groups { group.members == was.members }
+        }
+      }
+    }
   }
 }
 
