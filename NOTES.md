@@ -18,7 +18,7 @@
 9. After each of those, the round's folder holds exactly one message for each member of an upcoming
    chat and each unmatched person, and nothing else. Other rounds' folders are untouched.
 10. A command that's refused changes neither the history nor any message.
-11. A chat whose time has passed is broken up only when one of its members drops out.
+11. A chat whose time has passed is broken up only when a member is dropped with `--not-met`.
 12. A plan, repair, drop, rejoin or move never succeeds in silence while any round has an upcoming
     chat with an excluded pair.
 13. Anyone on the roster who was last sent an invitation for a time still to come either has that
@@ -84,6 +84,8 @@ Repairs
   time has passed. A corrected name, email, team or time zone reaches the files, but lists nobody
   unless it changes a chat.
 - That list, and the round's folder, take no account of what was recorded as sent.
+- `--not-met` goes for everyone whom the drop names, and does nothing if none of them needs it. A
+  past chat in another round doesn't hold up a drop.
 - A refusal for past chats with an excluded pair names each one's first member whom the command
   doesn't drop, whoever asked for the exclusion.
 - A round that's over can't be repaired. It's over once its last day has passed and no chat is still

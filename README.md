@@ -40,9 +40,12 @@ A plan, repair, drop, rejoin or move changes one round only. For each round that
 upcoming chat with an excluded pair, oldest first, it prints a line such as "The round of 2027-01-25
 needs a repair."
 
+A drop is refused if anyone it names has a chat in that round whose time has passed, and that has no
+attendance. Take its attendance, or add `--not-met` if they didn't have that chat.
+
 A repair, drop or rejoin is refused while its round has a chat whose time has passed, that has no
 attendance, and that holds an excluded pair. Take that chat's attendance first. If the two have yet
-to meet, you can part them by dropping one.
+to meet, you can part them by dropping one with `--not-met`.
 
 A repair lists only what it changed itself, but the outbox has all that's still to be sent. If a
 repair or a move was killed or failed, run it again. Each message replaces any earlier one.
@@ -146,8 +149,10 @@ no invitation until it has passed. That a valid command does pass is only tested
 - Two people count as having met if, and only if, the history says that both came to the same chat.
   How that steers the next plan is only tested.
 - A missed chat, or someone marked absent, is never recorded as met.
-- A past chat holds up a repair if, and only if, it has no attendance and holds an excluded pair of
-  whom neither has dropped out.
+- Apart from `drop --not-met` and `discard`, no command saves a history in which a chat whose time
+  has passed is gone, or has other members. This rests on the last check above.
+- A past chat holds up a repair if, and only if, it has no attendance and either holds an excluded
+  pair of whom neither has dropped out, or would lose a dropout without `--not-met`.
 - The rounds that are found to need a repair are exactly those that have an upcoming chat with an
   excluded pair.
 

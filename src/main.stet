@@ -179,7 +179,8 @@ fn run(command: Command, now: Moment) -> Output {
     :show(which) => Output { report: show(which.round) }
     :attendance(outcome, options) => Output { report: take_attendance(outcome, options, now) }
     :move(id, start, which) => move_chat(parse_id(id), start, which.round, now)
-    :drop(ids, options) => mend(options.round, now, leaving: parse_ids(ids))
+    :drop(ids, options) =>
+      mend(options.round, now, leaving: parse_ids(ids), not_met: options.not_met)
     :rejoin(ids, which) => mend(which.round, now, returning: parse_ids(ids))
     :repair(which) => mend(which.round, now)
     :history(id) => Output { report: show_history(id) }
@@ -210,6 +211,7 @@ fn plan(first_day: time.Date, now: Moment) -> Output {
   people = office.read_roster()
   exclusions = office.read_exclusions(people)
   history = office.read_history()
+  proof rounds.periods_differ(history)
   round = planning.plan(people, exclusions, history.rounds, first_day, now)
   reminder = publish(history, round, people, exclusions, now)
   Output {
@@ -259,6 +261,7 @@ fn take_attendance(outcome: Outcome, options: Attendance, now: Moment) -> Text {
 
   _lock = office.lock()
   history = office.read_history()
+  proof rounds.periods_differ(history)
   var round = history.rounds[attendance.choose_round(history, options.round, now, ids + absent)]
   var chosen = attendance.groups_of(round, ids)
   if options.rest { chosen.append(attendance.overdue_groups(round, now)) }
@@ -267,15 +270,23 @@ fn take_attendance(outcome: Outcome, options: Attendance, now: Moment) -> Text {
   report.describe(round)
 }
 
-fn mend(day: time.Date?, now: Moment, leaving: [Id] = [], returning: [Id] = []) -> Output {
+fn mend(
+  day: time.Date?,
+  now: Moment,
+  leaving: [Id] = [],
+  returning: [Id] = [],
+  not_met: Bool = false,
+) -> Output {
   _lock = office.lock()
   people = office.read_roster()
   exclusions = office.read_exclusions(people)
   history = office.read_history()
+  proof rounds.periods_differ(history)
   chosen = repair.choose_round(history, day, now)
   var round = copy history.rounds[chosen]
   for id in leaving { repair.drop_out(edit round, id, people) }
   for id in returning { repair.rejoin(edit round, id, people) }
+  if not not_met { repair.check_past_dropouts(round, now) }
   round = repair.repair(round, people, exclusions, history.rounds[..chosen], now)
   reminder = publish(history, round, people, exclusions, now)
   describe_change(history.rounds[chosen], round, reminder, now)
@@ -293,6 +304,7 @@ fn move_chat(id: Id, start: Moment, day: time.Date?, now: Moment) -> Output {
   people = office.read_roster()
   exclusions = office.read_exclusions(people)
   history = office.read_history()
+  proof rounds.periods_differ(history)
   saved = history.rounds[repair.choose_round(history, day, now)]
   moving.Move { round, group } = moving.move_chat(saved, id, start, people, exclusions, now)
 

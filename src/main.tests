@@ -347,7 +347,7 @@ test "a round whose chats have all passed can be repaired, and then again" with 
 
 test "a dropout from a trio whose time has passed is recorded" with scenarios {
   with_round(rows("ann bob cat"), [group("ann bob cat")], () => {
-    expect output("drop cat --now 2027-01-21T09:00:00Z") == """
+    expect output("drop cat --not-met --now 2027-01-21T09:00:00Z") == """
       Round of 2027-01-11 to 2027-01-24
       Groups:
         ann, bob  Wed 2027-01-20 10:00 UTC
@@ -503,10 +503,17 @@ fn awaited(command: Str, now: Moment) -> List<Id> {
   })
 }
 
+// Returns those whom this command drops from a chat whose time has passed.
+fn dropped_late(command: Str, now: Moment) -> List<Id> {
+  saved_round().groups
+    .filter(group => command.starts_with("drop") and group.time <= now)
+    .flat_map(group => group.members.filter(id => command.contains(id)))
+}
+
 test "whatever becomes of a round, it's saved with just the messages that are due" with scenarios {
   set_time_limit(120s)
   is_output_lost = each(false, true)
-  var counts = Set<Size>(), refusals = 0
+  var counts = Set<Size>(), refusals = 0, late_drops = 0
   for seed in 0..60 {
     with_office(() => {
       var rng = random.new(seed), now = at("2027-01-08T09:00")
@@ -522,10 +529,17 @@ test "whatever becomes of a round, it's saved with just the messages that are du
         round = saved_round()
         chosen = some_of(edit rng, staff)
           .filter(id => (round.group_of(id)?.attendance else :unknown) is :unknown)
-        command = match rng.below(3) {
+        var command = match rng.below(3) {
           0 if not chosen.is_empty() => "drop {chosen.join(" ")}"
           1 if not chosen.is_empty() => "rejoin {chosen.join(" ")}"
           else => "repair"
+        }
+
+        late = dropped_late(command, now)
+        if not late.is_empty() {
+          expect refusal("{command} --now {now}").contains("the chat of: {late.join(", ")}. Take")
+          command += " --not-met"
+          late_drops += 1
         }
 
         named = awaited(command, now)
@@ -553,7 +567,7 @@ test "whatever becomes of a round, it's saved with just the messages that are du
     })
   }
 
-  expect counts == Set.of([0, 1, 2, 3, 4, 5]) and refusals > 0
+  expect counts == Set.of([0, 1, 2, 3, 4, 5]) and refusals > 0 and late_drops > 0
 }
 
 test "a later round's repair remembers who has met, and lists only its own changes" with scenarios {
@@ -628,7 +642,7 @@ test "a new exclusion waits for the attendance of a chat whose time has passed" 
 test "an excluded pair whose time has passed can be parted by dropping one" with scenarios {
   with_two_chats(() => {
     write_file("exclusions.csv", "person,avoid\nann,bob\n")
-    expect output("drop bob {wednesday}") == """
+    expect output("drop bob --not-met {wednesday}") == """
       Round of 2027-01-11 to 2027-01-24
       Groups:
         cat, dan, ann  Thu 2027-01-21 14:00 UTC
@@ -1383,5 +1397,27 @@ test "a drop is refused whole if it could erase a chat that took place" with sce
     expect refusal("drop {words} --now 2027-01-{now}:00Z")
       == "in the round of 2027-01-11, the time has passed for the chat of: {named}. "
         + "Take its attendance, or add --not-met if they didn't have that chat"
+  })
+}
+
+test "--not-met is needed only for a past chat of someone who's named" with scenarios {
+  (words, now, groups) = each(
+    ("dan", "19T16:29", "bob, cat, ann  Thu 2027-01-21 14:00 UTC"),
+    ("dan --not-met", "19T16:29", "bob, cat, ann  Thu 2027-01-21 14:00 UTC"),
+    ("--not-met dan", "19T16:30", "bob, cat, ann  Thu 2027-01-21 14:00 UTC"),
+    ("bob cat", "20T09:00", "ann, dan  Tue 2027-01-19 16:30 UTC"),
+  )
+
+  with_london_plan(() => {
+    expect output("drop {words} --now 2027-01-{now}:00Z").contains("Groups:\n  {groups}\nDropped")
+    _ = refusal("{each("rejoin dan", "repair")} --not-met {afterward}", exit_code: 2)
+  })
+}
+
+test "an earlier round's missing attendance doesn't hold up a drop" with scenarios {
+  with_london_plan(() => {
+    first = saved_round()
+    _ = output("plan {afterward}") + output("drop dan --now 2027-01-25T08:00:00Z")
+    expect saved_round() == first and saved_rounds()[1].dropped == ids("dan")
   })
 }

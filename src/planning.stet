@@ -34,6 +34,8 @@ pub fn plan(
   first_day: time.Date,
   now: Moment,
 ) -> Round {
+  claim if succeeds { result.dropped.is_empty() }
+
   period =
     schedule.round_from(first_day) else fail Problem("that round would end after the year 9999")
   if period.last < time.date(now) {

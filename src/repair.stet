@@ -77,6 +77,24 @@ pub fn rejoin(edit round: Round, id: Id, people: Roster) {
   round.dropped.retain(other => other != id)
 }
 
+// A dropout's chat is called off, which would erase one that has happened.
+pub fn check_past_dropouts(round: Round, now: Moment) {
+  claim fails == any group in round.groups {
+    group.attendance is :unknown
+      and group.time <= now
+      and any id in group.members { round.dropped.has(id) }
+  }
+
+  leavers = round.groups
+    .filter(group => group.attendance is :unknown and group.time <= now)
+    .flat_map(group => group.members.filter(id => round.dropped.has(id)))
+  if leavers.is_empty() { return }
+  fail Problem(
+    "in the round of {round.period.first}, the time has passed for the chat of: {leavers.join(", ")}. "
+      + "Take its attendance, or add --not-met if they didn't have that chat"
+  )
+}
+
 // An excluded pair whose time has passed may have met. Parting them would lose that, and their new
 // messages could give the exclusion away.
 fn check_past_chats(round: Round, exclusions: Exclusions, now: Moment) {
@@ -107,6 +125,10 @@ pub fn repair(
   earlier: [Round],
   now: Moment,
 ) -> Round {
+  claim if succeeds {
+    result.period == old round.period and result.dropped == old round.dropped
+  }
+
   check_past_chats(round, exclusions, now)
 
   var lots = planning.lots_for(round.period)

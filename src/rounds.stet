@@ -105,6 +105,22 @@ fn are_in_order(rounds: [Round]) -> Bool {
   every at in 1..rounds.size { rounds[at - 1].period.last < rounds[at].period.first }
 }
 
+proof fn later_begins_later(rounds: [Round], a: Size, b: Size) {
+  require are_in_order(rounds), a < b < rounds.size
+  claim rounds[a].period.last < rounds[b].period.first
+
+  if a < b - 1 { later_begins_later(rounds, a, b - 1) }
+}
+
+// No two rounds have the same days.
+pub proof fn periods_differ(history: History) {
+  claim every a in 0..history.rounds.size {
+    every b in a + 1..history.rounds.size { history.rounds[a].period != history.rounds[b].period }
+  } by {
+    later_begins_later(history.rounds, a, b)
+  }
+}
+
 pub fn History.round_for(self, period: Period) -> read Round? {
   claim (result is not none) == any saved in @rounds { saved.period == period }
   claim if result is some(found) { found.period == period and @rounds.has(found) }
