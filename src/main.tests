@@ -1421,3 +1421,16 @@ test "an earlier round's missing attendance doesn't hold up a drop" with scenari
     expect saved_round() == first and saved_rounds()[1].dropped == ids("dan")
   })
 }
+
+test "a late correction doesn't land on a chat that's still to come" with scenarios {
+  words = each("{each(Outcome.all).name} ann", "met --rest --without ann")
+  with_london_plan(() => {
+    _ = output("attendance met --rest {afterward}")
+    expect output("plan {afterward}").contains("ann, cat  Thu 2027-02-04 13:30 UTC")
+    expect refusal("attendance {words} --now 2027-01-25T09:00:00Z")
+      == "ann's chat in the round of 2027-01-25 hasn't begun. Choose the round with --round"
+    _ = output("attendance missed ann --round 2027-01-19 --now 2027-01-25T09:00:00Z")
+    expect output("history ann")
+      == "2027-01-11  chat with dan missed\n2027-01-25  chat with cat planned\n"
+  })
+}
