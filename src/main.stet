@@ -200,6 +200,16 @@ spec fn keeps_past_chats(before: History, after: History, now: Moment) -> Bool {
   }
 }
 
+spec fn keeps_future_chats(before: History, after: History, now: Moment) -> Bool {
+  every earlier in before.rounds {
+    any round in after.rounds {
+      round.period == earlier.period and every was in earlier.groups {
+        if was.time > now { round.groups.has(was) }
+      }
+    }
+  }
+}
+
 fn parse_id(word: Str) -> Id {
   roster.parse_id(word) else fail Problem("\"{word}\" isn't an id")
 }
@@ -247,6 +257,12 @@ fn show_history(person: Text?) -> Text {
 }
 
 fn take_attendance(outcome: Outcome, options: Attendance, now: Moment) -> Text {
+  // Without --round, a chat that hasn't begun is saved just as it was.
+  claim before office.save_history(saved) {
+    last office.read_history() returned history
+      and (options.round is not none or keeps_future_chats(history, saved, now))
+  }
+
   var ids = List<Id>(), absent = List<Id>()
   for named in options.named {
     match named {
