@@ -114,13 +114,15 @@ Sending
   was recorded last counts, even if it was printed first.
 
 Attendance
-- It can be taken or corrected for any round, at any time. A chat counts if at least two came.
+- With `--round`, it can be taken or corrected for any round, at any time. A chat counts if at
+  least two came.
 - A chat without attendance doesn't count as met. Its members are only kept apart when an equally
   good partner is free.
 - Without `--round`, it's for the one round that has begun and is still missing some, or else for
   the latest that has begun. A round begins on its first day, or with its first chat if that's
   sooner, as it may be east of UTC.
 - If that round isn't the latest to have begun, naming someone whose chat there has attendance is
-  refused, whatever the outcome, and `--round` is asked for. `--without` names someone too.
+  refused, whatever the outcome, and `--round` is asked for. `--without` names someone too, here and
+  for a chat that hasn't begun.
 - Missing attendance doesn't hold up the next plan, which prints a reminder.
 - `discard` forgets a round that has no attendance, even if its chats' times have passed.

@@ -31,6 +31,7 @@ round has begun, add `--now` with a later time, such as `--now 2099-01-01T00:00:
     coffee history ann
 
 Give `--without` again for each absent person. Ids that stand for groups come before the first one.
+To name someone whose chat hasn't begun, whatever the outcome, you need `--round DATE`.
 `coffee attendance unknown ID` takes a record back, and `coffee discard DATE` forgets a round that
 has no attendance. If it's unclear which round you mean, you're asked for `--round DATE`. The exit
 code is 1 for a refusal or a failure, 2 for a wrong command line, and 3 if only the output was lost.
@@ -149,6 +150,7 @@ no invitation until it has passed. That a valid command does pass is only tested
 - Two people count as having met if, and only if, the history says that both came to the same chat.
   How that steers the next plan is only tested.
 - A missed chat, or someone marked absent, is never recorded as met.
+- Without `--round`, taking attendance changes no chat that hasn't begun.
 - Apart from `drop --not-met` and `discard`, no command saves a history in which a chat whose time
   has passed is gone, or has other members. This rests on the last check above.
 - A past chat holds up a repair if, and only if, it has no attendance and either holds an excluded

@@ -8,18 +8,30 @@ pub type Outcome = met | missed | unknown
 
 // Returns the position of the round that's waiting for its attendance, or else of the latest to
 // have begun. It won't guess between two, since on a new round's first day it's often the old one.
-// Nor will it correct an old round's record of someone who's named, as the latest may be meant.
+// Nor will it correct an old round's record of someone who's named, as the latest may be meant,
+// or take a chat of theirs that hasn't begun, as an earlier one may be.
 pub fn choose_round(history: History, day: time.Date?, now: Moment, named: [Id] = []) -> Size {
+  claim if succeeds and day is none {
+    every id in named {
+      if history.rounds[result].group_of(id) is some(group) { group.time <= now }
+    }
+  }
+
   if day is not none or history.rounds.is_empty() { return history.choose(day) }
   begun = history.rounds.filter(round => round.has_begun(now))
   latest = begun.last() else fail Problem("no round has begun yet. Choose one with --round")
   waiting = begun.filter(round => round.groups.any(group => group.attendance is :unknown))
   chosen = history.choose_among(waiting, otherwise: latest)
   round = history.rounds[chosen]
-  if round.period == latest.period { return chosen }
-
   for id in named {
-    if round.group_of(id) is some(group) and group.attendance is not :unknown {
+    group = round.group_of(id) else continue
+    if group.time > now {
+      fail Problem(
+        "{id}'s chat in the round of {round.period.first} hasn't begun. Choose the round with --round"
+      )
+    }
+
+    if round.period != latest.period and group.attendance is not :unknown {
       fail Problem(
         "{id}'s chat in the round of {round.period.first} has its attendance, and a later round "
           + "has begun. Choose one with --round"
@@ -32,11 +44,19 @@ pub fn choose_round(history: History, day: time.Date?, now: Moment, named: [Id] 
 
 // Returns the positions of the groups that these people are in.
 pub fn groups_of(round: Round, ids: [Id]) -> List<Size> {
+  claim if succeeds {
+    every at in result {
+      at < round.groups.size and any id in ids { round.group_of(id) == round.groups[at] }
+    }
+  }
+
   ids.map(id => round.position_of_group(id))
 }
 
 // Returns the positions of the groups whose time has come, and that have no attendance yet.
 pub fn overdue_groups(round: Round, now: Moment) -> List<Size> {
+  claim every at in result { at < round.groups.size and round.groups[at].time <= now }
+
   var overdue = List<Size>()
   for at, group in round.groups {
     if group.attendance is :unknown and group.time <= now { overdue.push(at) }
@@ -54,6 +74,9 @@ pub fn record(edit round: Round, chosen: [Size], outcome: Outcome, absent: [Id])
       }
     }
   }
+
+  // No other chat is touched.
+  claim every at, was in old round.groups { chosen.has(at) or round.groups.get(at) == was }
 
   for id in absent {
     if not chosen.any(at => round.groups[at].members.has(id)) {

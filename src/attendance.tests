@@ -56,3 +56,14 @@ test "once a chat's time has come, its attendance never goes to an earlier round
 
   expect before_first_day > 10
 }
+
+test "naming someone needs a day until the moment that their chat begins" {
+  theirs = group("c d", each(Attendance.unknown, Attendance.missed), "2027-01-21T14:00")
+  history = History { rounds: [round_of("2027-01-11", [group("a b"), theirs])] }
+  early = at("2027-01-21T13:59")
+  expect choose_round(history, none, early, ids("a d")) fails Problem { message }
+    and message.starts_with("d's chat")
+  expect choose_round(history, none, early, ids("a")) == 0
+  expect choose_round(history, day("2027-01-11"), early, ids("a d")) == 0
+  expect choose_round(history, none, theirs.time, ids("a d")) == 0
+}

@@ -281,7 +281,19 @@ fn take_attendance(outcome: Outcome, options: Attendance, now: Moment) -> Text {
   var round = history.rounds[attendance.choose_round(history, options.round, now, ids + absent)]
   var chosen = attendance.groups_of(round, ids)
   if options.rest { chosen.append(attendance.overdue_groups(round, now)) }
+  spec earlier = round
+  prove every id in ids { (ids + absent).has(id) }
+  prove if options.round is none {
+    every at in chosen { round.groups[at].time <= now }
+  }
+
   attendance.record(edit round, chosen, outcome, absent)
+  prove if options.round is none {
+    every was in earlier.groups {
+      if was.time > now { round.groups.has(was) }
+    }
+  }
+
   office.save_history(history.with_round(round))
   report.describe(round)
 }

@@ -233,7 +233,7 @@ test "a second repair doesn't part the pair that the first one added to" with sc
 
 test "a dropout that can't be right is refused" with scenarios {
   with_office(() => {
-    _ = output("plan {friday}") + output("attendance met bob {tuesday}")
+    _ = output("plan {friday}") + output("attendance met bob --round 2027-01-11 {tuesday}")
     expect refusal("{each("drop", "rejoin")} ann zed {tuesday}") == "zed isn't on the roster"
     expect refusal("drop bob {tuesday}").starts_with("bob's chat has its attendance.")
     expect refusal("drop ann --now 2027-01-25T09:00:00Z") == "the round of 2027-01-11 is over"
@@ -248,7 +248,7 @@ table Change | arguments: Str {
   plan       | "plan 2027-01-25"
   drop       | "drop bob --round 2027-01-11"
   move       | "move ann 2027-01-14T15:00:00Z --round 2027-01-11"
-  attendance | "attendance met ann"
+  attendance | "attendance met ann --round 2027-01-11"
   discard    | "discard 2027-01-11"
 }
 
@@ -299,7 +299,7 @@ test "a round can be discarded until it has attendance" with scenarios {
     _ = output("plan {friday}") + output("plan 2072-01-25 {friday}")
     expect output("discard 2072-01-25") == "The round of 2072-01-25 and its messages are gone.\n"
     expect output("show") == first_round and read_file("invitations/2072-01-25/ann.txt") is none
-    _ = output("attendance missed ann {tuesday}")
+    _ = output("attendance missed ann --round 2027-01-11 {tuesday}")
     expect refusal("discard 2027-01-11") == "the round of 2027-01-11 has attendance, so it's kept"
   })
 }
@@ -758,8 +758,11 @@ test "only --round can change what's recorded for a round before the latest" wit
     group("bob dan", :missed, "2027-01-26T10:00"),
   ]
   history = History { rounds: [round_of("2027-01-11", first), round_of("2027-01-25", next)] }
-  (now, latest) =
-    each(("2027-01-24T23:59:00Z", "2027-01-11"), ("2027-01-25T00:00:00Z", "2027-01-25"))
+  (now, latest) = each(
+    ("2027-01-24T23:59:00Z", "2027-01-11"),
+    ("2027-01-25T00:00:00Z", "2027-01-25"),
+    ("2027-01-26T10:00:00Z", "2027-01-25"),
+  )
   meant = if first.any(group => group.attendance is :unknown) { "2027-01-11" } else { latest }
   with_office(() => {
     for outcome in Outcome.all {
@@ -773,6 +776,9 @@ test "only --round can change what's recorded for a round before the latest" wit
         if is_correction and meant != latest {
           write_file("history.json", json.encode(history))
           expect refusal(command).ends_with("Choose one with --round")
+        } else if meant == "2027-01-25" and now < "2027-01-26" and names != "--rest" {
+          write_file("history.json", json.encode(history))
+          expect refusal(command).ends_with("hasn't begun. Choose the round with --round")
         } else {
           expect rounds_after(command, history) == chosen
           expect latest == "2027-01-11"
@@ -948,7 +954,7 @@ test "what was sent stays out of the outbox, whatever is saved after it" with sc
     before = (saved_rounds(), files_below("invitations"))
     send_all(friday)
     expect (saved_rounds(), files_below("invitations")) == before
-    _ = output("repair {friday}") + output("attendance met bob {tuesday}")
+    _ = output("repair {friday}") + output("attendance met bob --round 2027-01-11 {tuesday}")
     _ = output("plan 2027-01-25 {tuesday}")
     expect output("outbox {tuesday}").count("\n2027-01-25..2027-02-07,") == 5
     _ = output("discard 2027-01-25")
