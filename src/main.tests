@@ -1038,7 +1038,7 @@ test "recording a sheet and another change act as if one ran after the other" wi
 }
 
 fn note_that_chat_is_off(name: Str) -> Text {
-  id = name.lower_ascii()
+  id = name.cut(' ').0.lower_ascii()
   """
     2027-01-11..2027-01-24,{id},,,{id}@example.com,"Coffee round, 2027-01-11 to 2027-01-24","Hello {name},
 
@@ -1438,5 +1438,54 @@ test "a late correction doesn't land on a chat that's still to come" with scenar
     _ = output("attendance missed ann --round 2027-01-19 --now 2027-01-25T09:00:00Z")
     expect output("history ann")
       == "2027-01-11  chat with dan missed\n2027-01-25  chat with cat planned\n"
+  })
+}
+
+fn note_that_chat_was_rearranged(name: Str) -> Text {
+  note_that_chat_is_off(name).replace(
+    "The coffee chat that you were invited to is off, sorry.",
+    "Your coffee chat was rearranged, so you can ignore the invitation that we last sent you.",
+  )
+}
+
+test "two who had their chat early aren't told that it's off" with scenarios {
+  (attendance, now) =
+    each(("met", "09:58"), ("met", "12:00"), ("missed", "12:00"), ("unknown", "10:00"))
+  with_round(rows("ann bob"), [group("ann bob", time: "2027-01-13T10:00")], () => {
+    send_all(friday)
+    _ = output("move ann 2027-01-11T10:00:00Z {monday}")
+    later = "--now 2027-01-11T{now}:00Z"
+    _ = output("attendance {attendance} ann --round 2027-01-11 {later}")
+    expect output("outbox {later}")
+      == sheet_header + note_that_chat_was_rearranged("ANN") + note_that_chat_was_rearranged("BOB")
+    expect output("outbox --now 2027-01-13T10:00:00Z") == sheet_header
+    send_all(later)
+  })
+}
+
+test "a chat is off only for those who have none of the partners that they were sent"
+    with scenarios {
+  invited = [
+    group("ann bob", time: "2027-01-13T10:00"),
+    group("cat dan", time: "2027-01-14T10:00"),
+    group("eve fay", time: "2027-01-15T10:00"),
+  ]
+  held = [
+    group("ann bob", :met(ids("ann bob")), "2027-01-11T10:00"),
+    group("cat eve fay", time: "2027-01-11T11:00"),
+  ]
+  with_round(londoners("ann bob cat dan eve fay"), invited, () => {
+    write_file("exclusions.csv", "person,avoid,Why\nann,dan,\"asked in person, last May\"\n")
+    write_file("mail.csv", output("outbox {friday}"))
+    write_history([Round { ..round_of("2027-01-11", held), dropped: ids("dan") }])
+    _ = output("sent mail.csv")
+    expect output("outbox --now 2027-01-11T12:00:00Z")
+      == sheet_header
+        + note_that_chat_was_rearranged("Ann X")
+        + note_that_chat_was_rearranged("Bob X")
+        + note_that_chat_is_off("Cat X")
+        + note_that_chat_is_off("Dan X")
+        + note_that_chat_was_rearranged("Eve X")
+        + note_that_chat_was_rearranged("Fay X")
   })
 }
