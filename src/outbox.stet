@@ -85,6 +85,22 @@ pub fn unsent(
     }
   }
 
+  // Nobody is told that a chat is off while they're still grouped with someone from it.
+  claim if succeeds {
+    every row in result {
+      if row.notice.news is :called_off
+          and history.last_sent(row.period, row.notice.to) is some(sent)
+          and sent.chat is some(chat)
+          and history.round_for(row.period) is some(round) {
+        every group in round.groups {
+          if group.members.has(row.notice.to) {
+            every id in chat.members { id == row.notice.to or not group.members.has(id) }
+          }
+        }
+      }
+    }
+  }
+
   // Nobody is invited with someone they avoid, or to a time when any of them isn't at work.
   claim if succeeds {
     every row in result {

@@ -110,6 +110,17 @@ test "nobody is left expecting a chat that's gone, or is invited with someone th
   })
 }
 
+test "nobody reads that a chat is off while they're still grouped with someone from it" {
+  set_time_limit(120s)
+  for_each_sheet((_, round, printed, inboxes) => {
+    for cells in printed.filter(cells => cells[6].contains("is off")) {
+      last = inboxes.get(cells[1]) else panic("they were invited")
+      ours = round.group_of(helpers.ids(cells[1])[0]) else continue
+      expect not helpers.ids(last[3]).any(partner => ours.members.has(partner))
+    }
+  })
+}
+
 test "a row has the words of the person's file, and sending every row empties the outbox" {
   set_time_limit(120s)
   drawn.for_each_step(step => {
