@@ -29,6 +29,7 @@
 17. Straight after a move to another time, any sheet that `outbox` prints gives the new time to each
     member who was last sent the old one.
 18. Every person and exclusion that's listed counts, or the file is refused.
+19. Nobody is told that a chat is off while they're still grouped, in its round, with someone from it.
 
 ## Other rules
 Planning
@@ -105,10 +106,11 @@ Moving a chat
 Sending
 - What was sent is remembered by the round's days. If a discarded round is planned again from
   another day, it's another round, so people can get both a note and a new invitation.
-- The note that a chat is off and the note for the unmatched are recorded alike, with no `time` or
-  `with`. So someone who was sent the first, and then becomes unmatched, isn't sent the second.
+- The notes that a chat is off or was rearranged, and the note for the unmatched, are recorded alike,
+  with no `time` or `with`. So someone who was sent one of them isn't then sent another.
+- A chat counts as rearranged whatever its attendance, even if it was missed.
 - A corrected name, team or time zone, or a partner's corrected email, gives nobody a new row.
-- A chat whose attendance is taken early is still in its round, so nobody is told that it's off.
+- A chat whose attendance is taken early is still in its round, so that alone gives nobody a row.
 - In a sheet, the ids in `with` may be in any case or order, and `time` may have any offset from UTC.
 - `sent` needs neither the roster nor the round, and counts a repeated row each time. The sheet that
   was recorded last counts, even if it was printed first.

@@ -77,8 +77,9 @@ nothing. Its rows go by round and then by id, and someone on the roster has one 
 1. They're in an upcoming chat, or unmatched in a round that isn't over, and the last thing sent to
    them for that round had another time, other partners or another email, or nothing was sent.
 2. They're due no such message, but were last invited to a time that's still to come, and the round
-   no longer has that chat, with that time and those members, or was discarded. Their row says that
-   the chat is off, and not why.
+   no longer has that chat, with that time and those members, or was discarded. If their group in
+   that round still has a partner whom they were last sent, their row says that the chat was
+   rearranged. Otherwise it says that the chat is off. Neither says why.
 
 `outbox` is refused while an upcoming chat holds an excluded pair, or someone who's off the roster
 or not at work then. Repair the rounds that it names.
@@ -124,7 +125,8 @@ typed as a ditto mark can make such a cell, out of the rows below it.
 
 **history.json** and **invitations/** are written by the program. A plan or a repair replaces that
 round's whole folder of invitations, so keep nothing of your own there. It has a file for each
-message, apart from notes that a chat is off, and is left empty if there's nobody to write to.
+message, apart from notes that a chat is off or was rearranged, and is left empty if there's nobody
+to write to.
 
 ## What's proved, and what's tested
 The proofs cover what the program decides. The steps around each decision are only tested: reading
@@ -174,7 +176,7 @@ no invitation until it has passed. That a valid command does pass is only tested
   of its groups.
 - Straight after a move, the outbox has the new time for each member who was last sent another,
   unless the outbox is refused. If that row is still unsent when the chat begins or gets its
-  attendance, and the old time is still to come, it becomes a note that the chat is off.
+  attendance, and the old time is still to come, it becomes a note, as in case 2 under "Sending".
 
 **Proved of sending:**
 - The outbox has a row in exactly the two cases under "Sending". So anyone on the roster who was
@@ -182,6 +184,8 @@ no invitation until it has passed. That a valid command does pass is only tested
   repeated is only tested.
 - Once the files are read, the outbox is refused if, and only if, an upcoming chat holds an excluded
   pair, or someone who's off the roster or not at work then. No row invites anyone to such a chat.
+- Nobody gets the note that a chat is off while they're in a group, in that round, with someone from
+  it. The notes' words are only tested.
 - Which row someone gets depends on what they were sent, their own place in the round and whether
   it's over, and never on why they have that place.
 - Recording a sheet remembers each person's last row for a round, and changes no round and no

@@ -11,8 +11,9 @@ pub data Letter { email: Text, subject: Text, body: Text }
 // All that a message is written from, apart from the roster and the round's dates.
 pub data Notice { to: Id, news: News }
 
-// Only the outbox says that a chat is called off, since that depends on what was sent.
-pub type News = invited(Chat) | unmatched | called_off
+// Only the outbox says that a chat is called off or rearranged, since that depends on what was
+// sent.
+pub type News = invited(Chat) | unmatched | called_off | rearranged
 
 pub fn Notice.chat(self) -> read Chat? {
   if @news is :invited(chat) { chat } else { none }
@@ -31,7 +32,7 @@ pub spec fn is_due(notice: Notice, round: Round, now: Moment) -> Bool {
   match notice.news {
     :invited(_) => any group in round.groups { invites_to(notice, group, now) }
     :unmatched => any entry in round.unmatched { entry.id == notice.to }
-    :called_off => false
+    :called_off | :rearranged => false
   }
 }
 
@@ -139,6 +140,8 @@ pub fn compose(notice: Notice, period: Period, people: Roster) -> Letter uses no
     :invited(chat) => invitation(person, chat, period, people)
     :unmatched => regrets
     :called_off => "The coffee chat that you were invited to is off, sorry."
+    :rearranged =>
+      "Your coffee chat was rearranged, so you can ignore the invitation that we last sent you."
   }
 
   letter(person, period, middle)

@@ -2,7 +2,7 @@
 import unicode
 import ./audit
 import ./exclusions { Exclusions }
-import ./invitations { Notice, is_due }
+import ./invitations { News, Notice, is_due }
 import ./problem { Problem }
 import ./roster { Id, Roster }
 import ./rounds { Chat, Group, History, Round, Sent }
@@ -30,6 +30,16 @@ spec fn is_misled(id: Id, round: Round, history: History, now: Moment) -> Bool {
     and not has_chat(round, chat)
 }
 
+// The person is in a group with someone whom they were last invited to meet.
+spec fn keeps_partner(id: Id, round: Round, history: History) -> Bool {
+  history.last_sent(round.period, id) is some(sent)
+    and sent.chat is some(chat)
+    and any group in round.groups {
+      group.members.has(id)
+        and any other in chat.members { other != id and group.members.has(other) }
+    }
+}
+
 spec fn is_owed(
   notice: Notice,
   round: Round,
@@ -43,7 +53,8 @@ spec fn is_owed(
   match notice.news {
     :invited(chat) => is_current(notice, round, now) and (sent.chat != chat or has_new_email)
     :unmatched => is_current(notice, round, now) and (sent.chat is not none or has_new_email)
-    :called_off => is_misled(notice.to, round, history, now)
+    :called_off | :rearranged => is_misled(notice.to, round, history, now)
+      and (notice.news is :rearranged) == keeps_partner(notice.to, round, history)
       and not any other: Notice { other.to == notice.to and is_current(other, round, now) }
   }
 }
@@ -132,6 +143,7 @@ pub fn unsent(
   }
 
   proof invitations_are_sound(history, people, exclusions, now)
+  proof notes_are_true(history, people, now)
   rows
 }
 
@@ -178,25 +190,25 @@ fn unsent_in(round: Round, history: History, people: Roster, now: Moment) -> Lis
   replaced = Set.of(due.map(notice => notice.to))
   notes = misled(round, history, now)
     .filter(id => not replaced.has(id) and people.find(id) is not none)
-    .map(id => Notice { to: id, news: :called_off })
+    .map(id => Notice { to: id, news: note_for(id, round, history) })
   prove every id: Id {
     replaced.has(id) == any notice: Notice { notice.to == id and is_current(notice, round, now) }
   }
 
   prove every notice: Notice {
     fresh.has(notice)
-      == (notice.news is not :called_off and is_owed(notice, round, history, people, now))
+      == (notice.news is :invited(_) | :unmatched and is_owed(notice, round, history, people, now))
   }
 
   prove every notice: Notice {
-    if notice.news is :called_off and is_owed(notice, round, history, people, now) {
+    if notice.news is :called_off | :rearranged and is_owed(notice, round, history, people, now) {
       misled(round, history, now).has(notice.to) and not replaced.has(notice.to)
     }
   }
 
   prove every notice: Notice {
     notes.has(notice)
-      == (notice.news is :called_off and is_owed(notice, round, history, people, now))
+      == (notice.news is :called_off | :rearranged and is_owed(notice, round, history, people, now))
   }
 
   (fresh + notes).sorted_by(notice => notice.to[..])
@@ -216,6 +228,19 @@ fn misled(round: Round, history: History, now: Moment) -> List<Id> {
   sent
     .filter((_, last) => last.chat is some(chat) and chat.time > now and not chats.has(chat))
     .keys()
+}
+
+// Someone who still has a partner from their invitation may well have had that chat.
+fn note_for(id: Id, round: Round, history: History) -> News {
+  claim result == if keeps_partner(id, round, history) { News.rearranged } else { News.called_off }
+
+  sent = history.last_sent(round.period, id) else return :called_off
+  chat = sent.chat else return :called_off
+  has_partner = round.groups.any(group => {
+    group.members.has(id) and chat.members.any(other => other != id and group.members.has(other))
+  })
+
+  if has_partner { :rearranged } else { :called_off }
 }
 
 fn is_new(notice: Notice, last: read Sent?, people: Roster) -> Bool {
@@ -242,6 +267,8 @@ pub proof fn cause_is_hidden(
   require if history.last_sent(a.period, id) is some(sent) and sent.chat is some(chat) {
     has_chat(a, chat) == has_chat(b, chat)
   }
+
+  require keeps_partner(id, a, history) == keeps_partner(id, b, history)
 
   claim every notice: Notice {
     if notice.to == id {
@@ -293,8 +320,22 @@ proof fn misled_has_row(period: Period, id: Id, history: History, people: Roster
       }
     }
   } else {
-    note = Notice { to: id, news: :called_off }
+    note = Notice {
+      to: id,
+      news: if keeps_partner(id, round, history) { :rearranged } else { :called_off },
+    }
+
     prove is_waiting(Unsent { period, notice: note }, history, people, now)
+  }
+}
+
+proof fn notes_are_true(history: History, people: Roster, now: Moment) {
+  claim every row: Unsent {
+    if is_waiting(row, history, people, now)
+        and row.notice.news is :called_off
+        and history.round_for(row.period) is some(round) {
+      not keeps_partner(row.notice.to, round, history)
+    }
   }
 }
 

@@ -39,7 +39,9 @@ fn expected_row(id: Id, last: [Text]?, round: Round, now: Moment) -> List<Text>?
   } else if round.is_unmatched(id) and not round.is_over(now) {
     ["", "", "We don't have a coffee chat"]
   } else if last is some(cells) and is_misleading(cells, id, round, now) {
-    return ["", "", "is off, sorry."]
+    has_partner = round.group_of(id) is some(held)
+      and helpers.ids(cells[3]).any(partner => held.members.has(partner))
+    return ["", "", if has_partner { "was rearranged, so" } else { "is off, sorry." }]
   } else {
     return none
   }
@@ -92,6 +94,7 @@ test "the sheet has the rows that a plain model gives, whatever was sent" {
     }
   })
 
+  expect kinds.swap_remove("was rearranged, so") is some(rearranged) and rearranged > 10
   expect kinds.size == 3 and kinds.all((_, count) => count > 200)
 }
 
