@@ -1489,3 +1489,54 @@ test "a chat is off only for those who have none of the partners that they were 
         + note_that_chat_was_rearranged("Fay X")
   })
 }
+
+test "a pair doesn't repeat while a stranger who could take the place sits out" with scenarios {
+  lines = londoner("ann")
+    + londoner("bob", days: "fri")
+    + londoner("cat", days: "wed")
+    + londoner("dan", hours: "09:00-13:00", days: "mon")
+    + londoner("eve", hours: "13:00-17:00", days: "wed")
+    + londoner("fay", days: "fri")
+    + londoner("gus", hours: "09:00-13:00", days: "wed")
+  with_roster(lines, () => {
+    _ = output("plan {friday}") + output("attendance met --rest {afterward}")
+    _ = output("plan {afterward}")
+    expect saved_rounds().map(round => helpers.memberships(round))
+      == [["ann dan", "bob fay", "cat eve"], ["ann eve", "bob fay", "cat gus"]]
+  })
+}
+
+test "teammates aren't paired while another could take the place, unless it's their turn"
+    with scenarios {
+  lines = [
+    ("ann", "Design", "tue"),
+    ("bob", "Sales", "mon thu"),
+    ("cat", "Design", "tue thu fri"),
+    ("dan", "Sales", "wed fri"),
+    ("eve", "Sales", "wed"),
+  ].map(((id, team, days)) => londoner(id, team, "09:00-09:30", days, "2027-02-01..2027-02-07"))
+  missed = [
+    group("dan eve", :missed, "2027-01-13T09:00"),
+    group("bob cat", :missed, "2027-01-14T09:00"),
+  ]
+  (has_ann_sat_out, groups, left_out) = each(
+    (false, "dan, eve  Wed 2027-01-27 09:00 UTC\n  bob, cat  Thu 2027-01-28 09:00 UTC", "ann"),
+    (true, "ann, cat  Tue 2027-01-26 09:00 UTC\n  dan, eve  Wed 2027-01-27 09:00 UTC", "bob"),
+  )
+
+  with_roster(lines.join(""), () => {
+    if has_ann_sat_out {
+      write_history([round_of("2027-01-11", missed, unmatched: "ann")])
+    }
+
+    expect output("plan --now 2027-01-22T09:00:00Z") == """
+      Round of 2027-01-25 to 2027-02-07
+      Groups:
+        {groups}
+      Unmatched:
+        {left_out}  everyone they could meet is in a group that can't take them
+      Send the messages in invitations/2027-01-25
+
+      """
+  })
+}
