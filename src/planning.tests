@@ -1,5 +1,8 @@
+import ./audit
 import ./drawn
-import ./helpers { at, day, exclusions_of, ids, memberships, roster_of, round_of, row, rows }
+import ./helpers {
+  at, day, exclusions_of, ids, memberships, random_exclusions, roster_of, round_of, row, rows,
+}
 
 fn planned(
   lines: Str,
@@ -96,4 +99,62 @@ test "the next plan is the same as if those who didn't come had never been invit
   })
 
   expect steered > 50  // Had everyone come, it would often have made a difference.
+}
+
+// Less is better: how many sit out, how much priority they have, how many trios there are, and how
+// well the groups' members know each other already.
+fn score(people: Pool, groups: [List<Size>]) -> (Int, Int, Int, Int) {
+  out = people.everyone().filter(person => not groups.any(group => group.has(person)))
+  turns = out.sum(person => people.people[person].priority)
+  (
+    out.size,
+    turns,
+    groups.count(group => group.size == 3),
+    groups.sum(group => people.group_cost(group)),
+  )
+}
+
+// Most people work on a day or two, so that some have to sit out, and in time they take turns.
+test "no swap of any two people would improve a plan, whether or not they have a place" {
+  set_time_limit(120s)
+  var swaps_with_sitters = 0
+  for seed in 0..1000 {
+    var rng = random.new(seed), played = List<Round>()
+    people = roster_of(
+      List
+        .filled_by(5 + rng.below(7), number => {
+          days =
+            List.filled_by(1 + rng.below(2), _ => ["mon", "tue", "wed", "thu", "fri"][rng.below(5)])
+          row("p{number}", "team {rng.below(2)}", days: days.join(" "))
+        })
+        .join("")
+    )
+    exclusions = exclusions_of(random_exclusions(edit rng, people.people.size), people)
+    for first in ["2027-01-11", "2027-01-25", "2027-02-08"] {
+      var round = plan(people, exclusions, played, day(first), Moment.epoch())
+      expect audit.approves(round, people, exclusions, Moment.epoch())
+      candidates = Pool(people.people, exclusions, played, round.period, Moment.epoch())
+      groups = round.groups.map(
+        group => candidates.everyone()
+          .filter(person => group.members.has(candidates.people[person].id))
+      )
+      (ours, built) = (score(candidates, groups), score(candidates, grouping.build(candidates)))
+      expect (ours.0, ours.1, ours.2) == (built.0, built.1, built.2)
+
+      for a in groups.flat_map(group => group) {
+        for b in candidates.everyone() {
+          swapped =
+            groups.map(group => group.map(x => if x == a { b } else if x == b { a } else { x }))
+          if not swapped.all(group => candidates.can_meet(group)) { continue }
+          expect score(candidates, swapped) >= ours
+          if round.is_unmatched(candidates.people[b].id) { swaps_with_sitters += 1 }
+        }
+      }
+
+      for edit group in round.groups { group.attendance = :met(group.members) }
+      played.push(round)
+    }
+  }
+
+  expect swaps_with_sitters > 1000
 }
