@@ -43,6 +43,7 @@ Planning
 - Being on one team weighs as much as a chat eight weeks ago. It's a preference, and teammates still
   meet rather than sit out.
 - If someone has to sit out, it's whoever did so longest ago or never. Earlier rounds break a tie.
+  Of two who are still tied, a place goes to the one who suits its group better.
 - A chat's time is drawn by lot from the hours its members share, with at least an hour's notice.
   The same files give the same plan, as long as the round hasn't begun.
 - A message names the partners in the order of their ids, however the group came about.

@@ -205,7 +205,8 @@ no invitation until it has passed. That a valid command does pass is only tested
   files with extra columns and stray quotes.
 - A plan places as many people as possible, gives priority to those who sat out, and uses as few
   trios as that takes. This is compared with trying every grouping, for up to 11 people.
-- No single swap would improve a plan. It may still not be the best plan there is.
+- No single swap would improve a plan, whether it's between two groups, or with someone who sits out
+  and has equal priority. It may still not be the best plan there is.
 - A repair with nothing to mend changes no group. This is tried after each step of 400 drawn rounds,
   with dropouts, moves, new exclusions, roster edits, night shifts and changes of the clocks.
 - A move rewrites its own members' messages and no others, and a repair with nothing to mend keeps

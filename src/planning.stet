@@ -51,7 +51,8 @@ pub fn plan(
   var lots = lots_for(period)
   candidates =
     Pool(available(people, period, edit lots), exclusions, earlier, period, earliest_chat(now))
-  groups = best_groups(candidates)
+  var groups = best_groups(candidates)
+  swapping.use_substitutes(candidates, edit groups)
   placed = Set.of(groups.flat_map(members => members))
   Round {
     period,

@@ -1,4 +1,4 @@
-// Improves groups by exchanging people between them.
+// Improves groups by exchanging people between them, or with those who sit out.
 import ./pool { Pool }
 
 type Group = List<Size>
@@ -20,6 +20,35 @@ pub fn improve(people: Pool, edit groups: List<Group>) {
       }
     }
   }
+}
+
+// Goes on from `improve`, until no swap with someone who sits out lowers the total cost either.
+pub fn use_substitutes(people: Pool, edit groups: List<Group>) {
+  placed = Set.of(groups.flat_map(members => members))
+  var sitting_out = people.everyone().filter(person => not placed.has(person))
+  while substitute(people, edit groups, edit sitting_out) { improve(people, edit groups) }
+}
+
+// Gives a place to each person who suits its group better than its holder does, and says whether
+// there were any. The two need equal priority, so that the turns at sitting out stay fair.
+fn substitute(people: Pool, edit groups: List<Group>, edit sitting_out: List<Size>) -> Bool {
+  var has_changed = false
+  for edit group in groups {
+    for at in 0..group.size {
+      for edit joiner in sitting_out {
+        leaver = group[at]
+        if people.people[joiner].priority == people.people[leaver].priority
+            and cost_beside(people, joiner, group, leaver)
+              < cost_beside(people, leaver, group, leaver)
+            and people.can_meet(group.filter(member => member != leaver) + [joiner]) {
+          swap(edit group[at], edit joiner)
+          has_changed = true
+        }
+      }
+    }
+  }
+
+  has_changed
 }
 
 // Returns the two groups after a swap, or after a trio's member moves to a pair, if there's one
