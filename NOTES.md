@@ -1,9 +1,10 @@
 # Notes
 
 ## Open questions about the spec
-- Should a chat be movable to a time outside a member's working hours, if they agreed on it? The
-  ticket for `move` allows any whole minute, but a move writes invitations, so rule 5 is kept and
-  the move is refused. For now, widen their hours in the roster until the chat has begun.
+- Should `discard` need `--not-met` too? It forgets a whole round that has no attendance, even if its
+  chats' times have passed. That isn't taken to be breaking up a chat under rule 11.
+- Should rule 19 reach across rounds? If a discarded round is planned again from another day, two
+  people can be told that their old chat is off, and be invited together in the new round.
 
 ## Rules that must always hold
 1. Every available person is in exactly one group, or on the unmatched list with a true reason.
@@ -29,7 +30,8 @@
 17. Straight after a move to another time, any sheet that `outbox` prints gives the new time to each
     member who was last sent the old one.
 18. Every person and exclusion that's listed counts, or the file is refused.
-19. Nobody is told that a chat is off while they're still grouped, in its round, with someone from it.
+19. Nobody is told that a chat is off while they're still grouped, in its round, with someone from
+    it.
 
 ## Other rules
 Planning
@@ -74,6 +76,7 @@ Repairs
   even if they've met lately. Anyone left takes one member of a trio, or else joins a pair. A trio
   that began as a pair gives up only the one who joined. So a repair can leave someone unmatched
   whom a fresh plan would have placed.
+- Unlike a plan, a repair makes no swap with someone who sits out.
 - Each stranded person in turn gets the pair that suits them best, even if that was the only one
   open to the next, who then sits out.
 - No other pair is moved to disguise why two were parted.
@@ -107,8 +110,8 @@ Moving a chat
 Sending
 - What was sent is remembered by the round's days. If a discarded round is planned again from
   another day, it's another round, so people can get both a note and a new invitation.
-- The notes that a chat is off or was rearranged, and the note for the unmatched, are recorded alike,
-  with no `time` or `with`. So someone who was sent one of them isn't then sent another.
+- The notes that a chat is off or was rearranged are recorded like the note for the unmatched, with
+  no `time` or `with`. So someone who was sent one of them isn't then sent another.
 - A chat counts as rearranged whatever its attendance, even if it was missed.
 - A corrected name, team or time zone, or a partner's corrected email, gives nobody a new row.
 - A chat whose attendance is taken early is still in its round, so that alone gives nobody a row.
