@@ -1,8 +1,8 @@
 # Notes
 
 ## Open questions about the spec
-- Should `discard` need `--not-met` too? It forgets a whole round that has no attendance, even if its
-  chats' times have passed. That isn't taken to be breaking up a chat under rule 11.
+- Should `discard` need `--not-met` too? It forgets a whole round that has no attendance, even if
+  its chats' times have passed. That isn't taken to be breaking up a chat under rule 11.
 - Should rule 19 reach across rounds? If a discarded round is planned again from another day, two
   people can be told that their old chat is off, and be invited together in the new round.
 
@@ -115,7 +115,8 @@ Sending
 - A chat counts as rearranged whatever its attendance, even if it was missed.
 - A corrected name, team or time zone, or a partner's corrected email, gives nobody a new row.
 - A chat whose attendance is taken early is still in its round, so that alone gives nobody a row.
-- In a sheet, the ids in `with` may be in any case or order, and `time` may have any offset from UTC.
+- In a sheet, the ids in `with` may be in any case or order, and `time` may have any offset from
+  UTC.
 - `sent` needs neither the roster nor the round, and counts a repeated row each time. The sheet that
   was recorded last counts, even if it was printed first.
 

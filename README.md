@@ -154,7 +154,8 @@ no invitation until it has passed. That a valid command does pass is only tested
 - A missed chat, or someone marked absent, is never recorded as met.
 - Without `--round`, taking attendance changes no chat that hasn't begun.
 - Apart from `drop --not-met` and `discard`, no command saves a history in which a chat whose time
-  has passed is gone, or has other members. This rests on the last check above.
+  has passed is gone, or has other members. For a repair, drop or rejoin, that relies on the checks
+  above.
 - A past chat holds up a repair if, and only if, it has no attendance and either holds an excluded
   pair of whom neither has dropped out, or would lose a dropout without `--not-met`.
 - The rounds that are found to need a repair are exactly those that have an upcoming chat with an

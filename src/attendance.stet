@@ -27,7 +27,8 @@ pub fn choose_round(history: History, day: time.Date?, now: Moment, named: [Id] 
     group = round.group_of(id) else continue
     if group.time > now {
       fail Problem(
-        "{id}'s chat in the round of {round.period.first} hasn't begun. Choose the round with --round"
+        "{id}'s chat in the round of {round.period.first} hasn't begun. "
+          + "Choose the round with --round"
       )
     }
 

@@ -89,8 +89,9 @@ pub fn check_past_dropouts(round: Round, now: Moment) {
     .filter(group => group.attendance is :unknown and group.time <= now)
     .flat_map(group => group.members.filter(id => round.dropped.has(id)))
   if leavers.is_empty() { return }
+  names = leavers.join(", ")
   fail Problem(
-    "in the round of {round.period.first}, the time has passed for the chat of: {leavers.join(", ")}. "
+    "in the round of {round.period.first}, the time has passed for the chat of: {names}. "
       + "Take its attendance, or add --not-met if they didn't have that chat"
   )
 }
