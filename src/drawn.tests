@@ -2,7 +2,7 @@
 import random
 import ./attendance { Outcome }
 import ./exclusions { Exclusions }
-import ./helpers { at, day, exclusions_of, ids, roster_of, row }
+import ./helpers { at, day, exclusions_of, ids, roster_of, row, rows }
 import ./moving
 import ./planning
 import ./repair
@@ -23,8 +23,14 @@ pub fn unusual_row(edit rng: random.Rng, id: Str) -> Text {
   hours = ["09:00-17:00", "09:00-12:00", "11:30-12:00", "11:31-20:00", "22:00-02:30", "01:30-09:45"]
   days = ["", "", "mon-sun", "mon tue", "tue wed", "sat-mon"]
   away = ["", "", "", "yes", "2027-03-23 2027-03-29", "2027-03-24..2027-04-01"]
-  row(id, "team {rng.below(3)}", pick(edit rng, hours), pick(edit rng, days), pick(edit rng, away))
-    .replace("UTC", pick(edit rng, places))
+  row(
+    id,
+    "team {rng.below(3)}",
+    pick(edit rng, hours),
+    pick(edit rng, days),
+    pick(edit rng, away),
+    pick(edit rng, places),
+  )
 }
 
 fn pick<T: Copy>(edit rng: random.Rng, choices: [T]) -> T { choices[rng.below(choices.size)] }
@@ -139,8 +145,8 @@ pub fn for_each_distant_plan(check: fn(Round)) {
     var rng = random.new(seed)
     place = pick(edit rng, ["America/Los_Angeles", "Pacific/Honolulu", "Pacific/Auckland"])
     hours = pick(edit rng, ["09:00-17:00", "06:00-10:00", "22:00-06:00"])
-    lines = ids("a b c d e f").map(id => row(id, hours: hours).replace("UTC", place))
+    people = roster_of(rows("a b c d e f", hours, zone: place))
     first = day("2027-02-01").plus_days(rng.below(300)) else panic("that's a date")
-    check(planning.plan(roster_of(lines.join("")), Exclusions(), [], first, Moment.epoch()))
+    check(planning.plan(people, Exclusions(), [], first, Moment.epoch()))
   }
 }

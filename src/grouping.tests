@@ -8,7 +8,7 @@ test "an odd number makes one trio" {
 }
 
 test "two odd offices that share no time have a trio each" {
-  night = ["x", "y", "z"].map(id => row(id, hours: "20:00-04:00")).join("")
+  night = rows("x y z", hours: "20:00-04:00")
   expect sorted(build(pool_of(rows("a b c") + night))) == [[0, 1, 2], [3, 4, 5]]
 }
 

@@ -14,21 +14,25 @@ pub fn fortnight(first: Str) -> Period {
   schedule.round_from(day(first)) else panic("the calendar has room")
 }
 
+pub const london = "Europe/London"
 pub const roster_header = "id,name,email,team,timezone,hours,days,away\n"
 
-// Returns a roster's row for someone in UTC, whose name is their id in capitals.
+// Returns a roster's row for someone whose name is their id in capitals.
 pub fn row(
   id: Str,
   team: Str = "",
   hours: Str = "09:00-17:00",
   days: Str = "",
   away: Str = "",
+  zone: Str = "UTC",
 ) -> Text {
-  "{id},{id.upper_ascii()},{id}@example.com,{team},UTC,{hours},{days},{away}\n"
+  "{id},{id.upper_ascii()},{id}@example.com,{team},{zone},{hours},{days},{away}\n"
 }
 
 // Returns rows for people who all keep the same hours, from a list such as "ann bob".
-pub fn rows(ids: Str) -> Text { ids.words().map(id => row(id)).join("") }
+pub fn rows(ids: Str, hours: Str = "09:00-17:00", days: Str = "", zone: Str = "UTC") -> Text {
+  ids.words().map(id => row(id, hours: hours, days: days, zone: zone)).join("")
+}
 
 pub fn roster_of(lines: Str) -> Roster { roster.parse("{roster_header}{lines}") }
 

@@ -6,7 +6,7 @@ import server/scenarios {
   check_all_or_nothing, check_concurrent, main_host, read_file, remove_file, run_command,
   start_command, write_file,
 }
-import ./helpers { at, group, ids, met, roster_header, round_of, row, rows }
+import ./helpers { at, group, ids, london, met, roster_header, round_of, row, rows }
 import ./rounds { Group }
 
 // Ann and Bob can't meet each other, Eve shares no hours with anyone, and Fay is away.
@@ -206,10 +206,7 @@ test "a pair parted by a new exclusion is told just what a dropout's partner is"
 
 test "a second repair doesn't part the pair that the first one added to" with scenarios {
   with_office(() => {
-    write_file(
-      "roster.csv",
-      roster_header + rows("ann bob cat dan").replace("UTC", "Europe/London"),
-    )
+    write_file("roster.csv", roster_header + rows("ann bob cat dan", zone: london))
     write_file("exclusions.csv", "person,avoid\n")
     _ = output("plan {friday}")
     write_file("exclusions.csv", "person,avoid\nann,dan\n")
@@ -585,7 +582,7 @@ test "a later round's repair remembers who has met, and lists only its own chang
 }
 
 test "a chat that falls after the round's last day in UTC can be called off" with scenarios {
-  lines = rows("ann bob").replace("UTC,09:00-17:00,", "America/Los_Angeles,09:00-17:00,sun")
+  lines = rows("ann bob", days: "sun", zone: "America/Los_Angeles")
   with_round(lines, [group("ann bob", time: "2027-01-25T00:30")], () => {
     write_file("exclusions.csv", "person,avoid\nann,bob\n")
     expect output("repair --now 2027-01-25T00:05:00Z").ends_with("2027-01-11 to: ann, bob\n")
@@ -826,7 +823,7 @@ test "nobody who's named after --without is put down as met, in any order" with 
 
 test "office hours by the 12-hour clock aren't taken for a night shift" with scenarios {
   with_office(() => {
-    write_file("roster.csv", roster_header + rows("ann bob").replace("09:00-17:00", "9:00-5:00"))
+    write_file("roster.csv", roster_header + rows("ann bob", hours: "9:00-5:00"))
     write_file("exclusions.csv", "person,avoid\n")
     expect refusal("plan --now 2027-01-07T09:00:00Z")
       == "roster.csv: line 2: hours should be like 09:00-17:00, by the 24-hour clock. "
@@ -1037,8 +1034,8 @@ test "recording a sheet and another change act as if one ran after the other" wi
   })
 }
 
-fn note_that_chat_is_off(name: Str) -> Text {
-  id = name.cut(' ').0.lower_ascii()
+fn note_that_chat_is_off(id: Str) -> Text {
+  name = id.upper_ascii()
   """
     2027-01-11..2027-01-24,{id},,,{id}@example.com,"Coffee round, 2027-01-11 to 2027-01-24","Hello {name},
 
@@ -1050,10 +1047,6 @@ fn note_that_chat_is_off(name: Str) -> Text {
 }
 
 test "a sheet from before a dropout is recorded as it is, and outlasts a discard" with scenarios {
-  lines = ["Ann", "Bob", "Cat", "Dan", "Eve"].map(name => {
-    "{name.lower_ascii()},{name},{name.lower_ascii()}@example.com,,Europe/London,09:00-17:00,,\n"
-  })
-
   // An earlier version wrote this history, with no record of what was sent.
   history = `{"rounds": [{"period": {"first": "2027-01-11", "last": "2027-01-24"}, "groups": [`
     + `{"members": ["ann", "bob"], "time": "2027-01-14T10:00:00.000Z", "attendance": "unknown"}, `
@@ -1067,7 +1060,7 @@ test "a sheet from before a dropout is recorded as it is, and outlasts a discard
     "eve,2027-01-21T14:00:00Z,dan,Eve@Example.com",
   ].map(cells => "2027-01-11..2027-01-24,{cells},\"Hello,\nsee you there.\"\r\n")
 
-  with_round(lines.join(""), [], () => {
+  with_round(rows("ann bob cat dan eve", zone: london), [], () => {
     write_file("history.json", history)
     write_file("mail.csv", "round,id,time,with,to,body\r\n{mailed.join("")}")
     expect output("sent mail.csv {friday}") == "Recorded as sent: 5\n"
@@ -1077,11 +1070,11 @@ test "a sheet from before a dropout is recorded as it is, and outlasts a discard
       "cat",
       "dan 2027-01-21T14:00:00Z eve",
     ]
-    expect output("outbox {friday}").contains(note_that_chat_is_off("Cat"))
+    expect output("outbox {friday}").contains(note_that_chat_is_off("cat"))
 
     expect output("discard 2027-01-11") == "The round of 2027-01-11 and its messages are gone.\n"
     expect output("outbox --now 2027-01-14T10:00:00Z")
-      == sheet_header + note_that_chat_is_off("Dan") + note_that_chat_is_off("Eve")
+      == sheet_header + note_that_chat_is_off("dan") + note_that_chat_is_off("eve")
   })
 }
 
@@ -1091,7 +1084,7 @@ test "the note that a chat is off is the same whatever the cause, and isn't file
     send_all(friday)
     write_file("roster.csv", roster_header + row("ann", away: away) + row("bob"))
     _ = output("{command} {friday}")
-    expect output("outbox {friday}").starts_with(sheet_header + note_that_chat_is_off("ANN"))
+    expect output("outbox {friday}").starts_with(sheet_header + note_that_chat_is_off("ann"))
     expect message_to("ann") is none
     send_all(friday)
   })
@@ -1141,16 +1134,10 @@ test "a pair parted by a new exclusion gets just the row that a dropout's partne
 
 // Seven people have three chats in the round's first week, and Cat's clock is an hour ahead.
 fn with_three_chats(scene: fn()) {
-  lines = """
-    ann,Ann X,ann@example.com,Design,Europe/London,09:00-17:00,,
-    bob,Bob X,bob@example.com,Sales,Europe/London,09:00-17:00,,
-    cat,Cat X,cat@example.com,Design,Europe/Berlin,09:00-17:00,,
-    dan,Dan X,dan@example.com,Sales,Europe/London,09:00-17:00,,
-    eve,Eve X,eve@example.com,Finance,Europe/London,09:00-17:00,,
-    fay,Fay X,fay@example.com,Finance,Europe/London,09:00-17:00,,
-    gus,Gus X,gus@example.com,Support,Europe/London,09:00-17:00,,
-
-    """
+  lines = row("ann", "Design", zone: london)
+    + row("bob", "Sales", zone: london)
+    + row("cat", "Design", zone: "Europe/Berlin")
+    + rows("dan eve fay gus", zone: london)
   groups = [
     group("ann bob", time: "2027-01-12T10:00"),
     group("cat dan eve", time: "2027-01-13T11:00"),
@@ -1179,15 +1166,14 @@ test "a moved chat has its new time in its messages, the outbox and a repair" wi
     expect output("show") == after_move
 
     var sheet: Text = sheet_header, folder = files_below("invitations/2027-01-11")
-    for (name, partner, team) in [("Ann", "Bob", "Sales"), ("Bob", "Ann", "Design")] {
-      (id, other) = (name.lower_ascii(), partner.lower_ascii())
+    for (id, other, team) in [("ann", "bob", "Sales"), ("bob", "ann", "Design")] {
       subject = "Coffee round, 2027-01-11 to 2027-01-24"
       body = """
-        Hello {name} X,
+        Hello {id.upper_ascii()},
 
         You're invited to a half-hour coffee chat with:
 
-          {partner} X ({team}), {other}@example.com
+          {other.upper_ascii()} ({team}), {other}@example.com
 
         Suggested time: Thursday 14 January 2027 at 15:00 GMT, by your own clock.
         If that doesn't suit, agree on another time by 2027-01-24.
@@ -1330,20 +1316,6 @@ test "a pair that was put off takes a third only at the next repair" with scenar
   })
 }
 
-// Returns the roster's row for someone in London, who is called "Ann X" if their id is ann.
-fn londoner(
-  id: Str,
-  team: Str = "",
-  hours: Str = "09:00-17:00",
-  days: Str = "",
-  away: Str = "",
-) -> Text {
-  name = "{id[..1].upper_ascii()}{id[1..]} X"
-  "{id},{name},{id}@example.com,{team},Europe/London,{hours},{days},{away}\n"
-}
-
-fn londoners(names: Str) -> Text { names.words().map(id => londoner(id)).join("") }
-
 // There are no exclusions, and nothing has been planned.
 fn with_roster(lines: Str, scene: fn()) {
   with_office(() => {
@@ -1354,7 +1326,7 @@ fn with_roster(lines: Str, scene: fn()) {
 }
 
 test "an exclusion in an extra column is refused, and the column is named" with scenarios {
-  with_roster(londoners("ann bob cat dan"), () => {
+  with_roster(rows("ann bob cat dan", zone: london), () => {
     write_file("exclusions.csv", "person,avoid,also avoid\nann,bob,dan\n")
     expect refusal("plan {friday}")
       == "exclusions.csv: there can't be a column \"also avoid\". "
@@ -1368,13 +1340,13 @@ test "ditto marks can't hide an exclusion or a person" with scenarios {
     (
       "roster.csv",
       roster_header.replace("\n", ",note\n")
-        + londoner("ann").replace("\n", ",new starter\n")
-        + londoners("bob cat").replace("\n", ",\"\n")
-        + londoner("dan").replace("\n", ",\n"),
+        + row("ann", zone: london).replace("\n", ",new starter\n")
+        + rows("bob cat", zone: london).replace("\n", ",\"\n")
+        + row("dan", zone: london).replace("\n", ",\n"),
     ),
   )
 
-  with_roster(londoners("ann bob cat dan"), () => {
+  with_roster(rows("ann bob cat dan", zone: london), () => {
     write_file(file, text)
     expect refusal("plan {friday}")
       == "{file}: line 3: a cell can't hold a line break. Look for a stray \" or a ditto mark"
@@ -1383,7 +1355,7 @@ test "ditto marks can't hide an exclusion or a person" with scenarios {
 
 // The plan has given Ann and Dan the 19th at 16:30, and Bob and Cat the 21st at 14:00.
 fn with_london_plan(scene: fn()) {
-  with_roster(londoners("ann bob cat dan"), () => {
+  with_roster(rows("ann bob cat dan", zone: london), () => {
     expect output("plan {friday}")
       .contains("ann, dan  Tue 2027-01-19 16:30 UTC\n  bob, cat  Thu 2027-01-21 14:00 UTC\n")
     scene()
@@ -1441,8 +1413,8 @@ test "a late correction doesn't land on a chat that's still to come" with scenar
   })
 }
 
-fn note_that_chat_was_rearranged(name: Str) -> Text {
-  note_that_chat_is_off(name).replace(
+fn note_that_chat_was_rearranged(id: Str) -> Text {
+  note_that_chat_is_off(id).replace(
     "The coffee chat that you were invited to is off, sorry.",
     "Your coffee chat was rearranged, so you can ignore the invitation that we last sent you.",
   )
@@ -1457,7 +1429,7 @@ test "two who had their chat early aren't told that it's off" with scenarios {
     later = "--now 2027-01-11T{now}:00Z"
     _ = output("attendance {attendance} ann --round 2027-01-11 {later}")
     expect output("outbox {later}")
-      == sheet_header + note_that_chat_was_rearranged("ANN") + note_that_chat_was_rearranged("BOB")
+      == sheet_header + note_that_chat_was_rearranged("ann") + note_that_chat_was_rearranged("bob")
     expect output("outbox --now 2027-01-13T10:00:00Z") == sheet_header
     send_all(later)
   })
@@ -1474,30 +1446,30 @@ test "a chat is off only for those who have none of the partners that they were 
     group("ann bob", :met(ids("ann bob")), "2027-01-11T10:00"),
     group("cat eve fay", time: "2027-01-11T11:00"),
   ]
-  with_round(londoners("ann bob cat dan eve fay"), invited, () => {
+  with_round(rows("ann bob cat dan eve fay", zone: london), invited, () => {
     write_file("exclusions.csv", "person,avoid,Why\nann,dan,\"asked in person, last May\"\n")
     write_file("mail.csv", output("outbox {friday}"))
     write_history([Round { ..round_of("2027-01-11", held), dropped: ids("dan") }])
     _ = output("sent mail.csv")
     expect output("outbox --now 2027-01-11T12:00:00Z")
       == sheet_header
-        + note_that_chat_was_rearranged("Ann X")
-        + note_that_chat_was_rearranged("Bob X")
-        + note_that_chat_is_off("Cat X")
-        + note_that_chat_is_off("Dan X")
-        + note_that_chat_was_rearranged("Eve X")
-        + note_that_chat_was_rearranged("Fay X")
+        + note_that_chat_was_rearranged("ann")
+        + note_that_chat_was_rearranged("bob")
+        + note_that_chat_is_off("cat")
+        + note_that_chat_is_off("dan")
+        + note_that_chat_was_rearranged("eve")
+        + note_that_chat_was_rearranged("fay")
   })
 }
 
 test "a pair doesn't repeat while a stranger who could take the place sits out" with scenarios {
-  lines = londoner("ann")
-    + londoner("bob", days: "fri")
-    + londoner("cat", days: "wed")
-    + londoner("dan", hours: "09:00-13:00", days: "mon")
-    + londoner("eve", hours: "13:00-17:00", days: "wed")
-    + londoner("fay", days: "fri")
-    + londoner("gus", hours: "09:00-13:00", days: "wed")
+  lines = row("ann", zone: london)
+    + row("bob", days: "fri", zone: london)
+    + row("cat", days: "wed", zone: london)
+    + row("dan", hours: "09:00-13:00", days: "mon", zone: london)
+    + row("eve", hours: "13:00-17:00", days: "wed", zone: london)
+    + row("fay", days: "fri", zone: london)
+    + row("gus", hours: "09:00-13:00", days: "wed", zone: london)
   with_roster(lines, () => {
     _ = output("plan {friday}") + output("attendance met --rest {afterward}")
     _ = output("plan {afterward}")
@@ -1514,7 +1486,9 @@ test "teammates aren't paired while another could take the place, unless it's th
     ("cat", "Design", "tue thu fri"),
     ("dan", "Sales", "wed fri"),
     ("eve", "Sales", "wed"),
-  ].map(((id, team, days)) => londoner(id, team, "09:00-09:30", days, "2027-02-01..2027-02-07"))
+  ].map(
+    ((id, team, days)) => row(id, team, "09:00-09:30", days, "2027-02-01..2027-02-07", zone: london)
+  )
   missed = [
     group("dan eve", :missed, "2027-01-13T09:00"),
     group("bob cat", :missed, "2027-01-14T09:00"),

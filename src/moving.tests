@@ -69,8 +69,7 @@ test "the round's days go by the members' clocks" {
     ("UTC", "22:00-06:00", "2027-02-08T05:30", "2027-02-08T22:00"),
   )
 
-  people =
-    roster_of(ids("a b").map(id => row(id, "", hours, "mon-sun").replace("UTC", place)).join(""))
+  people = roster_of(rows("a b", hours, "mon-sun", place))
   round = round_of("2027-01-25", [group("a b", time: "2027-01-27T23:00")])
   (id, now) = (ids("a")[0], at("2027-01-12T09:00"))
   expect move_chat(round, id, at(inside), people, Exclusions(), now).round.groups
