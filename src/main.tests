@@ -9,14 +9,52 @@ import server/scenarios {
 import ./helpers { at, group, ids, london, met, roster_header, round_of, row, rows }
 import ./rounds { Group }
 
+// What the folder holds when a test begins.
+data Office {
+  people: Text,              // The roster's rows.
+  excluded: Text = "",       // The rows of the exclusions.
+  rounds: List<Round> = [],  // Everyone who has a group in one has an invitation on file too.
+}
+
+fn with_office(setup: Office, scene: fn()) {
+  scenarios.run(main, autostart: false, () => {
+    write_roster(setup.people)
+    write_exclusions(setup.excluded)
+    if not setup.rounds.is_empty() { write_history(setup.rounds) }
+    for round in setup.rounds {
+      for id in round.groups.flat_map(group => copy group.members[..]) {
+        write_file("invitations/{round.period.first}/{id}.txt", "An earlier invitation.\n")
+      }
+    }
+
+    scene()
+  })
+}
+
+fn write_roster(lines: Str) { write_file("roster.csv", roster_header + lines) }
+fn write_exclusions(lines: Str) { write_file("exclusions.csv", "person,avoid\n{lines}") }
+
+fn write_history(all: [Round]) {
+  write_file("history.json", json.encode(History { rounds: copy all }))
+}
+
 // Ann and Bob can't meet each other, Eve shares no hours with anyone, and Fay is away.
-fn with_office(scene: fn()) {
-  people = roster_header
-    + rows("ann bob cat dan")
-    + row("eve", hours: "20:00-23:00")
-    + row("fay", away: "yes")
-  files: List<(Str, [u8])> = [("roster.csv", people), ("exclusions.csv", "person,avoid\nann,bob\n")]
-  scenarios.run(main, autostart: false, files: files, scene)
+const six_people = Office {
+  people: rows("ann bob cat dan") + row("eve", hours: "20:00-23:00") + row("fay", away: "yes"),
+  excluded: "ann,bob\n",
+}
+
+const four_in_london = Office { people: rows("ann bob cat dan", zone: london) }
+
+// Ann and Bob's chat is on the 20th at 10:00.
+const one_pair = Office {
+  people: rows("ann bob"),
+  rounds: [round_of("2027-01-11", [group("ann bob")])],
+}
+
+const one_trio = Office {
+  people: rows("ann bob cat"),
+  rounds: [round_of("2027-01-11", [group("ann bob cat")])],
 }
 
 // The first round starts on the Monday after this.
@@ -45,6 +83,11 @@ fn unread(arguments: Str) -> Text {
   process.stderr()
 }
 
+// Returns what a command prints, or else what it says when its output is lost.
+fn printed_by(arguments: Str, is_output_lost: Bool) -> Text {
+  if is_output_lost { unread(arguments) } else { output(arguments) }
+}
+
 const first_round = """
   Round of 2027-01-11 to 2027-01-24
   Groups:
@@ -57,7 +100,7 @@ const first_round = """
   """
 
 test "a round is planned, saved and shown" with scenarios {
-  with_office(() => {
+  with_office(six_people, () => {
     expect refusal("show") == "no round has been planned yet"
     expect output("plan {friday}") == "{first_round}Send the messages in invitations/2027-01-11\n"
     expect output("show") == first_round
@@ -70,12 +113,12 @@ test "a round is planned, saved and shown" with scenarios {
 }
 
 test "nothing is planned without both files in good order" with scenarios {
-  with_office(() => {
-    write_file("exclusions.csv", "person,avoid\nann,bbo\n")
+  with_office(six_people, () => {
+    write_exclusions("ann,bbo\n")
     expect refusal("plan") == "exclusions.csv: line 2: \"bbo\" isn't an id on the roster"
     remove_file("exclusions.csv")
     expect refusal("plan").starts_with("exclusions.csv is missing.")
-    write_file("roster.csv", roster_header + rows("ann ann"))
+    write_roster(rows("ann ann"))
     expect refusal("plan") == "roster.csv: line 3: the id ann is used twice"
     remove_file("roster.csv")
     expect refusal("plan") == "roster.csv: no such file or folder"
@@ -83,7 +126,7 @@ test "nothing is planned without both files in good order" with scenarios {
 }
 
 test "a damaged history is refused, and never overwritten" with scenarios {
-  with_office(() => {
+  with_office(six_people, () => {
     _ = output("plan {friday}") + output("plan 2027-01-25 {friday}")
     saved = read_file("history.json") else panic("it was saved")
     write_file("history.json", each("", saved[..saved.size / 2], saved.replace("01-25", "01-24")))
@@ -92,7 +135,7 @@ test "a damaged history is refused, and never overwritten" with scenarios {
 }
 
 test "a wrong command line exits with 2" with scenarios {
-  with_office(() => {
+  with_office(six_people, () => {
     _ = refusal(each("", "brew", "plan 2027-02-30"), exit_code: 2)
     expect output("--help").contains("usage")
   })
@@ -101,7 +144,7 @@ test "a wrong command line exits with 2" with scenarios {
 fn message_to(id: Str) -> Text? { read_file("invitations/2027-01-11/{id}.txt") }
 
 test "everyone who's available gets a message, which names only their own group" with scenarios {
-  with_office(() => {
+  with_office(six_people, () => {
     _ = output("plan {friday}")
     expect message_to("ann") is some(text) and text.contains("DAN") and not text.contains("BOB")
     expect message_to("eve") is some(note) and note.contains("We don't have a coffee chat for you")
@@ -110,26 +153,26 @@ test "everyone who's available gets a message, which names only their own group"
 }
 
 test "sitting out for an exclusion reads just like sitting out for your hours" with scenarios {
-  with_office(() => {
+  with_office(six_people, () => {
     _ = output("plan {friday}")
     for_hours = message_to("eve")
     remove_file("history.json")
-    write_file("roster.csv", roster_header + rows("ann bob eve"))
-    write_file("exclusions.csv", "person,avoid\neve,ann\nbob,eve\n")
+    write_roster(rows("ann bob eve"))
+    write_exclusions("eve,ann\nbob,eve\n")
     expect output("plan {friday}").contains("eve  exclusions rule out")
     expect message_to("eve") == for_hours
   })
 }
 
 test "a plan that's cut short is saved whole or not at all" with scenarios {
-  with_office(() => check_all_or_nothing("plan {friday}", reads: ["show"]))
+  with_office(six_people, () => check_all_or_nothing("plan {friday}", reads: ["show"]))
 }
 
 // The first round's last working day is over.
 const afterward = "--now 2027-01-23T09:00:00Z"
 
 test "attendance is recorded, and can be corrected" with scenarios {
-  with_office(() => {
+  with_office(six_people, () => {
     _ = output("plan {friday}")
     expect output("attendance missed Bob {afterward}").contains("16:30 UTC  missed\n")
     expect output("attendance met --rest {afterward}")
@@ -145,10 +188,9 @@ test "attendance is recorded, and can be corrected" with scenarios {
 }
 
 test "a pair who missed their chat are still strangers, unlike a pair who met" with scenarios {
-  with_office(() => {
-    // These teams make ann with dan, and bob with cat, the best pairs until they've met.
-    teams = row("ann", "x") + row("bob", "y") + row("cat", "x") + row("dan", "y")
-    write_file("roster.csv", roster_header + teams)
+  // These teams make ann with dan, and bob with cat, the best pairs until they've met.
+  people = row("ann", "x") + row("bob", "y") + row("cat", "x") + row("dan", "y")
+  with_office(Office { people, excluded: "ann,bob\n" }, () => {
     expect output("plan {friday}").contains("ann, dan")
     (outcome, next_pair) = each(("missed", "ann, dan"), ("met", "ann, cat"))
     _ = output("attendance {outcome} --rest {afterward}")
@@ -158,7 +200,7 @@ test "a pair who missed their chat are still strangers, unlike a pair who met" w
 }
 
 test "planning points out attendance that was never taken" with scenarios {
-  with_office(() => {
+  with_office(six_people, () => {
     _ = output("plan {friday}")
     expect output("plan {afterward}").contains("Attendance is still missing for 2027-01-11, so")
   })
@@ -168,7 +210,7 @@ test "planning points out attendance that was never taken" with scenarios {
 const tuesday = "--now 2027-01-12T09:00:00Z"
 
 test "a dropout's partner is regrouped, and only those affected get a new message" with scenarios {
-  with_office(() => {
+  with_office(six_people, () => {
     _ = output("plan {friday}")
     expect output("drop bob {tuesday}") == """
       Round of 2027-01-11 to 2027-01-24
@@ -192,24 +234,20 @@ test "a dropout's partner is regrouped, and only those affected get a new messag
 }
 
 test "a pair parted by a new exclusion is told just what a dropout's partner is" with scenarios {
-  with_office(() => {
-    write_file("roster.csv", roster_header + rows("ann bob"))
-    write_file("exclusions.csv", "person,avoid\n")
+  with_office(Office { people: rows("ann bob") }, () => {
     _ = output("plan {friday}") + output("drop bob {tuesday}")
     after_dropout = message_to("ann")
     _ = output("rejoin bob {tuesday}")
-    write_file("exclusions.csv", "person,avoid\nbob,ann\n")
+    write_exclusions("bob,ann\n")
     expect output("repair {tuesday}").ends_with("to: ann, bob\n")
     expect message_to("ann") == after_dropout
   })
 }
 
 test "a second repair doesn't part the pair that the first one added to" with scenarios {
-  with_office(() => {
-    write_file("roster.csv", roster_header + rows("ann bob cat dan", zone: london))
-    write_file("exclusions.csv", "person,avoid\n")
+  with_office(four_in_london, () => {
     _ = output("plan {friday}")
-    write_file("exclusions.csv", "person,avoid\nann,dan\n")
+    write_exclusions("ann,dan\n")
     report = """
       Round of 2027-01-11 to 2027-01-24
       Groups:
@@ -229,7 +267,7 @@ test "a second repair doesn't part the pair that the first one added to" with sc
 }
 
 test "a dropout that can't be right is refused" with scenarios {
-  with_office(() => {
+  with_office(six_people, () => {
     _ = output("plan {friday}") + output("attendance met bob --round 2027-01-11 {tuesday}")
     expect refusal("{each("drop", "rejoin")} ann zed {tuesday}") == "zed isn't on the roster"
     expect refusal("drop bob {tuesday}").starts_with("bob's chat has its attendance.")
@@ -252,7 +290,7 @@ table Change | arguments: Str {
 test "two commands at once act as if one ran after the other" with scenarios {
   set_time_limit(120s)
   (first, second) = (each(Change.all), each(Change.all))
-  with_office(() => {
+  with_office(six_people, () => {
     _ = output("plan {friday}")
     check_concurrent("{first.arguments} {tuesday}", "{second.arguments} {tuesday}")
   })
@@ -261,14 +299,14 @@ test "two commands at once act as if one ran after the other" with scenarios {
 test "a change that's cut short is saved whole or not at all" with scenarios {
   set_time_limit(120s)
   change = each(Change.drop, Change.move, Change.attendance, Change.discard)
-  with_office(() => {
+  with_office(six_people, () => {
     _ = output("plan {friday}")
     check_all_or_nothing("{change.arguments} {tuesday}", reads: ["show"])
   })
 }
 
 test "the history tells who met, who sat out and which chats never happened" with scenarios {
-  with_office(() => {
+  with_office(six_people, () => {
     _ = output("plan {friday}") + output("drop bob {tuesday}")
     _ = output("attendance met ann --without dan {afterward}") + output("plan {afterward}")
     expect output("history") == """
@@ -292,7 +330,7 @@ test "the history tells who met, who sat out and which chats never happened" wit
 }
 
 test "a round can be discarded until it has attendance" with scenarios {
-  with_office(() => {
+  with_office(six_people, () => {
     _ = output("plan {friday}") + output("plan 2072-01-25 {friday}")
     expect output("discard 2072-01-25") == "The round of 2072-01-25 and its messages are gone.\n"
     expect output("show") == first_round and read_file("invitations/2072-01-25/ann.txt") is none
@@ -311,23 +349,9 @@ fn files_below(folder: Str) -> Map<Text, Text> {
   found
 }
 
-// The round of 11 January has these groups, and all their members have a message.
-fn with_round(lines: Str, groups: [Group], scene: fn()) {
-  with_office(() => {
-    write_file("roster.csv", roster_header + lines)
-    write_file("exclusions.csv", "person,avoid\n")
-    write_file("history.json", json.encode(History { rounds: [round_of("2027-01-11", groups)] }))
-    for id in groups.flat_map(group => copy group.members[..]) {
-      write_file("invitations/2027-01-11/{id}.txt", "An earlier invitation.\n")
-    }
-
-    scene()
-  })
-}
-
 test "a round whose chats have all passed can be repaired, and then again" with scenarios {
   groups = [group("ann bob", time: "2027-01-12T10:00"), group("cat dan", time: "2027-01-20T14:00")]
-  with_round(rows("ann bob cat dan"), groups, () => {
+  with_office(Office { ..two_chats, rounds: [round_of("2027-01-11", groups)] }, () => {
     for time in ["15:00", "15:05"] {
       expect output("repair --now 2027-01-22T{time}:00Z") == """
         Round of 2027-01-11 to 2027-01-24
@@ -343,7 +367,7 @@ test "a round whose chats have all passed can be repaired, and then again" with 
 }
 
 test "a dropout from a trio whose time has passed is recorded" with scenarios {
-  with_round(rows("ann bob cat"), [group("ann bob cat")], () => {
+  with_office(one_trio, () => {
     expect output("drop cat --not-met --now 2027-01-21T09:00:00Z") == """
       Round of 2027-01-11 to 2027-01-24
       Groups:
@@ -359,12 +383,12 @@ test "a dropout from a trio whose time has passed is recorded" with scenarios {
 }
 
 test "the last upcoming chat's messages go when it's dropped, and come back" with scenarios {
-  lines = rows("ann bob") + row("cat", hours: "10:00-10:30", days: "fri") + row("dan")
+  people = rows("ann bob") + row("cat", hours: "10:00-10:30", days: "fri") + row("dan")
   groups = [
     group("ann bob", :met(ids("ann bob")), "2027-01-12T10:00"),
     group("cat dan", time: "2027-01-22T10:00"),
   ]
-  with_round(lines, groups, () => {
+  with_office(Office { people, rounds: [round_of("2027-01-11", groups)] }, () => {
     expect output("drop cat dan --now 2027-01-18T09:00:00Z") == """
       Round of 2027-01-11 to 2027-01-24
       Groups:
@@ -387,7 +411,8 @@ test "the last upcoming chat's messages go when it's dropped, and come back" wit
 }
 
 test "a round that everyone has dropped out of can be discarded" with scenarios {
-  with_round(rows("ann bob"), [group("ann bob", time: "2027-01-12T10:00")], () => {
+  round = round_of("2027-01-11", [group("ann bob", time: "2027-01-12T10:00")])
+  with_office(Office { people: rows("ann bob"), rounds: [round] }, () => {
     expect output("drop ann bob {friday}")
       == "Round of 2027-01-11 to 2027-01-24\nDropped out: ann, bob\nNobody needs a new message.\n"
     expect files_below("invitations").is_empty()
@@ -397,16 +422,16 @@ test "a round that everyone has dropped out of can be discarded" with scenarios 
 
 test "a drop that leaves no message is saved whole or not at all" with scenarios {
   set_time_limit(120s)
-  with_round(rows("ann bob"), [group("ann bob")], () => {
+  with_office(one_pair, () => {
     check_all_or_nothing("drop ann bob {friday}", reads: ["show"])
   })
 }
 
 test "a plan with nobody available clears what an unfinished plan left" with scenarios {
-  with_office(() => {
+  with_office(six_people, () => {
     _ = output("plan {friday}")
     remove_file("history.json")
-    write_file("roster.csv", roster_header + row("ann", away: "yes") + row("bob", away: "yes"))
+    write_roster(row("ann", away: "yes") + row("bob", away: "yes"))
     report = "Round of 2027-01-11 to 2027-01-24\nAway: ann, bob\n"
     expect output("plan {friday}") == "{report}Send the messages in invitations/2027-01-11\n"
     expect output("show") == report and files_below("invitations").is_empty()
@@ -426,8 +451,7 @@ fn saved_round() -> Round { saved_rounds()[0] }
 fn check_published(command: Str, now: Moment, is_output_lost: Bool) -> Size {
   next_round = files_below("invitations/2027-01-25")
   sent = files_below("invitations/2027-01-11")
-  arguments = "{command} --now {now}"
-  printed = if is_output_lost { unread(arguments) } else { output(arguments) }
+  printed = printed_by("{command} --now {now}", is_output_lost)
   if not is_output_lost {
     expect printed.lines()[..printed.count("\n") - 1] == output("show --round 2027-01-11").lines()
   }
@@ -466,23 +490,23 @@ fn check_published(command: Str, now: Moment, is_output_lost: Bool) -> Size {
 // Returns each of these with an even chance, so sometimes none of them and sometimes all.
 fn some_of(edit rng: random.Rng, all: [Id]) -> List<Id> { all.filter(_ => rng.chance(0.5)) }
 
-fn write_random_roster(edit rng: random.Rng, staff: [Id]) {
+fn draw_people(edit rng: random.Rng, staff: [Id]) -> Text {
   lines = staff.map(id => match rng.below(8) {
     0 => row(id, away: "yes")
     1 => row(id, hours: "20:00-23:00")
     else => row(id)
   })
 
-  write_file("roster.csv", roster_header + lines.join(""))
+  lines.join("")
 }
 
-fn write_random_exclusions(edit rng: random.Rng, staff: [Id]) {
-  var text = "person,avoid\n"
+fn draw_exclusions(edit rng: random.Rng, staff: [Id]) -> Text {
+  var lines = ""
   for number, id in staff {
-    for other in some_of(edit rng, staff[..number]) { text.add("{id},{other}\n") }
+    for other in some_of(edit rng, staff[..number]) { lines.add("{id},{other}\n") }
   }
 
-  write_file("exclusions.csv", text)
+  lines
 }
 
 // Says whether the exclusions file has a line for two of these people.
@@ -512,11 +536,10 @@ test "whatever becomes of a round, it's saved with just the messages that are du
   is_output_lost = each(false, true)
   var counts = Set<Size>(), refusals = 0, late_drops = 0
   for seed in 0..60 {
-    with_office(() => {
-      var rng = random.new(seed), now = at("2027-01-08T09:00")
-      staff = copy ids("ann bob cat dan eve")[..seed % 6]
-      write_random_roster(edit rng, staff)
-      write_file("exclusions.csv", "person,avoid\n")
+    var rng = random.new(seed), now = at("2027-01-08T09:00")
+    staff = copy ids("ann bob cat dan eve")[..seed % 6]
+    people = draw_people(edit rng, staff)
+    with_office(Office { people }, () => {
       write_file("invitations/2027-01-11/zed.txt", "An unfinished plan left this.\n")
       write_file("invitations/2027-01-25/zed.txt", "This belongs to another round.\n")
       counts.add(check_published("plan", now, is_output_lost))
@@ -555,8 +578,8 @@ test "whatever becomes of a round, it's saved with just the messages that are du
         }
 
         now += 1h * rng.below(96)
-        if rng.chance(0.2) { write_random_roster(edit rng, staff) }
-        if rng.chance(0.3) { write_random_exclusions(edit rng, staff) }
+        if rng.chance(0.2) { write_roster(draw_people(edit rng, staff)) }
+        if rng.chance(0.3) { write_exclusions(draw_exclusions(edit rng, staff)) }
         if rng.chance(0.2) {
           _ = output("attendance met --rest --round 2027-01-11 --now {now}")
         }
@@ -571,20 +594,17 @@ test "a later round's repair remembers who has met, and lists only its own chang
   (acquaintance, listed) = each(("cat", "bob, eve, fay"), ("eve", "bob, cat, dan"))
   first = round_of("2027-01-11", [met("bob {acquaintance}")])
   pairs = ["ann bob", "cat dan", "eve fay"].map(pair => group(pair, time: "2027-01-27T10:00"))
-  with_round(rows("ann bob cat dan eve fay"), [], () => {
-    write_file("history.json", json.encode(History {
-      rounds: [first, round_of("2027-01-25", pairs)],
-    }))
-
+  people = rows("ann bob cat dan eve fay")
+  with_office(Office { people, rounds: [first, round_of("2027-01-25", pairs)] }, () => {
     expect output("drop ann --now 2027-01-25T09:00:00Z").ends_with("2027-01-25 to: {listed}\n")
     expect saved_round() == first
   })
 }
 
 test "a chat that falls after the round's last day in UTC can be called off" with scenarios {
-  lines = rows("ann bob", days: "sun", zone: "America/Los_Angeles")
-  with_round(lines, [group("ann bob", time: "2027-01-25T00:30")], () => {
-    write_file("exclusions.csv", "person,avoid\nann,bob\n")
+  people = rows("ann bob", days: "sun", zone: "America/Los_Angeles")
+  round = round_of("2027-01-11", [group("ann bob", time: "2027-01-25T00:30")])
+  with_office(Office { people, excluded: "ann,bob\n", rounds: [round] }, () => {
     expect output("repair --now 2027-01-25T00:05:00Z").ends_with("2027-01-11 to: ann, bob\n")
     expect saved_round().groups.is_empty()
   })
@@ -593,32 +613,34 @@ test "a chat that falls after the round's last day in UTC can be called off" wit
 test "attendance for a chat before the round's first day in UTC goes to that round" with scenarios {
   first = round_of("2027-01-11", [group("ann bob", :missed)])
   next = round_of("2027-01-25", [group("ann bob", time: "2027-01-24T22:00")])  // Monday in Sydney.
-  with_office(() => {
-    write_file("history.json", json.encode(History { rounds: [first, next] }))
+  with_office(Office { ..six_people, rounds: [first, next] }, () => {
     _ = output("attendance met ann --now 2027-01-24T23:00:00Z")
     expect output("history ann") == "2027-01-11  chat with bob missed\n2027-01-25  met bob\n"
   })
 }
 
 test "a repair whose output is lost still says who needs a new message" with scenarios {
-  with_round(rows("ann bob"), [group("ann bob")], () => {
-    write_file("exclusions.csv", "person,avoid\nann,bob\n")
+  with_office(Office { ..one_pair, excluded: "ann,bob\n" }, () => {
     expect unread("repair {friday}")
       .ends_with("\nSend the new messages in invitations/2027-01-11 to: ann, bob\n")
   })
 }
 
 // Ann and Bob's chat is on the round's second day, and Cat and Dan's is in its second week.
-fn with_two_chats(scene: fn()) {
-  groups = [group("ann bob", time: "2027-01-12T10:00"), group("cat dan", time: "2027-01-21T14:00")]
-  with_round(rows("ann bob cat dan"), groups, scene)
+const two_chats = Office {
+  people: rows("ann bob cat dan"),
+  rounds: [
+    round_of("2027-01-11", [
+      group("ann bob", time: "2027-01-12T10:00"),
+      group("cat dan", time: "2027-01-21T14:00"),
+    ]),
+  ],
 }
 
 const wednesday = "--now 2027-01-13T09:00:00Z"
 
 test "a new exclusion waits for the attendance of a chat whose time has passed" with scenarios {
-  with_two_chats(() => {
-    write_file("exclusions.csv", "person,avoid\nann,bob\n")
+  with_office(Office { ..two_chats, excluded: "ann,bob\n" }, () => {
     expect refusal("{each("repair", "drop cat", "rejoin ann")} {wednesday}")
       == "in the round of 2027-01-11, an excluded pair may have met already. "
         + "First take attendance for the chat of: ann"
@@ -637,8 +659,7 @@ test "a new exclusion waits for the attendance of a chat whose time has passed" 
 }
 
 test "an excluded pair whose time has passed can be parted by dropping one" with scenarios {
-  with_two_chats(() => {
-    write_file("exclusions.csv", "person,avoid\nann,bob\n")
+  with_office(Office { ..two_chats, excluded: "ann,bob\n" }, () => {
     expect output("drop bob --not-met {wednesday}") == """
       Round of 2027-01-11 to 2027-01-24
       Groups:
@@ -658,9 +679,8 @@ test "a repair points out an excluded pair in a round that was planned ahead" wi
     away: ids("eve"),
   })
 
-  with_round(rows("ann bob cat dan") + row("eve", hours: "18:00-08:00", away: "yes"), [], () => {
-    write_file("history.json", json.encode(History { rounds: both }))
-    write_file("exclusions.csv", "person,avoid\ncat,ann\n")
+  people = rows("ann bob cat dan") + row("eve", hours: "18:00-08:00", away: "yes")
+  with_office(Office { people, excluded: "cat,ann\n", rounds: both }, () => {
     expect output("repair --round 2027-01-11 {wednesday}") == """
       Round of 2027-01-11 to 2027-01-24
       Groups:
@@ -681,11 +701,10 @@ test "no change succeeds in silence while an excluded pair has an upcoming chat"
   (command, is_output_lost) = (each("plan", "repair", "drop ann", "rejoin ann"), each(false, true))
   var counts = Set<Size>()
   for seed in 0..20 {
-    with_office(() => {
+    with_office(Office { people: rows("ann bob cat dan eve"), excluded: "ann,bob\n" }, () => {
       var rng = random.new(seed)
-      write_file("roster.csv", roster_header + rows("ann bob cat dan eve"))
       for first in ["01-11", "01-25", "02-08"] { _ = output("plan 2027-{first} {friday}") }
-      write_random_exclusions(edit rng, ids("ann bob cat dan eve"))
+      write_exclusions(draw_exclusions(edit rng, ids("ann bob cat dan eve")))
       if rng.chance(0.5) { _ = output("attendance met bob --round 2027-02-08 {friday}") }
 
       // The first round may be under way, and the command is for a later one.
@@ -693,12 +712,7 @@ test "no change succeeds in silence while an excluded pair has an upcoming chat"
       others =
         saved_rounds().filter(round => command == "plan" or "{round.period.first}" != "2027-01-25")
       arguments = if command == "plan" { "plan 2027-02-22" } else { "{command} --round 2027-01-25" }
-      printed = if is_output_lost {
-        unread("{arguments} --now {now}")
-      } else {
-        output("{arguments} --now {now}")
-      }
-
+      printed = printed_by("{arguments} --now {now}", is_output_lost)
       expect others.all(round => saved_rounds().has(round))
       warnings = saved_rounds()
         .filter(round => round.groups.any(group => {
@@ -724,9 +738,8 @@ test "a correction doesn't land on an old round that's missing some attendance" 
     group("ann cat", :missed, "2027-01-26T10:00"),
     group("bob dan", :met(ids("bob dan")), "2027-02-02T14:00"),
   ]
-  history = History { rounds: [round_of("2027-01-11", first), round_of("2027-01-25", next)] }
-  with_round(rows("ann bob cat dan"), first, () => {
-    write_file("history.json", json.encode(history))
+  both = [round_of("2027-01-11", first), round_of("2027-01-25", next)]
+  with_office(Office { people: rows("ann bob cat dan"), rounds: both }, () => {
     expect refusal(
       "attendance met {each("ann", "--rest --without ann")} --now 2027-02-08T09:00:00Z"
     )
@@ -737,9 +750,9 @@ test "a correction doesn't land on an old round that's missing some attendance" 
   })
 }
 
-// Runs a command on this history, and returns the rounds that it saves.
-fn rounds_after(arguments: Str, history: History) -> List<Round> {
-  write_file("history.json", json.encode(history))
+// Runs a command on a history of these rounds, and returns the rounds that it saves.
+fn rounds_after(arguments: Str, before: [Round]) -> List<Round> {
+  write_history(before)
   _ = output(arguments)
   saved_rounds()
 }
@@ -754,30 +767,30 @@ test "only --round can change what's recorded for a round before the latest" wit
     group("ann cat", :missed, "2027-01-26T10:00"),
     group("bob dan", :missed, "2027-01-26T10:00"),
   ]
-  history = History { rounds: [round_of("2027-01-11", first), round_of("2027-01-25", next)] }
+  both = [round_of("2027-01-11", first), round_of("2027-01-25", next)]
   (now, latest) = each(
     ("2027-01-24T23:59:00Z", "2027-01-11"),
     ("2027-01-25T00:00:00Z", "2027-01-25"),
     ("2027-01-26T10:00:00Z", "2027-01-25"),
   )
   meant = if first.any(group => group.attendance is :unknown) { "2027-01-11" } else { latest }
-  with_office(() => {
+  with_office(six_people, () => {
     for outcome in Outcome.all {
       for names in ["ann", "dan", "cat bob", "--rest", "bob --rest", "ann dan --without cat"] {
         command = "attendance {outcome.name} {names} --now {now}"
-        chosen = rounds_after("{command} --round {meant}", history)
+        chosen = rounds_after("{command} --round {meant}", both)
         is_correction = first.any(group => {
           group.attendance is not :unknown and group.members.any(id => names.contains(id))
         })
 
         if is_correction and meant != latest {
-          write_file("history.json", json.encode(history))
+          write_history(both)
           expect refusal(command).ends_with("Choose one with --round")
         } else if meant == "2027-01-25" and now < "2027-01-26" and names != "--rest" {
-          write_file("history.json", json.encode(history))
+          write_history(both)
           expect refusal(command).ends_with("hasn't begun. Choose the round with --round")
         } else {
-          expect rounds_after(command, history) == chosen
+          expect rounds_after(command, both) == chosen
           expect latest == "2027-01-11"
             or first.all(was => was.attendance is :unknown or chosen[0].groups.has(was))
         }
@@ -787,7 +800,7 @@ test "only --round can change what's recorded for a round before the latest" wit
 }
 
 test "a second id after --without isn't taken for a group" with scenarios {
-  with_two_chats(() => {
+  with_office(two_chats, () => {
     expect refusal(
       "attendance met --rest --without ann cat --now 2027-01-22T09:00:00Z",
       exit_code: 2,
@@ -799,11 +812,10 @@ test "a second id after --without isn't taken for a group" with scenarios {
 
 test "nobody who's named after --without is put down as met, in any order" with scenarios {
   set_time_limit(120s)
-  history = History { rounds: [round_of("2027-01-11", [group("ann bob eve"), group("cat dan")])] }
+  round = round_of("2027-01-11", [group("ann bob eve"), group("cat dan")])
   without = each("--without ann", "--without=ann")
   var words: List<Text> = ["met", "bob", without, each("cat", "--without cat"), "--rest"]
-  with_office(() => {
-    write_file("history.json", json.encode(history))
+  with_office(Office { ..six_people, rounds: [round] }, () => {
     var rng = random.new(0)
     for _ in 0..100 {
       rng.shuffle(edit words)
@@ -814,7 +826,7 @@ test "nobody who's named after --without is put down as met, in any order" with 
       if words[first_without..].any(word => word == "bob" or word == "cat") {
         expect refusal(command, exit_code: 2).contains("give --without again")
       } else {
-        expect rounds_after(command, history)[0].groups.map(group => group.attendance)
+        expect rounds_after(command, [round])[0].groups.map(group => group.attendance)
           == [:met(ids("bob eve")), if words.has("cat") { :met(ids("cat dan")) } else { :missed }]
       }
     }
@@ -822,9 +834,7 @@ test "nobody who's named after --without is put down as met, in any order" with 
 }
 
 test "office hours by the 12-hour clock aren't taken for a night shift" with scenarios {
-  with_office(() => {
-    write_file("roster.csv", roster_header + rows("ann bob", hours: "9:00-5:00"))
-    write_file("exclusions.csv", "person,avoid\n")
+  with_office(Office { people: rows("ann bob", hours: "9:00-5:00") }, () => {
     expect refusal("plan --now 2027-01-07T09:00:00Z")
       == "roster.csv: line 2: hours should be like 09:00-17:00, by the 24-hour clock. "
         + "A night shift can last 14 hours at most"
@@ -834,28 +844,26 @@ test "office hours by the 12-hour clock aren't taken for a night shift" with sce
 const sheet_header = "round,id,time,with,to,subject,body\n"
 
 // Ann and Bob's chat is on the first Thursday, Dan and Eve's is before that, and Cat sits out.
-fn with_round_under_way(scene: fn()) {
-  lines = """
+const under_way = Office {
+  people: """
     ann,Ann,ann@example.com,Design,Europe/London,09:00-17:00,,
     bob,"Bob ""Bo"" Ray",bob@example.com,Sales,Europe/Berlin,09:00-17:00,,
     cat,Cat,cat@example.com,,Australia/Sydney,09:00-17:00,,
     dan,Dan,dan@example.com,,Europe/London,09:00-17:00,,
     eve,Eve,eve@example.com,,Europe/London,09:00-17:00,,
 
-    """
-  groups = [group("dan eve", time: "2027-01-11T10:00"), group("ann bob", time: "2027-01-14T10:00")]
-  with_round(lines, [], () => {
-    write_history([round_of("2027-01-11", groups, unmatched: "cat")])
-    scene()
-  })
-}
-
-fn write_history(take all: List<Round>) {
-  write_file("history.json", json.encode(History { rounds: all }))
+    """,
+  rounds: [
+    round_of(
+      "2027-01-11",
+      [group("dan eve", time: "2027-01-11T10:00"), group("ann bob", time: "2027-01-14T10:00")],
+      unmatched: "cat",
+    ),
+  ],
 }
 
 test "the outbox has a row for each upcoming chat's members, and the unmatched" with scenarios {
-  with_round_under_way(() => {
+  with_office(under_way, () => {
     before = main_host().edit_disk(disk => copy disk.files)
     expect output("outbox {tuesday}") == """
       round,id,time,with,to,subject,body
@@ -892,17 +900,15 @@ test "the outbox has a row for each upcoming chat's members, and the unmatched" 
 }
 
 test "the outbox is just its first line before any round, and after one is over" with scenarios {
-  with_office(() => { expect output("outbox {friday}") == sheet_header })
-  with_round_under_way(() => {
-    write_file("exclusions.csv", "person,avoid\nann,bob\n")
+  with_office(six_people, () => { expect output("outbox {friday}") == sheet_header })
+  with_office(Office { ..under_way, excluded: "ann,bob\n" }, () => {
     expect output("outbox --now 2027-01-24T23:59:59Z").contains("Hello Cat,")
     expect output("outbox --now 2027-01-25T00:00:00Z") == sheet_header
   })
 }
 
 test "someone who sat out and then left has no row" with scenarios {
-  with_round_under_way(() => {
-    write_file("roster.csv", roster_header + rows("ann bob"))
+  with_office(Office { ..under_way, people: rows("ann bob") }, () => {
     sheet = output("outbox {tuesday}")
     expect sheet.count("Hello") == 2 and not sheet.contains("cat")
   })
@@ -917,13 +923,11 @@ test "the outbox is refused while an upcoming chat can't go ahead" with scenario
     (row("bob"), "bob,ann\n", false),
   )
 
-  with_round(row("ann") + bob, [], () => {
-    write_file("exclusions.csv", "person,avoid\n{excluded}")
-    write_history([
-      round_of("2027-01-11", [group("ann bob", time: "2027-01-14T10:00")]),
-      round_of("2027-01-25", [group("ann bob", time: "2027-01-27T10:00")]),
-    ])
-
+  both = [
+    round_of("2027-01-11", [group("ann bob", time: "2027-01-14T10:00")]),
+    round_of("2027-01-25", [group("ann bob", time: "2027-01-27T10:00")]),
+  ]
+  with_office(Office { people: row("ann") + bob, excluded, rounds: both }, () => {
     first = if is_first_sound { "" } else { "the round of 2027-01-11 needs a repair; " }
     expect refusal("outbox {friday}") == "{first}the round of 2027-01-25 needs a repair"
     expect refusal("outbox --now 2027-01-14T10:00:00Z") == "the round of 2027-01-25 needs a repair"
@@ -946,7 +950,7 @@ fn send_all(now: Str) {
 }
 
 test "what was sent stays out of the outbox, whatever is saved after it" with scenarios {
-  with_office(() => {
+  with_office(six_people, () => {
     _ = output("plan {friday}")
     before = (saved_rounds(), files_below("invitations"))
     send_all(friday)
@@ -960,16 +964,16 @@ test "what was sent stays out of the outbox, whatever is saved after it" with sc
 }
 
 test "a corrected email gets a row, unless only its case changed" with scenarios {
-  with_two_chats(() => {
+  with_office(two_chats, () => {
     send_all(friday)
     lines = rows("ann bob cat dan").replace("bob@", "robert@").replace("cat@", "CAT@")
-    write_file("roster.csv", roster_header + lines.replace("DAN", "Daniel"))
+    write_roster(lines.replace("DAN", "Daniel"))
     expect waiting(friday) == ["bob 2027-01-12T10:00:00Z ann"]
   })
 }
 
 test "a change that's undone before it's sent gets no row" with scenarios {
-  with_round(rows("ann bob cat"), [group("ann bob cat")], () => {
+  with_office(one_trio, () => {
     send_all(friday)
     _ = output("drop cat {friday}")
     expect waiting(friday).has("ann 2027-01-20T10:00:00Z bob")
@@ -982,7 +986,7 @@ test "the later of two rows counts, and a row that was deleted is still waiting"
   right = "2027-01-11..2027-01-24,ann,2027-01-12T10:00:00Z,bob,ann@example.com,,\n"
   wrong = right.replace("T10", "T11")
   (lines, left) = each((wrong + right, "bob cat dan"), (right + wrong, "ann bob cat dan"))
-  with_two_chats(() => {
+  with_office(two_chats, () => {
     write_file("mail.csv", sheet_header + lines)
     expect output("sent mail.csv") == "Recorded as sent: 2\n"
     expect waiting(friday).map(line => line[..3]).join(" ") == left
@@ -990,7 +994,7 @@ test "the later of two rows counts, and a row that was deleted is still waiting"
 }
 
 test "a sheet with one bad row is refused whole" with scenarios {
-  with_two_chats(() => {
+  with_office(two_chats, () => {
     write_file(
       "bad.csv",
       """
@@ -1007,7 +1011,7 @@ test "a sheet with one bad row is refused whole" with scenarios {
 }
 
 test "a sheet is recorded without the roster, or its round" with scenarios {
-  with_two_chats(() => {
+  with_office(two_chats, () => {
     write_file("mail.csv", output("outbox {friday}"))
     _ = output("discard 2027-01-11")
     remove_file("roster.csv")
@@ -1017,7 +1021,7 @@ test "a sheet is recorded without the roster, or its round" with scenarios {
 
 test "a sheet that's cut short is recorded whole or not at all" with scenarios {
   set_time_limit(120s)
-  with_two_chats(() => {
+  with_office(two_chats, () => {
     write_file("mail.csv", output("outbox {friday}"))
     check_all_or_nothing("sent mail.csv", reads: ["show", "outbox {friday}"])
   })
@@ -1027,7 +1031,7 @@ test "recording a sheet and another change act as if one ran after the other" wi
   set_time_limit(120s)
   other = each(Change.all.map(change => "{change.arguments} {tuesday}") + ["sent other.csv"])
   (first, second) = each(("sent mail.csv", other), (other, "sent mail.csv"))
-  with_two_chats(() => {
+  with_office(two_chats, () => {
     write_file("mail.csv", output("outbox {friday}"))
     write_file("other.csv", "{sheet_header}2027-01-11..2027-01-24,eve,,,eve@example.com,,\n")
     check_concurrent(first, second)
@@ -1060,7 +1064,7 @@ test "a sheet from before a dropout is recorded as it is, and outlasts a discard
     "eve,2027-01-21T14:00:00Z,dan,Eve@Example.com",
   ].map(cells => "2027-01-11..2027-01-24,{cells},\"Hello,\nsee you there.\"\r\n")
 
-  with_round(rows("ann bob cat dan eve", zone: london), [], () => {
+  with_office(Office { people: rows("ann bob cat dan eve", zone: london) }, () => {
     write_file("history.json", history)
     write_file("mail.csv", "round,id,time,with,to,body\r\n{mailed.join("")}")
     expect output("sent mail.csv {friday}") == "Recorded as sent: 5\n"
@@ -1080,9 +1084,9 @@ test "a sheet from before a dropout is recorded as it is, and outlasts a discard
 
 test "the note that a chat is off is the same whatever the cause, and isn't filed" with scenarios {
   (away, command) = each(("", "drop ann"), ("yes", "repair"), ("", "discard 2027-01-11"))
-  with_round(rows("ann bob"), [group("ann bob")], () => {
+  with_office(one_pair, () => {
     send_all(friday)
-    write_file("roster.csv", roster_header + row("ann", away: away) + row("bob"))
+    write_roster(row("ann", away: away) + row("bob"))
     _ = output("{command} {friday}")
     expect output("outbox {friday}").starts_with(sheet_header + note_that_chat_is_off("ann"))
     expect message_to("ann") is none
@@ -1091,16 +1095,17 @@ test "the note that a chat is off is the same whatever the cause, and isn't file
 }
 
 test "no note goes to a leaver, or for a chat whose attendance was taken early" with scenarios {
-  with_two_chats(() => {
+  with_office(two_chats, () => {
     send_all(friday)
-    write_file("roster.csv", roster_header + rows("bob cat dan"))
+    write_roster(rows("bob cat dan"))
     _ = output("attendance missed cat --round 2027-01-11 {friday}") + output("repair {friday}")
     expect waiting(friday) == ["bob"] and not output("outbox {friday}").contains("is off")
   })
 }
 
 test "a round that's planned again replaces its invitations only on the same days" with scenarios {
-  with_round(rows("ann bob"), [group("ann bob", time: "2027-01-20T10:05")], () => {
+  round = round_of("2027-01-11", [group("ann bob", time: "2027-01-20T10:05")])
+  with_office(Office { people: rows("ann bob"), rounds: [round] }, () => {
     send_all(friday)
     (first_day, expected) = each(
       ("2027-01-11", "01-11 invited"),
@@ -1120,12 +1125,12 @@ test "a round that's planned again replaces its invitations only on the same day
 
 test "a pair parted by a new exclusion gets just the row that a dropout's partner does"
     with scenarios {
-  with_round(rows("ann bob"), [group("ann bob")], () => {
+  with_office(one_pair, () => {
     send_all(friday)
     _ = output("drop bob {tuesday}")
     after_dropout = csv.rows(output("outbox {tuesday}"), ',')[1]
     _ = output("rejoin bob {tuesday}")
-    write_file("exclusions.csv", "person,avoid\nbob,ann\n")
+    write_exclusions("bob,ann\n")
     _ = output("repair {tuesday}")
     expect after_dropout[1] == "ann"
       and csv.rows(output("outbox {tuesday}"), ',')[1] == after_dropout
@@ -1133,17 +1138,18 @@ test "a pair parted by a new exclusion gets just the row that a dropout's partne
 }
 
 // Seven people have three chats in the round's first week, and Cat's clock is an hour ahead.
-fn with_three_chats(scene: fn()) {
-  lines = row("ann", "Design", zone: london)
+const three_chats = Office {
+  people: row("ann", "Design", zone: london)
     + row("bob", "Sales", zone: london)
     + row("cat", "Design", zone: "Europe/Berlin")
-    + rows("dan eve fay gus", zone: london)
-  groups = [
-    group("ann bob", time: "2027-01-12T10:00"),
-    group("cat dan eve", time: "2027-01-13T11:00"),
-    group("fay gus", time: "2027-01-14T09:30"),
-  ]
-  with_round(lines, groups, scene)
+    + rows("dan eve fay gus", zone: london),
+  rounds: [
+    round_of("2027-01-11", [
+      group("ann bob", time: "2027-01-12T10:00"),
+      group("cat dan eve", time: "2027-01-13T11:00"),
+      group("fay gus", time: "2027-01-14T09:30"),
+    ]),
+  ],
 }
 
 const monday = "--now 2027-01-11T09:00:00Z"
@@ -1159,7 +1165,7 @@ const after_move = """
   """
 
 test "a moved chat has its new time in its messages, the outbox and a repair" with scenarios {
-  with_three_chats(() => {
+  with_office(three_chats, () => {
     send_all(monday)
     expect output("{move_ann} {monday}")
       == "{after_move}Send the new messages in invitations/2027-01-11 to: ann, bob\n"
@@ -1194,7 +1200,7 @@ test "a moved chat has its new time in its messages, the outbox and a repair" wi
 }
 
 test "a chat that was put off isn't counted as met before its new time" with scenarios {
-  with_three_chats(() => {
+  with_office(three_chats, () => {
     expect output("move Dan 2027-01-15T15:10:00+01:00 --now 2027-01-15T13:50:00Z") == """
       Round of 2027-01-11 to 2027-01-24
       Groups:
@@ -1227,9 +1233,8 @@ test "a move's round is chosen as a drop's is, and the same time lists nobody" w
     group("bob eve", time: "2027-01-27T11:00"),
     group("cat fay gus", time: "2027-02-02T14:00"),
   ]
-  with_three_chats(() => {
-    both = [saved_round(), round_of("2027-01-25", next)]
-    write_history(both)
+  both = three_chats.rounds + [round_of("2027-01-25", next)]
+  with_office(Office { ..three_chats, rounds: both }, () => {
     move_eve = "move eve 2027-01-27T11:00:00Z"
     expect refusal("{move_eve} {monday}")
       == "that could be the round of 2027-01-11 or 2027-01-25. Choose one with --round"
@@ -1250,7 +1255,7 @@ test "a move's round is chosen as a drop's is, and the same time lists nobody" w
 }
 
 test "a move that's badly written, or can't be right, changes nothing" with scenarios {
-  with_three_chats(() => {
+  with_office(three_chats, () => {
     for words in ["", "ann", "ann 2027-01-14", "ann 2027-01-14T15:00:00", "ann 2027-01-14T15:00Z"] {
       _ = refusal("move {words} {monday}", exit_code: 2)
     }
@@ -1259,14 +1264,14 @@ test "a move that's badly written, or can't be right, changes nothing" with scen
       == "zed has no group in the round of 2027-01-11"
     expect refusal("move ann 2027-01-14T15:00:30Z {monday}").contains("whole minute")
     expect refusal("move dan 2027-01-14T16:00:00Z {monday}").contains("cat's working hours")
-    write_file("exclusions.csv", "person,avoid\nbob,ann\n")
+    write_exclusions("bob,ann\n")
     expect refusal("{move_ann} {monday}").contains("holds an excluded pair")
   })
 }
 
 test "a move goes ahead while the rest of its round needs a repair, and writes to nobody else"
     with scenarios {
-  (lines, excluded, reminder) = each(
+  (people, excluded, reminder) = each(
     (rows("ann bob cat dan eve new"), "", ""),
     (rows("ann bob cat dan"), "", ""),
     (rows("ann bob cat eve"), "", ""),
@@ -1274,16 +1279,10 @@ test "a move goes ahead while the rest of its round needs a repair, and writes t
     (rows("ann bob cat dan eve"), "cat,dan\n", "The round of 2027-01-11 needs a repair.\n"),
   )
 
-  with_round(lines, [], () => {
-    round = round_of("2027-01-11", [group("ann bob"), group("cat dan")], unmatched: "eve")
-    write_history([round])
-    write_file("exclusions.csv", "person,avoid\n{excluded}")
-    printed = if each(false, true) {
-      unread("{move_ann} {monday}")
-    } else {
-      output("{move_ann} {monday}")
-    }
-
+  round = round_of("2027-01-11", [group("ann bob"), group("cat dan")], unmatched: "eve")
+  with_office(Office { people, excluded }, () => {
+    write_history([round])  // The round has no folder, so whatever is there next is the move's.
+    printed = printed_by("{move_ann} {monday}", is_output_lost: each(false, true))
     expect printed.ends_with(
       "\n{reminder}Send the new messages in invitations/2027-01-11 to: ann, bob\n"
     )
@@ -1294,12 +1293,8 @@ test "a move goes ahead while the rest of its round needs a repair, and writes t
 }
 
 test "a move points out an excluded pair in another round" with scenarios {
-  with_three_chats(() => {
-    write_history([
-      saved_round(),
-      round_of("2027-01-25", [group("ann cat", time: "2027-01-26T10:00")]),
-    ])
-    write_file("exclusions.csv", "person,avoid\ncat,ann\n")
+  both = three_chats.rounds + [round_of("2027-01-25", [group("ann cat", time: "2027-01-26T10:00")])]
+  with_office(Office { ..three_chats, excluded: "cat,ann\n", rounds: both }, () => {
     expect output("{move_ann} --round 2027-01-11 {monday}")
       == "{after_move}The round of 2027-01-25 needs a repair.\n"
         + "Send the new messages in invitations/2027-01-11 to: ann, bob\n"
@@ -1307,7 +1302,8 @@ test "a move points out an excluded pair in another round" with scenarios {
 }
 
 test "a pair that was put off takes a third only at the next repair" with scenarios {
-  with_round(rows("ann bob cat"), [group("ann bob", time: "2027-01-12T10:00")], () => {
+  round = round_of("2027-01-11", [group("ann bob", time: "2027-01-12T10:00")])
+  with_office(Office { people: rows("ann bob cat"), rounds: [round] }, () => {
     expect output("repair {wednesday}").contains("cat  everyone they could meet is in a group")
     note = message_to("cat")
     expect output("move ann 2027-01-14T15:07:00Z {wednesday}").ends_with(" to: ann, bob\n")
@@ -1316,17 +1312,8 @@ test "a pair that was put off takes a third only at the next repair" with scenar
   })
 }
 
-// There are no exclusions, and nothing has been planned.
-fn with_roster(lines: Str, scene: fn()) {
-  with_office(() => {
-    write_file("roster.csv", roster_header + lines)
-    write_file("exclusions.csv", "person,avoid\n")
-    scene()
-  })
-}
-
 test "an exclusion in an extra column is refused, and the column is named" with scenarios {
-  with_roster(rows("ann bob cat dan", zone: london), () => {
+  with_office(four_in_london, () => {
     write_file("exclusions.csv", "person,avoid,also avoid\nann,bob,dan\n")
     expect refusal("plan {friday}")
       == "exclusions.csv: there can't be a column \"also avoid\". "
@@ -1346,20 +1333,17 @@ test "ditto marks can't hide an exclusion or a person" with scenarios {
     ),
   )
 
-  with_roster(rows("ann bob cat dan", zone: london), () => {
+  with_office(four_in_london, () => {
     write_file(file, text)
     expect refusal("plan {friday}")
       == "{file}: line 3: a cell can't hold a line break. Look for a stray \" or a ditto mark"
   })
 }
 
-// The plan has given Ann and Dan the 19th at 16:30, and Bob and Cat the 21st at 14:00.
-fn with_london_plan(scene: fn()) {
-  with_roster(rows("ann bob cat dan", zone: london), () => {
-    expect output("plan {friday}")
-      .contains("ann, dan  Tue 2027-01-19 16:30 UTC\n  bob, cat  Thu 2027-01-21 14:00 UTC\n")
-    scene()
-  })
+// This gives Ann and Dan the 19th at 16:30, and Bob and Cat the 21st at 14:00.
+fn plan_four_in_london() {
+  expect output("plan {friday}")
+    .contains("ann, dan  Tue 2027-01-19 16:30 UTC\n  bob, cat  Thu 2027-01-21 14:00 UTC\n")
 }
 
 test "a drop is refused whole if it could erase a chat that took place" with scenarios {
@@ -1370,8 +1354,9 @@ test "a drop is refused whole if it could erase a chat that took place" with sce
     ("cat dan ann", "21T14:00", "ann, dan, cat"),
   )
 
-  with_london_plan(() => {
-    write_file("exclusions.csv", "person,avoid\n{each("", "ann,dan\n")}")
+  with_office(four_in_london, () => {
+    plan_four_in_london()
+    write_exclusions("{each("", "ann,dan\n")}")
     expect refusal("drop {words} --now 2027-01-{now}:00Z")
       == "in the round of 2027-01-11, the time has passed for the chat of: {named}. "
         + "Take its attendance, or add --not-met if they didn't have that chat"
@@ -1386,14 +1371,16 @@ test "--not-met is needed only for a past chat of someone who's named" with scen
     ("bob cat", "20T09:00", "ann, dan  Tue 2027-01-19 16:30 UTC"),
   )
 
-  with_london_plan(() => {
+  with_office(four_in_london, () => {
+    plan_four_in_london()
     expect output("drop {words} --now 2027-01-{now}:00Z").contains("Groups:\n  {groups}\nDropped")
     _ = refusal("{each("rejoin dan", "repair")} --not-met {afterward}", exit_code: 2)
   })
 }
 
 test "an earlier round's missing attendance doesn't hold up a drop" with scenarios {
-  with_london_plan(() => {
+  with_office(four_in_london, () => {
+    plan_four_in_london()
     first = saved_round()
     _ = output("plan {afterward}") + output("drop dan --now 2027-01-25T08:00:00Z")
     expect saved_round() == first and saved_rounds()[1].dropped == ids("dan")
@@ -1402,7 +1389,8 @@ test "an earlier round's missing attendance doesn't hold up a drop" with scenari
 
 test "a late correction doesn't land on a chat that's still to come" with scenarios {
   words = each("{each(Outcome.all).name} ann", "met --rest --without ann")
-  with_london_plan(() => {
+  with_office(four_in_london, () => {
+    plan_four_in_london()
     _ = output("attendance met --rest {afterward}")
     expect output("plan {afterward}").contains("ann, cat  Thu 2027-02-04 13:30 UTC")
     expect refusal("attendance {words} --now 2027-01-25T09:00:00Z")
@@ -1423,7 +1411,8 @@ fn note_that_chat_was_rearranged(id: Str) -> Text {
 test "two who had their chat early aren't told that it's off" with scenarios {
   (attendance, now) =
     each(("met", "09:58"), ("met", "12:00"), ("missed", "12:00"), ("unknown", "10:00"))
-  with_round(rows("ann bob"), [group("ann bob", time: "2027-01-13T10:00")], () => {
+  round = round_of("2027-01-11", [group("ann bob", time: "2027-01-13T10:00")])
+  with_office(Office { people: rows("ann bob"), rounds: [round] }, () => {
     send_all(friday)
     _ = output("move ann 2027-01-11T10:00:00Z {monday}")
     later = "--now 2027-01-11T{now}:00Z"
@@ -1446,7 +1435,8 @@ test "a chat is off only for those who have none of the partners that they were 
     group("ann bob", :met(ids("ann bob")), "2027-01-11T10:00"),
     group("cat eve fay", time: "2027-01-11T11:00"),
   ]
-  with_round(rows("ann bob cat dan eve fay", zone: london), invited, () => {
+  people = rows("ann bob cat dan eve fay", zone: london)
+  with_office(Office { people, rounds: [round_of("2027-01-11", invited)] }, () => {
     write_file("exclusions.csv", "person,avoid,Why\nann,dan,\"asked in person, last May\"\n")
     write_file("mail.csv", output("outbox {friday}"))
     write_history([Round { ..round_of("2027-01-11", held), dropped: ids("dan") }])
@@ -1463,14 +1453,14 @@ test "a chat is off only for those who have none of the partners that they were 
 }
 
 test "a pair doesn't repeat while a stranger who could take the place sits out" with scenarios {
-  lines = row("ann", zone: london)
+  people = row("ann", zone: london)
     + row("bob", days: "fri", zone: london)
     + row("cat", days: "wed", zone: london)
     + row("dan", hours: "09:00-13:00", days: "mon", zone: london)
     + row("eve", hours: "13:00-17:00", days: "wed", zone: london)
     + row("fay", days: "fri", zone: london)
     + row("gus", hours: "09:00-13:00", days: "wed", zone: london)
-  with_roster(lines, () => {
+  with_office(Office { people }, () => {
     _ = output("plan {friday}") + output("attendance met --rest {afterward}")
     _ = output("plan {afterward}")
     expect saved_rounds().map(round => helpers.memberships(round))
@@ -1498,11 +1488,13 @@ test "teammates aren't paired while another could take the place, unless it's th
     (true, "ann, cat  Tue 2027-01-26 09:00 UTC\n  dan, eve  Wed 2027-01-27 09:00 UTC", "bob"),
   )
 
-  with_roster(lines.join(""), () => {
-    if has_ann_sat_out {
-      write_history([round_of("2027-01-11", missed, unmatched: "ann")])
-    }
+  earlier: List<Round> = if has_ann_sat_out {
+    [round_of("2027-01-11", missed, unmatched: "ann")]
+  } else {
+    []
+  }
 
+  with_office(Office { people: lines.join(""), rounds: earlier }, () => {
     expect output("plan --now 2027-01-22T09:00:00Z") == """
       Round of 2027-01-25 to 2027-02-07
       Groups:
