@@ -1,4 +1,5 @@
-// These tests run the real main on a simulated machine.
+// What the tests in end_to_end/ share: an office to start from, a way to run a command in it, and
+// ways to read what the command left. That folder has a file for each command.
 import csv
 import json
 import random
@@ -7,16 +8,16 @@ import server/scenarios {
   start_command, write_file,
 }
 import ./helpers { at, group, ids, london, met, roster_header, round_of, row, rows }
-import ./rounds { Group }
 
 // What the folder holds when a test begins.
-data Office {
+pub data Office {
   people: Text,              // The roster's rows.
   excluded: Text = "",       // The rows of the exclusions.
   rounds: List<Round> = [],  // Everyone who has a group in one has an invitation on file too.
 }
 
-fn with_office(setup: Office, scene: fn()) {
+// Runs a scene on a simulated machine that has the real main, and this office in its folder.
+pub fn with_office(setup: Office, scene: fn()) {
   scenarios.run(main, autostart: false, () => {
     write_roster(setup.people)
     write_exclusions(setup.excluded)
@@ -31,64 +32,21 @@ fn with_office(setup: Office, scene: fn()) {
   })
 }
 
-fn write_roster(lines: Str) { write_file("roster.csv", roster_header + lines) }
-fn write_exclusions(lines: Str) { write_file("exclusions.csv", "person,avoid\n{lines}") }
+pub fn write_roster(lines: Str) { write_file("roster.csv", roster_header + lines) }
+pub fn write_exclusions(lines: Str) { write_file("exclusions.csv", "person,avoid\n{lines}") }
 
-fn write_history(all: [Round]) {
+pub fn write_history(all: [Round]) {
   write_file("history.json", json.encode(History { rounds: copy all }))
 }
 
 // Ann and Bob can't meet each other, Eve shares no hours with anyone, and Fay is away.
-const six_people = Office {
+pub const six_people = Office {
   people: rows("ann bob cat dan") + row("eve", hours: "20:00-23:00") + row("fay", away: "yes"),
   excluded: "ann,bob\n",
 }
 
-const four_in_london = Office { people: rows("ann bob cat dan", zone: london) }
-
-// Ann and Bob's chat is on the 20th at 10:00.
-const one_pair = Office {
-  people: rows("ann bob"),
-  rounds: [round_of("2027-01-11", [group("ann bob")])],
-}
-
-const one_trio = Office {
-  people: rows("ann bob cat"),
-  rounds: [round_of("2027-01-11", [group("ann bob cat")])],
-}
-
-// The first round starts on the Monday after this.
-const friday = "--now 2027-01-08T09:00:00Z"
-
-fn output(arguments: Str) -> Text {
-  result = run_command(arguments)
-  expect result.exit_code == 0 and result.stderr == ""
-  result.stdout
-}
-
-// Returns the message of a command that has to fail, and leave the history and the messages alone.
-fn refusal(arguments: Str, exit_code: u8 = 1) -> Text {
-  before = (read_file("history.json"), files_below("invitations"))
-  result = run_command(arguments)
-  expect result.exit_code == exit_code and result.stdout == ""
-  expect (read_file("history.json"), files_below("invitations")) == before
-  result.stderr.trim_prefix("coffee: ").trim_end()
-}
-
-// Runs a command whose output nobody reads, and returns what it says of that.
-fn unread(arguments: Str) -> Text {
-  process = start_command(arguments)
-  process.close_output()
-  expect process.wait_for_exit(1m) == 3
-  process.stderr()
-}
-
-// Returns what a command prints, or else what it says when its output is lost.
-fn printed_by(arguments: Str, is_output_lost: Bool) -> Text {
-  if is_output_lost { unread(arguments) } else { output(arguments) }
-}
-
-const first_round = """
+// This is the plan that six_people get on the Friday.
+pub const first_round = """
   Round of 2027-01-11 to 2027-01-24
   Groups:
     bob, cat  Tue 2027-01-19 16:30 UTC
@@ -99,77 +57,109 @@ const first_round = """
 
   """
 
-test "a round is planned, saved and shown" with scenarios {
-  with_office(six_people, () => {
-    expect refusal("show") == "no round has been planned yet"
-    expect output("plan {friday}") == "{first_round}Send the messages in invitations/2027-01-11\n"
-    expect output("show") == first_round
-    expect refusal("plan {friday}")
-      == "the round of 2027-01-11 runs to 2027-01-24, so start after that"
-    expect output("plan 2027-01-26 {friday}").starts_with("Round of 2027-01-26 to 2027-02-08\n")
-    expect output("show --round 2027-01-24") == first_round
-    expect refusal("show --round 2027-01-25") == "no round includes 2027-01-25"
-  })
+pub const four_in_london = Office { people: rows("ann bob cat dan", zone: london) }
+
+// This gives Ann and Dan the 19th at 16:30, and Bob and Cat the 21st at 14:00.
+pub fn plan_four_in_london() {
+  expect output("plan {friday}")
+    .contains("ann, dan  Tue 2027-01-19 16:30 UTC\n  bob, cat  Thu 2027-01-21 14:00 UTC\n")
 }
 
-test "nothing is planned without both files in good order" with scenarios {
-  with_office(six_people, () => {
-    write_exclusions("ann,bbo\n")
-    expect refusal("plan") == "exclusions.csv: line 2: \"bbo\" isn't an id on the roster"
-    remove_file("exclusions.csv")
-    expect refusal("plan").starts_with("exclusions.csv is missing.")
-    write_roster(rows("ann ann"))
-    expect refusal("plan") == "roster.csv: line 3: the id ann is used twice"
-    remove_file("roster.csv")
-    expect refusal("plan") == "roster.csv: no such file or folder"
-  })
+// Ann and Bob's chat is on the 20th at 10:00.
+pub const one_pair = Office {
+  people: rows("ann bob"),
+  rounds: [round_of("2027-01-11", [group("ann bob")])],
 }
 
-test "a damaged history is refused, and never overwritten" with scenarios {
-  with_office(six_people, () => {
-    _ = output("plan {friday}") + output("plan 2027-01-25 {friday}")
-    saved = read_file("history.json") else panic("it was saved")
-    write_file("history.json", each("", saved[..saved.size / 2], saved.replace("01-25", "01-24")))
-    expect refusal("plan 2027-03-01 {friday}").starts_with("history.json is damaged: ")
-  })
+pub const one_trio = Office {
+  people: rows("ann bob cat"),
+  rounds: [round_of("2027-01-11", [group("ann bob cat")])],
 }
 
-test "a wrong command line exits with 2" with scenarios {
-  with_office(six_people, () => {
-    _ = refusal(each("", "brew", "plan 2027-02-30"), exit_code: 2)
-    expect output("--help").contains("usage")
-  })
+// Ann and Bob's chat is on the round's second day, and Cat and Dan's is in its second week.
+pub const two_chats = Office {
+  people: rows("ann bob cat dan"),
+  rounds: [
+    round_of("2027-01-11", [
+      group("ann bob", time: "2027-01-12T10:00"),
+      group("cat dan", time: "2027-01-21T14:00"),
+    ]),
+  ],
 }
 
-fn message_to(id: Str) -> Text? { read_file("invitations/2027-01-11/{id}.txt") }
+pub const friday = "--now 2027-01-08T09:00:00Z"  // The first round starts on the Monday after this.
+pub const monday = "--now 2027-01-11T09:00:00Z"
+pub const tuesday = "--now 2027-01-12T09:00:00Z"
+pub const wednesday = "--now 2027-01-13T09:00:00Z"
+pub const afterward = "--now 2027-01-23T09:00:00Z"  // The first round's last working day is over.
 
-test "everyone who's available gets a message, which names only their own group" with scenarios {
-  with_office(six_people, () => {
-    _ = output("plan {friday}")
-    expect message_to("ann") is some(text) and text.contains("DAN") and not text.contains("BOB")
-    expect message_to("eve") is some(note) and note.contains("We don't have a coffee chat for you")
-    expect message_to("fay") is none
-  })
+// Returns what a command prints, which has to succeed.
+pub fn output(arguments: Str) -> Text {
+  result = run_command(arguments)
+  expect result.exit_code == 0 and result.stderr == ""
+  result.stdout
 }
 
-test "sitting out for an exclusion reads just like sitting out for your hours" with scenarios {
-  with_office(six_people, () => {
-    _ = output("plan {friday}")
-    for_hours = message_to("eve")
-    remove_file("history.json")
-    write_roster(rows("ann bob eve"))
-    write_exclusions("eve,ann\nbob,eve\n")
-    expect output("plan {friday}").contains("eve  exclusions rule out")
-    expect message_to("eve") == for_hours
-  })
+// Returns the message of a command that has to fail, and leave the history and the messages alone.
+pub fn refusal(arguments: Str, exit_code: u8 = 1) -> Text {
+  before = (read_file("history.json"), files_below("invitations"))
+  result = run_command(arguments)
+  expect result.exit_code == exit_code and result.stdout == ""
+  expect (read_file("history.json"), files_below("invitations")) == before
+  result.stderr.trim_prefix("coffee: ").trim_end()
+}
+
+// Runs a command whose output nobody reads, and returns what it says of that.
+pub fn unread(arguments: Str) -> Text {
+  process = start_command(arguments)
+  process.close_output()
+  expect process.wait_for_exit(1m) == 3
+  process.stderr()
+}
+
+// Returns what a command prints, or else what it says when its output is lost.
+pub fn printed_by(arguments: Str, is_output_lost: Bool) -> Text {
+  if is_output_lost { unread(arguments) } else { output(arguments) }
+}
+
+pub fn saved_rounds() -> List<Round> {
+  saved = read_file("history.json") else panic("it was saved")
+  json.decode_saved<History>(saved).rounds
+}
+
+pub fn saved_round() -> Round { saved_rounds()[0] }
+
+// Returns each file's text, by its path below this folder.
+pub fn files_below(folder: Str) -> Map<Text, Text> {
+  var found = Map<Text, Text>()
+  for path, contents in main_host().edit_disk(disk => copy disk.files) {
+    if path.strip_prefix("{folder}/") is some(name) { found[name] = contents.utf8_lossy() }
+  }
+
+  found
+}
+
+// Returns the message that's on file for this person in the first round.
+pub fn message_to(id: Str) -> Text? { read_file("invitations/2027-01-11/{id}.txt") }
+
+pub const sheet_header = "round,id,time,with,to,subject,body\n"
+
+// Returns the id, the time and the partners of each row of the outbox.
+pub fn waiting(now: Str) -> List<Text> {
+  csv.rows(output("outbox {now}"), ',')[1..].map(cells => cells[1..4].join(" ").trim())
+}
+
+// Records all that's in the outbox as sent.
+pub fn send_all(now: Str) {
+  count = waiting(now).size
+  write_file("mail.csv", output("outbox {now}"))
+  expect output("sent mail.csv {now}") == "Recorded as sent: {count}\n"
+  expect output("outbox {now}") == sheet_header
 }
 
 test "a plan that's cut short is saved whole or not at all" with scenarios {
   with_office(six_people, () => check_all_or_nothing("plan {friday}", reads: ["show"]))
 }
-
-// The first round's last working day is over.
-const afterward = "--now 2027-01-23T09:00:00Z"
 
 test "attendance is recorded, and can be corrected" with scenarios {
   with_office(six_people, () => {
@@ -186,28 +176,6 @@ test "attendance is recorded, and can be corrected" with scenarios {
     expect refusal("attendance met {afterward}") == "name one member of each group, or add --rest"
   })
 }
-
-test "a pair who missed their chat are still strangers, unlike a pair who met" with scenarios {
-  // These teams make ann with dan, and bob with cat, the best pairs until they've met.
-  people = row("ann", "x") + row("bob", "y") + row("cat", "x") + row("dan", "y")
-  with_office(Office { people, excluded: "ann,bob\n" }, () => {
-    expect output("plan {friday}").contains("ann, dan")
-    (outcome, next_pair) = each(("missed", "ann, dan"), ("met", "ann, cat"))
-    _ = output("attendance {outcome} --rest {afterward}")
-    next = output("plan {afterward}")
-    expect next.contains(next_pair) and not next.contains("Attendance is still missing")
-  })
-}
-
-test "planning points out attendance that was never taken" with scenarios {
-  with_office(six_people, () => {
-    _ = output("plan {friday}")
-    expect output("plan {afterward}").contains("Attendance is still missing for 2027-01-11, so")
-  })
-}
-
-// The first round has begun, and both its chats are still to come.
-const tuesday = "--now 2027-01-12T09:00:00Z"
 
 test "a dropout's partner is regrouped, and only those affected get a new message" with scenarios {
   with_office(six_people, () => {
@@ -339,16 +307,6 @@ test "a round can be discarded until it has attendance" with scenarios {
   })
 }
 
-// Returns each file's text, by its path below this folder.
-fn files_below(folder: Str) -> Map<Text, Text> {
-  var found = Map<Text, Text>()
-  for path, contents in main_host().edit_disk(disk => copy disk.files) {
-    if path.strip_prefix("{folder}/") is some(name) { found[name] = contents.utf8_lossy() }
-  }
-
-  found
-}
-
 test "a round whose chats have all passed can be repaired, and then again" with scenarios {
   groups = [group("ann bob", time: "2027-01-12T10:00"), group("cat dan", time: "2027-01-20T14:00")]
   with_office(Office { ..two_chats, rounds: [round_of("2027-01-11", groups)] }, () => {
@@ -426,24 +384,6 @@ test "a drop that leaves no message is saved whole or not at all" with scenarios
     check_all_or_nothing("drop ann bob {friday}", reads: ["show"])
   })
 }
-
-test "a plan with nobody available clears what an unfinished plan left" with scenarios {
-  with_office(six_people, () => {
-    _ = output("plan {friday}")
-    remove_file("history.json")
-    write_roster(row("ann", away: "yes") + row("bob", away: "yes"))
-    report = "Round of 2027-01-11 to 2027-01-24\nAway: ann, bob\n"
-    expect output("plan {friday}") == "{report}Send the messages in invitations/2027-01-11\n"
-    expect output("show") == report and files_below("invitations").is_empty()
-  })
-}
-
-fn saved_rounds() -> List<Round> {
-  saved = read_file("history.json") else panic("it was saved")
-  json.decode_saved<History>(saved).rounds
-}
-
-fn saved_round() -> Round { saved_rounds()[0] }
 
 // Runs a valid plan, repair, drop or rejoin of the round of 11 January, and checks that it's saved,
 // that its folder has just the messages that are due, and that a repair lists those that changed.
@@ -625,19 +565,6 @@ test "a repair whose output is lost still says who needs a new message" with sce
       .ends_with("\nSend the new messages in invitations/2027-01-11 to: ann, bob\n")
   })
 }
-
-// Ann and Bob's chat is on the round's second day, and Cat and Dan's is in its second week.
-const two_chats = Office {
-  people: rows("ann bob cat dan"),
-  rounds: [
-    round_of("2027-01-11", [
-      group("ann bob", time: "2027-01-12T10:00"),
-      group("cat dan", time: "2027-01-21T14:00"),
-    ]),
-  ],
-}
-
-const wednesday = "--now 2027-01-13T09:00:00Z"
 
 test "a new exclusion waits for the attendance of a chat whose time has passed" with scenarios {
   with_office(Office { ..two_chats, excluded: "ann,bob\n" }, () => {
@@ -833,16 +760,6 @@ test "nobody who's named after --without is put down as met, in any order" with 
   })
 }
 
-test "office hours by the 12-hour clock aren't taken for a night shift" with scenarios {
-  with_office(Office { people: rows("ann bob", hours: "9:00-5:00") }, () => {
-    expect refusal("plan --now 2027-01-07T09:00:00Z")
-      == "roster.csv: line 2: hours should be like 09:00-17:00, by the 24-hour clock. "
-        + "A night shift can last 14 hours at most"
-  })
-}
-
-const sheet_header = "round,id,time,with,to,subject,body\n"
-
 // Ann and Bob's chat is on the first Thursday, Dan and Eve's is before that, and Cat sits out.
 const under_way = Office {
   people: """
@@ -934,19 +851,6 @@ test "the outbox is refused while an upcoming chat can't go ahead" with scenario
     for day in ["2027-01-11", "2027-01-25"] { _ = output("repair --round {day} {friday}") }
     expect output("outbox {friday}").count("Hello ANN,") == 2
   })
-}
-
-// Returns the id, the time and the partners of each row of the outbox.
-fn waiting(now: Str) -> List<Text> {
-  csv.rows(output("outbox {now}"), ',')[1..].map(cells => cells[1..4].join(" ").trim())
-}
-
-// Records all that's in the outbox as sent.
-fn send_all(now: Str) {
-  count = waiting(now).size
-  write_file("mail.csv", output("outbox {now}"))
-  expect output("sent mail.csv {now}") == "Recorded as sent: {count}\n"
-  expect output("outbox {now}") == sheet_header
 }
 
 test "what was sent stays out of the outbox, whatever is saved after it" with scenarios {
@@ -1152,7 +1056,6 @@ const three_chats = Office {
   ],
 }
 
-const monday = "--now 2027-01-11T09:00:00Z"
 const move_ann = "move ann 2027-01-14T15:00:00Z"
 
 const after_move = """
@@ -1312,40 +1215,6 @@ test "a pair that was put off takes a third only at the next repair" with scenar
   })
 }
 
-test "an exclusion in an extra column is refused, and the column is named" with scenarios {
-  with_office(four_in_london, () => {
-    write_file("exclusions.csv", "person,avoid,also avoid\nann,bob,dan\n")
-    expect refusal("plan {friday}")
-      == "exclusions.csv: there can't be a column \"also avoid\". "
-        + "The only ones allowed are: person,avoid,why"
-  })
-}
-
-test "ditto marks can't hide an exclusion or a person" with scenarios {
-  (file, text) = each(
-    ("exclusions.csv", "person,avoid,why\nann,bob,asked in person\nann,cat,\"\nann,dan,\"\n"),
-    (
-      "roster.csv",
-      roster_header.replace("\n", ",note\n")
-        + row("ann", zone: london).replace("\n", ",new starter\n")
-        + rows("bob cat", zone: london).replace("\n", ",\"\n")
-        + row("dan", zone: london).replace("\n", ",\n"),
-    ),
-  )
-
-  with_office(four_in_london, () => {
-    write_file(file, text)
-    expect refusal("plan {friday}")
-      == "{file}: line 3: a cell can't hold a line break. Look for a stray \" or a ditto mark"
-  })
-}
-
-// This gives Ann and Dan the 19th at 16:30, and Bob and Cat the 21st at 14:00.
-fn plan_four_in_london() {
-  expect output("plan {friday}")
-    .contains("ann, dan  Tue 2027-01-19 16:30 UTC\n  bob, cat  Thu 2027-01-21 14:00 UTC\n")
-}
-
 test "a drop is refused whole if it could erase a chat that took place" with scenarios {
   (words, now, named) = each(
     ("dan", "20T09:00", "dan"),
@@ -1449,60 +1318,5 @@ test "a chat is off only for those who have none of the partners that they were 
         + note_that_chat_is_off("dan")
         + note_that_chat_was_rearranged("eve")
         + note_that_chat_was_rearranged("fay")
-  })
-}
-
-test "a pair doesn't repeat while a stranger who could take the place sits out" with scenarios {
-  people = row("ann", zone: london)
-    + row("bob", days: "fri", zone: london)
-    + row("cat", days: "wed", zone: london)
-    + row("dan", hours: "09:00-13:00", days: "mon", zone: london)
-    + row("eve", hours: "13:00-17:00", days: "wed", zone: london)
-    + row("fay", days: "fri", zone: london)
-    + row("gus", hours: "09:00-13:00", days: "wed", zone: london)
-  with_office(Office { people }, () => {
-    _ = output("plan {friday}") + output("attendance met --rest {afterward}")
-    _ = output("plan {afterward}")
-    expect saved_rounds().map(round => helpers.memberships(round))
-      == [["ann dan", "bob fay", "cat eve"], ["ann eve", "bob fay", "cat gus"]]
-  })
-}
-
-test "teammates aren't paired while another could take the place, unless it's their turn"
-    with scenarios {
-  lines = [
-    ("ann", "Design", "tue"),
-    ("bob", "Sales", "mon thu"),
-    ("cat", "Design", "tue thu fri"),
-    ("dan", "Sales", "wed fri"),
-    ("eve", "Sales", "wed"),
-  ].map(
-    ((id, team, days)) => row(id, team, "09:00-09:30", days, "2027-02-01..2027-02-07", zone: london)
-  )
-  missed = [
-    group("dan eve", :missed, "2027-01-13T09:00"),
-    group("bob cat", :missed, "2027-01-14T09:00"),
-  ]
-  (has_ann_sat_out, groups, left_out) = each(
-    (false, "dan, eve  Wed 2027-01-27 09:00 UTC\n  bob, cat  Thu 2027-01-28 09:00 UTC", "ann"),
-    (true, "ann, cat  Tue 2027-01-26 09:00 UTC\n  dan, eve  Wed 2027-01-27 09:00 UTC", "bob"),
-  )
-
-  earlier: List<Round> = if has_ann_sat_out {
-    [round_of("2027-01-11", missed, unmatched: "ann")]
-  } else {
-    []
-  }
-
-  with_office(Office { people: lines.join(""), rounds: earlier }, () => {
-    expect output("plan --now 2027-01-22T09:00:00Z") == """
-      Round of 2027-01-25 to 2027-02-07
-      Groups:
-        {groups}
-      Unmatched:
-        {left_out}  everyone they could meet is in a group that can't take them
-      Send the messages in invitations/2027-01-25
-
-      """
   })
 }
