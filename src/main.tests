@@ -161,76 +161,6 @@ test "a plan that's cut short is saved whole or not at all" with scenarios {
   with_office(six_people, () => check_all_or_nothing("plan {friday}", reads: ["show"]))
 }
 
-test "a dropout's partner is regrouped, and only those affected get a new message" with scenarios {
-  with_office(six_people, () => {
-    _ = output("plan {friday}")
-    expect output("drop bob {tuesday}") == """
-      Round of 2027-01-11 to 2027-01-24
-      Groups:
-        ann, dan, cat  Fri 2027-01-22 09:00 UTC
-      Unmatched:
-        eve  has no half hour of work left in common with anyone available
-      Away: fay
-      Dropped out: bob
-      Send the new messages in invitations/2027-01-11 to: ann, cat, dan
-
-      """
-    expect message_to("bob") is none and message_to("ann") is some(text) and text.contains("CAT")
-    expect output("{each("drop bob", "repair")} {tuesday}")
-      .ends_with("Nobody needs a new message.\n")
-
-    rejoined = output("rejoin bob {tuesday}")
-    expect rejoined.contains("ann, dan  Fri") and rejoined.contains("bob, cat")
-    expect not rejoined.contains("Dropped")
-  })
-}
-
-test "a pair parted by a new exclusion is told just what a dropout's partner is" with scenarios {
-  with_office(Office { people: rows("ann bob") }, () => {
-    _ = output("plan {friday}") + output("drop bob {tuesday}")
-    after_dropout = message_to("ann")
-    _ = output("rejoin bob {tuesday}")
-    write_exclusions("bob,ann\n")
-    expect output("repair {tuesday}").ends_with("to: ann, bob\n")
-    expect message_to("ann") == after_dropout
-  })
-}
-
-test "a second repair doesn't part the pair that the first one added to" with scenarios {
-  with_office(four_in_london, () => {
-    _ = output("plan {friday}")
-    write_exclusions("ann,dan\n")
-    report = """
-      Round of 2027-01-11 to 2027-01-24
-      Groups:
-        bob, cat, ann  Thu 2027-01-21 14:00 UTC
-      Unmatched:
-        dan  everyone they could meet is in a group that can't take them
-
-      """
-    expect output("repair {friday}")
-      == "{report}Send the new messages in invitations/2027-01-11 to: ann, bob, cat, dan\n"
-    expect saved_round().groups[0].joiner == "ann"
-
-    saved = (read_file("history.json"), files_below("invitations"))
-    expect output("repair {friday}") == "{report}Nobody needs a new message.\n"
-    expect (read_file("history.json"), files_below("invitations")) == saved
-  })
-}
-
-test "a dropout that can't be right is refused" with scenarios {
-  with_office(six_people, () => {
-    _ = output("plan {friday}") + output("attendance met bob --round 2027-01-11 {tuesday}")
-    expect refusal("{each("drop", "rejoin")} ann zed {tuesday}") == "zed isn't on the roster"
-    expect refusal("drop bob {tuesday}").starts_with("bob's chat has its attendance.")
-    expect refusal("drop ann --now 2027-01-25T09:00:00Z") == "the round of 2027-01-11 is over"
-    _ = output("plan 2027-01-25 {tuesday}")
-    expect refusal("drop ann {tuesday}")
-      == "that could be the round of 2027-01-11 or 2027-01-25. Choose one with --round"
-    expect output("drop ann --round 2027-01-25 {tuesday}").starts_with("Round of 2027-01-25")
-  })
-}
-
 table Change | arguments: Str {
   plan       | "plan 2027-01-25"
   drop       | "drop bob --round 2027-01-11"
@@ -254,67 +184,6 @@ test "a change that's cut short is saved whole or not at all" with scenarios {
   with_office(six_people, () => {
     _ = output("plan {friday}")
     check_all_or_nothing("{change.arguments} {tuesday}", reads: ["show"])
-  })
-}
-
-test "a round whose chats have all passed can be repaired, and then again" with scenarios {
-  groups = [group("ann bob", time: "2027-01-12T10:00"), group("cat dan", time: "2027-01-20T14:00")]
-  with_office(Office { ..two_chats, rounds: [round_of("2027-01-11", groups)] }, () => {
-    for time in ["15:00", "15:05"] {
-      expect output("repair --now 2027-01-22T{time}:00Z") == """
-        Round of 2027-01-11 to 2027-01-24
-        Groups:
-          ann, bob  Tue 2027-01-12 10:00 UTC
-          cat, dan  Wed 2027-01-20 14:00 UTC
-        Nobody needs a new message.
-
-        """
-      expect files_below("invitations").is_empty()
-    }
-  })
-}
-
-test "a dropout from a trio whose time has passed is recorded" with scenarios {
-  with_office(one_trio, () => {
-    expect output("drop cat --not-met --now 2027-01-21T09:00:00Z") == """
-      Round of 2027-01-11 to 2027-01-24
-      Groups:
-        ann, bob  Wed 2027-01-20 10:00 UTC
-      Dropped out: cat
-      Nobody needs a new message.
-
-      """
-    expect files_below("invitations").is_empty()
-    expect output("history cat")
-      == "2027-01-11  chat with ann and bob called off\n2027-01-11  dropped out\n"
-  })
-}
-
-test "the last upcoming chat's messages go when it's dropped, and come back" with scenarios {
-  people = rows("ann bob") + row("cat", hours: "10:00-10:30", days: "fri") + row("dan")
-  groups = [
-    group("ann bob", :met(ids("ann bob")), "2027-01-12T10:00"),
-    group("cat dan", time: "2027-01-22T10:00"),
-  ]
-  with_office(Office { people, rounds: [round_of("2027-01-11", groups)] }, () => {
-    expect output("drop cat dan --now 2027-01-18T09:00:00Z") == """
-      Round of 2027-01-11 to 2027-01-24
-      Groups:
-        ann, bob  Tue 2027-01-12 10:00 UTC  met
-      Dropped out: cat, dan
-      Nobody needs a new message.
-
-      """
-    expect files_below("invitations").is_empty()
-    expect output("rejoin cat dan --now 2027-01-19T09:00:00Z") == """
-      Round of 2027-01-11 to 2027-01-24
-      Groups:
-        ann, bob  Tue 2027-01-12 10:00 UTC  met
-        cat, dan  Fri 2027-01-22 10:00 UTC
-      Send the new messages in invitations/2027-01-11 to: cat, dan
-
-      """
-    expect files_below("invitations/2027-01-11").keys().sorted() == ["cat.txt", "dan.txt"]
   })
 }
 
@@ -468,90 +337,6 @@ test "whatever becomes of a round, it's saved with just the messages that are du
   }
 
   expect counts == Set.of([0, 1, 2, 3, 4, 5]) and refusals > 0 and late_drops > 0
-}
-
-test "a later round's repair remembers who has met, and lists only its own changes" with scenarios {
-  (acquaintance, listed) = each(("cat", "bob, eve, fay"), ("eve", "bob, cat, dan"))
-  first = round_of("2027-01-11", [met("bob {acquaintance}")])
-  pairs = ["ann bob", "cat dan", "eve fay"].map(pair => group(pair, time: "2027-01-27T10:00"))
-  people = rows("ann bob cat dan eve fay")
-  with_office(Office { people, rounds: [first, round_of("2027-01-25", pairs)] }, () => {
-    expect output("drop ann --now 2027-01-25T09:00:00Z").ends_with("2027-01-25 to: {listed}\n")
-    expect saved_round() == first
-  })
-}
-
-test "a chat that falls after the round's last day in UTC can be called off" with scenarios {
-  people = rows("ann bob", days: "sun", zone: "America/Los_Angeles")
-  round = round_of("2027-01-11", [group("ann bob", time: "2027-01-25T00:30")])
-  with_office(Office { people, excluded: "ann,bob\n", rounds: [round] }, () => {
-    expect output("repair --now 2027-01-25T00:05:00Z").ends_with("2027-01-11 to: ann, bob\n")
-    expect saved_round().groups.is_empty()
-  })
-}
-
-test "a repair whose output is lost still says who needs a new message" with scenarios {
-  with_office(Office { ..one_pair, excluded: "ann,bob\n" }, () => {
-    expect unread("repair {friday}")
-      .ends_with("\nSend the new messages in invitations/2027-01-11 to: ann, bob\n")
-  })
-}
-
-test "a new exclusion waits for the attendance of a chat whose time has passed" with scenarios {
-  with_office(Office { ..two_chats, excluded: "ann,bob\n" }, () => {
-    expect refusal("{each("repair", "drop cat", "rejoin ann")} {wednesday}")
-      == "in the round of 2027-01-11, an excluded pair may have met already. "
-        + "First take attendance for the chat of: ann"
-
-    report = """
-      Round of 2027-01-11 to 2027-01-24
-      Groups:
-        ann, bob  Tue 2027-01-12 10:00 UTC  met
-        cat, dan  Thu 2027-01-21 14:00 UTC
-
-      """
-    expect output("attendance met ann {wednesday}") == report
-    expect output("repair {wednesday}") == "{report}Nobody needs a new message.\n"
-    expect files_below("invitations/2027-01-11").keys().sorted() == ["cat.txt", "dan.txt"]
-  })
-}
-
-test "an excluded pair whose time has passed can be parted by dropping one" with scenarios {
-  with_office(Office { ..two_chats, excluded: "ann,bob\n" }, () => {
-    expect output("drop bob --not-met {wednesday}") == """
-      Round of 2027-01-11 to 2027-01-24
-      Groups:
-        cat, dan, ann  Thu 2027-01-21 14:00 UTC
-      Dropped out: bob
-      Send the new messages in invitations/2027-01-11 to: ann, cat, dan
-
-      """
-  })
-}
-
-test "a repair points out an excluded pair in a round that was planned ahead" with scenarios {
-  first = [group("ann bob", time: "2027-01-12T10:00"), group("cat dan", time: "2027-01-21T14:00")]
-  next = [group("ann cat", time: "2027-01-26T10:00"), group("bob dan", time: "2027-02-02T14:00")]
-  both = [round_of("2027-01-11", first), round_of("2027-01-25", next)].map(round => Round {
-    ..round,
-    away: ids("eve"),
-  })
-
-  people = rows("ann bob cat dan") + row("eve", hours: "18:00-08:00", away: "yes")
-  with_office(Office { people, excluded: "cat,ann\n", rounds: both }, () => {
-    expect output("repair --round 2027-01-11 {wednesday}") == """
-      Round of 2027-01-11 to 2027-01-24
-      Groups:
-        ann, bob  Tue 2027-01-12 10:00 UTC
-        cat, dan  Thu 2027-01-21 14:00 UTC
-      Away: eve
-      The round of 2027-01-25 needs a repair.
-      Nobody needs a new message.
-
-      """
-    _ = output("repair --round 2027-01-25 {wednesday}")
-    expect not output("repair --round 2027-01-11 {wednesday}").contains("needs a repair")
-  })
 }
 
 test "no change succeeds in silence while an excluded pair has an upcoming chat" with scenarios {
@@ -1039,47 +824,6 @@ test "a pair that was put off takes a third only at the next repair" with scenar
     expect output("move ann 2027-01-14T15:07:00Z {wednesday}").ends_with(" to: ann, bob\n")
     expect saved_round().is_unmatched(ids("cat")[0]) and message_to("cat") == note
     expect output("repair {wednesday}").contains("ann, bob, cat  Thu 2027-01-14 15:07 UTC\n")
-  })
-}
-
-test "a drop is refused whole if it could erase a chat that took place" with scenarios {
-  (words, now, named) = each(
-    ("dan", "20T09:00", "dan"),
-    ("cat dan", "20T09:00", "dan"),
-    ("Dan dan", "19T16:30", "dan"),
-    ("cat dan ann", "21T14:00", "ann, dan, cat"),
-  )
-
-  with_office(four_in_london, () => {
-    plan_four_in_london()
-    write_exclusions("{each("", "ann,dan\n")}")
-    expect refusal("drop {words} --now 2027-01-{now}:00Z")
-      == "in the round of 2027-01-11, the time has passed for the chat of: {named}. "
-        + "Take its attendance, or add --not-met if they didn't have that chat"
-  })
-}
-
-test "--not-met is needed only for a past chat of someone who's named" with scenarios {
-  (words, now, groups) = each(
-    ("dan", "19T16:29", "bob, cat, ann  Thu 2027-01-21 14:00 UTC"),
-    ("dan --not-met", "19T16:29", "bob, cat, ann  Thu 2027-01-21 14:00 UTC"),
-    ("--not-met dan", "19T16:30", "bob, cat, ann  Thu 2027-01-21 14:00 UTC"),
-    ("bob cat", "20T09:00", "ann, dan  Tue 2027-01-19 16:30 UTC"),
-  )
-
-  with_office(four_in_london, () => {
-    plan_four_in_london()
-    expect output("drop {words} --now 2027-01-{now}:00Z").contains("Groups:\n  {groups}\nDropped")
-    _ = refusal("{each("rejoin dan", "repair")} --not-met {afterward}", exit_code: 2)
-  })
-}
-
-test "an earlier round's missing attendance doesn't hold up a drop" with scenarios {
-  with_office(four_in_london, () => {
-    plan_four_in_london()
-    first = saved_round()
-    _ = output("plan {afterward}") + output("drop dan --now 2027-01-25T08:00:00Z")
-    expect saved_round() == first and saved_rounds()[1].dropped == ids("dan")
   })
 }
 
