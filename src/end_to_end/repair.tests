@@ -116,3 +116,12 @@ test "a chat that falls after the round's last day in UTC can be called off" wit
     expect saved_round().groups.is_empty()
   })
 }
+
+// No command saves such a round, but the history can be edited by hand.
+test "only a drop can call off a past chat, even if a member is down as dropped" with scenarios {
+  round = Round { ..two_chats.rounds[0], dropped: ids("bob") }
+  with_office(Office { ..two_chats, rounds: [round] }, () => {
+    expect refusal("{each("repair", "rejoin cat", "drop cat")} {wednesday}")
+      .contains("the time has passed for the chat of: bob.")
+  })
+}
