@@ -122,3 +122,5 @@ pub fn random_pool(seed: Int) -> Pool {
 pub fn memberships(round: Round) -> List<Text> {
   round.groups.map(group => group.members.join(" ")).sorted()
 }
+
+pub fn is_unmatched(round: Round, id: Str) -> Bool { round.unmatched.any(entry => entry.id == id) }

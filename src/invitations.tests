@@ -1,5 +1,5 @@
 import ./drawn
-import ./helpers { at, group, ids, met, roster_of, round_of, row, rows }
+import ./helpers { at, group, ids, is_unmatched, met, roster_of, round_of, row, rows }
 import ./rounds { Unmatched }
 
 test "an invitation names the others, and gives the time by the reader's clock" {
@@ -65,7 +65,7 @@ test "whatever led to a person's place, their message is what a plan of just tha
 // Returns what a person has been told, in words that are the same only if their place is.
 fn place(round: Round, id: Id) -> Text? {
   if round.group_of(id) is some(ours) { return "{ours.members.sorted()} at {ours.time}" }
-  if round.is_unmatched(id) { "unmatched" } else { none }
+  if is_unmatched(round, id) { "unmatched" } else { none }
 }
 
 test "those who need a new message are just those whose group or time changed" {

@@ -44,7 +44,7 @@ pub fn save_history(history: History) {
   io.save("history.json", "{json.pretty(json.encode(history))}\n")
 }
 
-pub fn invitation_folder(round: Round) -> Text { "invitations/{round.period.first}" }
+pub fn invitation_folder(round: Round) -> Path { "invitations/{round.period.first}" }
 
 // Replaces the round's whole folder at once, so it never has an outdated message beside a new one.
 pub fn write_invitations(round: Round, people: Roster, now: Moment) {
@@ -56,7 +56,7 @@ pub fn write_invitations(round: Round, people: Roster, now: Moment) {
   }
 
   io.make_folders("invitations")
-  file_trees.save_tree_with("invitations/{round.period.first}", options, (edit tree) => {
+  file_trees.save_tree_with(invitation_folder(round), options, (edit tree) => {
     tree.add_folder("")  // There may be no messages, and an empty tree has to be asked for.
     for message in messages { tree.add_file("{message.to}.txt", add => add(message.text)) }
   }) catch e {
@@ -67,10 +67,9 @@ pub fn write_invitations(round: Round, people: Roster, now: Moment) {
 // Replaces the messages to one group's members, and leaves the rest of the round's folder alone.
 pub fn update_invitations(round: Round, group: Group, people: Roster, now: Moment) {
   messages = invitations.messages(Round { period: round.period, groups: [group] }, people, now)
-  io.make_folders("invitations/{round.period.first}")
-  for message in messages {
-    io.save("invitations/{round.period.first}/{message.to}.txt", message.text)
-  }
+  folder = invitation_folder(round)
+  io.make_folders(folder)
+  for message in messages { io.save("{folder}/{message.to}.txt", message.text) }
 }
 
-pub fn remove_invitations(round: Round) { io.remove_tree("invitations/{round.period.first}") }
+pub fn remove_invitations(round: Round) { io.remove_tree(invitation_folder(round)) }

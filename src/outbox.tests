@@ -2,7 +2,7 @@ import csv
 import random
 import time
 import ./drawn { Step }
-import ./helpers { at, group, roster_of, round_of, rows }
+import ./helpers { at, group, is_unmatched, roster_of, round_of, rows }
 import ./mail_merge
 import ./rounds { Group }
 
@@ -36,7 +36,7 @@ fn is_misleading(cells: [Text], id: Id, round: Round, now: Moment) -> Bool {
 fn expected_row(id: Id, last: [Text]?, round: Round, now: Moment) -> List<Text>? {
   due: List<Text> = if round.group_of(id) is some(ours) and ours.is_upcoming(now) {
     invitation_cells(ours, id) + ["You're invited"]
-  } else if round.is_unmatched(id) and not round.is_over(now) {
+  } else if is_unmatched(round, id) and not round.is_over(now) {
     ["", "", "We don't have a coffee chat"]
   } else if last is some(cells) and is_misleading(cells, id, round, now) {
     has_partner = round.group_of(id) is some(held)

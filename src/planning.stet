@@ -51,8 +51,7 @@ pub fn plan(
   var lots = lots_for(period)
   candidates =
     Pool(available(people, period, edit lots), exclusions, earlier, period, earliest_chat(now))
-  var groups = best_groups(candidates)
-  swapping.use_substitutes(candidates, edit groups)
+  groups = best_groups(candidates)
   placed = Set.of(groups.flat_map(members => members))
   Round {
     period,
@@ -64,9 +63,11 @@ pub fn plan(
   }
 }
 
-pub fn best_groups(people: Pool) -> List<List<Size>> {
+// Places as many people as it can, and then swaps until no swap would help.
+fn best_groups(people: Pool) -> List<List<Size>> {
   var groups = grouping.build(people)
   swapping.improve(people, edit groups)
+  swapping.use_substitutes(people, edit groups)
   groups
 }
 

@@ -1,7 +1,8 @@
 import ./audit
 import ./drawn
 import ./helpers {
-  at, day, exclusions_of, ids, memberships, random_exclusions, roster_of, round_of, row, rows,
+  at, day, exclusions_of, ids, is_unmatched, memberships, random_exclusions, roster_of, round_of,
+  row, rows,
 }
 
 fn planned(
@@ -147,7 +148,7 @@ test "no swap of any two people would improve a plan, whether or not they have a
             groups.map(group => group.map(x => if x == a { b } else if x == b { a } else { x }))
           if not swapped.all(group => candidates.can_meet(group)) { continue }
           expect score(candidates, swapped) >= ours
-          if round.is_unmatched(candidates.people[b].id) { swaps_with_sitters += 1 }
+          if is_unmatched(round, candidates.people[b].id) { swaps_with_sitters += 1 }
         }
       }
 

@@ -3,12 +3,14 @@
 import random
 import time
 import ./exclusions { Exclusions }
+import ./grouping
 import ./planning
 import ./pool { Pool }
 import ./problem { Problem }
 import ./roster { Id, Roster }
 import ./rounds { Group, History, Round }
 import ./schedule { Period }
+import ./swapping
 
 type Repair {
   period: Period,
@@ -225,11 +227,13 @@ fn Repair.ungrouped(self) -> List<Size> {
     .sorted_by(person => -@pool.people[person].priority)
 }
 
+// Groups those who have no group with each other. Unlike a plan, it uses no substitutes. Whoever is
+// left over goes on to split a trio or join a pair, and a swap here could cost someone a place.
 fn Repair.group_the_rest(edit self) {
   rest = @pool.only(@ungrouped())
-  for members in planning.best_groups(rest) {
-    @groups.push(planning.arrange(rest, members, edit @lots))
-  }
+  var groups = grouping.build(rest)
+  swapping.improve(rest, edit groups)
+  for members in groups { @groups.push(planning.arrange(rest, members, edit @lots)) }
 }
 
 // Returns the position and the members of each group of this size that can be told of a change in

@@ -89,8 +89,6 @@ pub fn Round.position_of_group(self, id: Id) -> Size {
     else fail Problem("{id} has no group in the round of {@period.first}")
 }
 
-pub fn Round.is_unmatched(self, id: Id) -> Bool { @unmatched.any(entry => entry.id == id) }
-
 // Chats go by their members' clocks, so one can fall before the round's first day in UTC.
 pub fn Round.has_begun(self, now: Moment) -> Bool {
   @period.first <= time.date(now) or @groups.any(group => group.time <= now)

@@ -1,10 +1,11 @@
 // Improves groups by exchanging people between them, or with those who sit out.
 import ./pool { Pool }
 
-type Group = List<Size>
+// A group's members, by their numbers in the pool.
+type Lineup = List<Size>
 
 // Makes exchanges until none is left that lowers the total cost. Each one does, so this ends.
-pub fn improve(people: Pool, edit groups: List<Group>) {
+pub fn improve(people: Pool, edit groups: List<Lineup>) {
   var costs = groups.map(group => people.group_cost(group)), has_changed = true
   while has_changed {
     has_changed = false
@@ -23,7 +24,7 @@ pub fn improve(people: Pool, edit groups: List<Group>) {
 }
 
 // Goes on from `improve`, until no swap with someone who sits out lowers the total cost either.
-pub fn use_substitutes(people: Pool, edit groups: List<Group>) {
+pub fn use_substitutes(people: Pool, edit groups: List<Lineup>) {
   placed = Set.of(groups.flat_map(members => members))
   var sitting_out = people.everyone().filter(person => not placed.has(person))
   while substitute(people, edit groups, edit sitting_out) { improve(people, edit groups) }
@@ -31,17 +32,17 @@ pub fn use_substitutes(people: Pool, edit groups: List<Group>) {
 
 // Gives a place to each person who suits its group better than its holder does, and says whether
 // there were any. The two need equal priority, so that the turns at sitting out stay fair.
-fn substitute(people: Pool, edit groups: List<Group>, edit sitting_out: List<Size>) -> Bool {
+fn substitute(people: Pool, edit groups: List<Lineup>, edit sitting_out: List<Size>) -> Bool {
   var has_changed = false
   for edit group in groups {
     for at in 0..group.size {
-      for edit joiner in sitting_out {
-        leaver = group[at]
-        if people.people[joiner].priority == people.people[leaver].priority
-            and cost_beside(people, joiner, group, leaver)
-              < cost_beside(people, leaver, group, leaver)
-            and people.can_meet(group.filter(member => member != leaver) + [joiner]) {
-          swap(edit group[at], edit joiner)
+      for edit incoming in sitting_out {
+        outgoing = group[at]
+        if people.people[incoming].priority == people.people[outgoing].priority
+            and cost_beside(people, incoming, group, outgoing)
+              < cost_beside(people, outgoing, group, outgoing)
+            and people.can_meet(group.filter(member => member != outgoing) + [incoming]) {
+          swap(edit group[at], edit incoming)
           has_changed = true
         }
       }
@@ -53,13 +54,13 @@ fn substitute(people: Pool, edit groups: List<Group>, edit sitting_out: List<Siz
 
 // Returns the two groups after a swap, or after a trio's member moves to a pair, if there's one
 // that costs less than they do now.
-fn exchange(people: Pool, ours: [Size], theirs: [Size], cost: Int) -> (Group, Group)? {
-  for at, leaver in ours {
-    for their_at, joiner in theirs {
-      change = cost_beside(people, joiner, ours, leaver)
-        + cost_beside(people, leaver, theirs, joiner)
-        - cost_beside(people, leaver, ours, leaver)
-        - cost_beside(people, joiner, theirs, joiner)
+fn exchange(people: Pool, ours: [Size], theirs: [Size], cost: Int) -> (Lineup, Lineup)? {
+  for at, outgoing in ours {
+    for their_at, incoming in theirs {
+      change = cost_beside(people, incoming, ours, outgoing)
+        + cost_beside(people, outgoing, theirs, incoming)
+        - cost_beside(people, outgoing, ours, outgoing)
+        - cost_beside(people, incoming, theirs, incoming)
       if change >= 0 { continue }
       var new_ours = copy ours, new_theirs = copy theirs
       swap(edit new_ours[at], edit new_theirs[their_at])
@@ -67,8 +68,8 @@ fn exchange(people: Pool, ours: [Size], theirs: [Size], cost: Int) -> (Group, Gr
     }
 
     if ours.size > theirs.size {
-      pair = ours.filter(member => member != leaver)
-      trio = theirs + [leaver]
+      pair = ours.filter(member => member != outgoing)
+      trio = theirs + [outgoing]
       if people.group_cost(pair) + people.group_cost(trio) < cost and people.can_meet(trio) {
         return (pair, trio)
       }

@@ -1,7 +1,7 @@
 import ./grouping
 import ./helpers { met, pool_of, random_pool, round_of, rows }
 
-fn improved(people: Pool, take groups: List<Group>) -> List<Group> {
+fn improved(people: Pool, take groups: List<Lineup>) -> List<Lineup> {
   improve(people, edit groups)
   groups.map(group => group.sorted()).sorted()
 }
@@ -28,7 +28,7 @@ test "a trio's third member moves to a pair of strangers" {
   expect improved(people, [[0, 1, 2], [3, 4]]) == [[0, 1], [2, 3, 4]]
 }
 
-fn total(people: Pool, groups: [Group]) -> Int { groups.sum(group => people.group_cost(group)) }
+fn total(people: Pool, groups: [Lineup]) -> Int { groups.sum(group => people.group_cost(group)) }
 
 test "swapping keeps everyone in a group that can meet, and leaves no swap that would help" {
   for seed in 0..500 {

@@ -1,6 +1,6 @@
 // `move`, and what the other commands then make of the new time.
 import server/scenarios
-import ../helpers { group, ids, london, round_of, row, rows }
+import ../helpers { group, is_unmatched, london, round_of, row, rows }
 import ../main {
   Office, files_below, message_to, monday, output, printed_by, refusal, saved_round, saved_rounds,
   send_all, sheet_header, wednesday, with_office, write_exclusions, write_history,
@@ -102,7 +102,7 @@ test "a pair that was put off takes a third only at the next repair" with scenar
     expect output("repair {wednesday}").contains("cat  everyone they could meet is in a group")
     note = message_to("cat")
     expect output("move ann 2027-01-14T15:07:00Z {wednesday}").ends_with(" to: ann, bob\n")
-    expect saved_round().is_unmatched(ids("cat")[0]) and message_to("cat") == note
+    expect is_unmatched(saved_round(), "cat") and message_to("cat") == note
     expect output("repair {wednesday}").contains("ann, bob, cat  Thu 2027-01-14 15:07 UTC\n")
   })
 }
