@@ -1,22 +1,19 @@
-// The command line. Each command returns what it has to print.
+// The command line: it reads the words, runs their command and prints its output. The claims here
+// are the rules that every command has to keep.
 import cli
 import io
 import system
 import time
 import ./attendance { Outcome }
 import ./audit
-import ./exclusions { Exclusions }
-import ./invitations
-import ./mail_merge
+import ./commands { Output }
 import ./moving
 import ./office
-import ./outbox
 import ./planning
 import ./problem { Problem }
-import ./repair
 import ./report
-import ./roster { Id, Roster }
-import ./rounds { History, Round }
+import ./roster { Id, require_id }
+import ./rounds { History }
 
 // Pairs colleagues for coffee, from roster.csv and exclusions.csv in this folder.
 data Options {
@@ -75,9 +72,6 @@ type Named =
 fn groups_come_first(named: [Named]) -> Bool {
   every at in 1..named.size { named[at - 1] is :group(_) or named[at] is :without(_) }
 }
-
-// `to_do` says which rounds need a repair, and which messages to send. It mustn't be lost.
-data Output { report: Text, to_do: Text? = none }
 
 Options is cli.Cli { now as "--now TIME", command as "COMMAND" }
 Which is cli.Cli { round as "--round DATE" }
@@ -173,18 +167,19 @@ fn run(command: Command, now: Moment) -> Output {
   }
 
   match command {
-    :plan(first_day) => plan(first_day else planning.coming_monday(now), now)
-    :outbox => Output { report: show_outbox(now) }
-    :sent(file) => Output { report: record_sent(file) }
-    :show(which) => Output { report: show(which.round) }
+    :plan(first_day) => commands.plan(first_day else planning.coming_monday(now), now)
+    :outbox => Output { report: commands.show_outbox(now) }
+    :sent(file) => Output { report: commands.record_sent(file) }
+    :show(which) => Output { report: commands.show(which.round) }
     :attendance(outcome, options) => Output { report: take_attendance(outcome, options, now) }
-    :move(id, start, which) => move_chat(parse_id(id), start, which.round, now)
+    :move(id, start, which) => commands.move_chat(require_id(id), start, which.round, now)
     :drop(ids, options) =>
-      mend(options.round, now, leaving: parse_ids(ids), not_met: options.not_met)
-    :rejoin(ids, which) => mend(which.round, now, returning: parse_ids(ids))
-    :repair(which) => mend(which.round, now)
-    :history(id) => Output { report: show_history(id) }
-    :discard(day) => Output { report: discard(day) }
+      commands.mend(options.round, now, leaving: require_ids(ids), not_met: options.not_met)
+    :rejoin(ids, which) => commands.mend(which.round, now, returning: require_ids(ids))
+    :repair(which) => commands.mend(which.round, now)
+    :history(none) => Output { report: commands.show_overview() }
+    :history(some(word)) => Output { report: commands.show_personal_history(word) }
+    :discard(day) => Output { report: commands.discard(day) }
   }
 }
 
@@ -210,51 +205,7 @@ spec fn keeps_future_chats(before: History, after: History, now: Moment) -> Bool
   }
 }
 
-fn parse_id(word: Str) -> Id {
-  roster.parse_id(word) else fail Problem("\"{word}\" isn't an id")
-}
-
-fn parse_ids(words: [Text]) -> List<Id> { words.map(word => parse_id(word)) }
-
-fn plan(first_day: time.Date, now: Moment) -> Output {
-  _lock = office.lock()
-  people = office.read_roster()
-  exclusions = office.read_exclusions(people)
-  history = office.read_history()
-  proof rounds.periods_differ(history)
-  round = planning.plan(people, exclusions, history.rounds, first_day, now)
-  reminder = publish(history, round, people, exclusions, now)
-  Output {
-    report: report.describe(round) + report.attendance_reminder(history.rounds, now),
-    to_do: "{reminder}Send the messages in {office.invitation_folder(round)}\n",
-  }
-}
-
-fn show_outbox(now: Moment) -> Text {
-  people = office.read_roster()
-  exclusions = office.read_exclusions(people)
-  mail_merge.write(outbox.unsent(office.read_history(), people, exclusions, now), people)
-}
-
-fn record_sent(file: cli.File) -> Text {
-  deliveries = office.read_sheet(file)
-  _lock = office.lock()
-  var history = office.read_history()
-  history.record_sent(deliveries)
-  office.save_history(history)
-  "Recorded as sent: {deliveries.size}\n"
-}
-
-fn show(day: time.Date?) -> Text {
-  history = office.read_history()
-  report.describe(history.rounds[history.choose(day)])
-}
-
-fn show_history(person: Text?) -> Text {
-  history = office.read_history()
-  id = parse_id(person else return report.overview(history.rounds))
-  report.personal_history(history.rounds, id) else fail Problem("{id} hasn't been in any round")
-}
+fn require_ids(words: [Text]) -> List<Id> { words.map(word => require_id(word)) }
 
 fn take_attendance(outcome: Outcome, options: Attendance, now: Moment) -> Text {
   // Without --round, a chat that hasn't begun is saved just as it was.
@@ -266,8 +217,8 @@ fn take_attendance(outcome: Outcome, options: Attendance, now: Moment) -> Text {
   var ids = List<Id>(), absent = List<Id>()
   for named in options.named {
     match named {
-      :group(word) => ids.push(parse_id(word))
-      :without(word) => absent.push(parse_id(word))
+      :group(word) => ids.push(require_id(word))
+      :without(word) => absent.push(require_id(word))
     }
   }
 
@@ -296,111 +247,4 @@ fn take_attendance(outcome: Outcome, options: Attendance, now: Moment) -> Text {
 
   office.save_history(history.with_round(round))
   report.describe(round)
-}
-
-fn mend(
-  day: time.Date?,
-  now: Moment,
-  leaving: [Id] = [],
-  returning: [Id] = [],
-  not_met: Bool = false,
-) -> Output {
-  _lock = office.lock()
-  people = office.read_roster()
-  exclusions = office.read_exclusions(people)
-  history = office.read_history()
-  proof rounds.periods_differ(history)
-  chosen = repair.choose_round(history, day, now)
-  var round = copy history.rounds[chosen]
-  for id in leaving { repair.drop_out(edit round, id, people) }
-  for id in returning { repair.rejoin(edit round, id, people) }
-  if not not_met { repair.check_past_dropouts(round, now) }
-  round = repair.repair(round, people, exclusions, history.rounds[..chosen], now)
-  reminder = publish(history, round, people, exclusions, now)
-  describe_change(history.rounds[chosen], round, reminder, now)
-}
-
-fn move_chat(id: Id, start: Moment, day: time.Date?, now: Moment) -> Output {
-  // It reports success only once the moved chat's messages and its round have both been written.
-  claim if succeeds {
-    last moving.move_chat(_, id, start, _, _, now) returned moved
-      and office.update_invitations(moved.round, moved.group, _, now) returned _
-      and any office.save_history(updated) returned _ { updated.rounds.has(moved.round) }
-  }
-
-  _lock = office.lock()
-  people = office.read_roster()
-  exclusions = office.read_exclusions(people)
-  history = office.read_history()
-  proof rounds.periods_differ(history)
-  saved = history.rounds[repair.choose_round(history, day, now)]
-  moving.Move { round, group } = moving.move_chat(saved, id, start, people, exclusions, now)
-
-  // The rest of the round may be waiting for a repair, so nobody else is written to.
-  office.update_invitations(round, group, people, now)
-  describe_change(saved, round, save_round(history, round, exclusions, now), now)
-}
-
-fn describe_change(before: Round, round: Round, reminder: Str, now: Moment) -> Output {
-  outdated = invitations.outdated(before, round, now)
-  to_send = if outdated.is_empty() {
-    "Nobody needs a new message.\n"
-  } else {
-    "Send the new messages in {office.invitation_folder(round)} to: {outdated.join(", ")}\n"
-  }
-
-  Output { report: report.describe(round), to_do: reminder + to_send }
-}
-
-fn discard(day: time.Date) -> Text {
-  _lock = office.lock()
-  var history = office.read_history()
-  round = history.rounds.remove(history.choose(day))
-  if round.groups.any(group => group.attendance is not :unknown) {
-    fail Problem("the round of {round.period.first} has attendance, so it's kept")
-  }
-
-  office.remove_invitations(round)
-  office.save_history(history)
-  "The round of {round.period.first} and its messages are gone.\n"
-}
-
-// Every command that makes groups or changes their members ends here. It changes one round, and
-// returns a line for each other that needs a repair.
-fn publish(
-  take history: History,
-  round: Round,
-  people: Roster,
-  exclusions: Exclusions,
-  now: Moment,
-) -> Text {
-  claim before office.save_history(_) {
-    audit.approves(round, people, exclusions, now) returned true
-  }
-
-  // It reports success only once the messages and the history have both been written.
-  claim if succeeds {
-    office.write_invitations(round, people, now) returned _
-      and any office.save_history(saved) returned _ { saved.rounds.has(round) }
-  }
-
-  if not audit.approves(round, people, exclusions, now) {
-    panic("the round broke a rule, so nothing was saved")
-  }
-
-  if history.round_for(round.period) is some(saved)
-      and not audit.approves_repair(saved, round, people, exclusions, now) {
-    panic("the repair broke a rule, so nothing was saved")
-  }
-
-  office.write_invitations(round, people, now)
-  save_round(history, round, exclusions, now)
-}
-
-// This comes after the messages, so a command that's cut short can simply be run again. It returns
-// a line for each round that needs a repair.
-fn save_round(take history: History, round: Round, exclusions: Exclusions, now: Moment) -> Text {
-  updated = history.with_round(round)
-  office.save_history(updated)
-  report.repair_reminder(repair.rounds_to_repair(updated, exclusions, now))
 }

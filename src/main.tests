@@ -4,6 +4,7 @@ import csv
 import json
 import server/scenarios { main_host, read_file, run_command, start_command, write_file }
 import ./helpers { group, london, roster_header, round_of, row, rows }
+import ./rounds { Round }
 
 // What the folder holds when a test begins.
 pub data Office {

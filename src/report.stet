@@ -42,6 +42,14 @@ pub fn repair_reminder(first_days: [time.Date]) -> Text {
   first_days.map(day => "The round of {day} needs a repair.\n").join("")
 }
 
+pub fn send_reminder(folder: Path) -> Text { "Send the messages in {folder}\n" }
+
+// `outdated` lists those whose earlier message is wrong now that their round has changed.
+pub fn resend_reminder(folder: Path, outdated: [Id]) -> Text {
+  if outdated.is_empty() { return "Nobody needs a new message.\n" }
+  "Send the new messages in {folder} to: {outdated.join(", ")}\n"
+}
+
 // Returns a line of totals for each round.
 pub fn overview(all: [Round]) -> Text {
   headings: List<Text> = ["round", "met", "missed", "unknown", "called off", "sat out"]

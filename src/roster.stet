@@ -2,6 +2,7 @@
 import smtp
 import tzdata
 import unicode
+import ./problem { Problem }
 import ./schedule { Period, Schedule }
 import ./sheet
 
@@ -25,6 +26,9 @@ fn is_id(text: Str) -> Bool {
 }
 
 pub fn parse_id(text: Str) -> Id? { Id.of(text.lower_ascii()) }
+
+// Reads an id from the command line, and refuses a word that isn't one.
+pub fn require_id(word: Str) -> Id { parse_id(word) else fail Problem("\"{word}\" isn't an id") }
 
 pub fn parse(text: Str) -> Roster {
   var people = List<Person>(), positions = Map<Text, Size>(), emails = Set<Text>()
