@@ -6,25 +6,61 @@ import ./rounds { Attendance, History, Members, Round }
 
 pub type Outcome = met | missed | unknown
 
-// Returns the position of the round that's waiting for its attendance, or else of the latest to
-// have begun. It won't guess between two, since on a new round's first day it's often the old one.
-// Nor will it correct an old round's record of someone who's named, as the latest may be meant,
-// or take a chat of theirs that hasn't begun, as an earlier one may be.
-pub fn choose_round(history: History, day: time.Date?, now: Moment, named: [Id] = []) -> Size {
-  claim if succeeds and day is none {
-    every id in named {
-      if history.rounds[result].group_of(id) is some(group) { group.time <= now }
+pub data Request {
+  outcome: Outcome,
+  members: List<Id> = [],  // Each stands for their group.
+  absent: List<Id> = [],   // Members of those groups who didn't come.
+  rest: Bool = false,      // It's also for every overdue chat.
+  day: time.Date? = none,  // Any day of the round that's meant.
+}
+
+// Returns the round that a request is for, with its attendance recorded.
+pub fn apply(history: History, request: Request, now: Moment) -> Round {
+  // Without a day, each chat that hasn't begun stays just as it was.
+  claim if succeeds and request.day is none {
+    any earlier in history.rounds {
+      earlier.period == result.period and every was in earlier.groups {
+        if was.time > now { result.groups.has(was) }
+      }
     }
   }
 
+  at = choose_round(history, request.day, now)
+  var round = history.rounds[at]
+  if request.day is none {
+    check_guess(round, history.rounds[at + 1..], request.members + request.absent, now)
+  }
+
+  var chosen = groups_of(round, request.members)
+  if request.rest { chosen.append(overdue_groups(round, now)) }
+  record(edit round, chosen, request.outcome, request.absent)
+  round
+}
+
+// Returns the position of the round that has this day. With no day, it guesses the one that's
+// waiting for its attendance, or else the latest to have begun. It won't guess between two that are
+// waiting, since on a new round's first day it's often the old one that's meant.
+fn choose_round(history: History, day: time.Date?, now: Moment) -> Size {
   if day is not none or history.rounds.is_empty() { return history.choose(day) }
   begun = history.rounds.filter(round => round.has_begun(now))
   latest = begun.last() else fail Problem("no round has begun yet. Choose one with --round")
   waiting = begun.filter(round => round.groups.any(group => group.attendance is :unknown))
-  chosen = history.choose_among(waiting, otherwise: latest)
-  round = history.rounds[chosen]
+  history.choose_among(waiting, otherwise: latest)
+}
+
+// Refuses a round that was guessed, if a named person's chat suggests that another round is meant.
+fn check_guess(round: Round, later: [Round], named: [Id], now: Moment) {
+  claim if succeeds {
+    every id in named {
+      if round.group_of(id) is some(group) { group.time <= now }
+    }
+  }
+
+  has_later_begun = later.any(other => other.has_begun(now))
   for id in named {
     group = round.group_of(id) else continue
+
+    // This is likelier to be a late correction to an earlier round.
     if group.time > now {
       fail Problem(
         "{id}'s chat in the round of {round.period.first} hasn't begun. "
@@ -32,15 +68,14 @@ pub fn choose_round(history: History, day: time.Date?, now: Moment, named: [Id] 
       )
     }
 
-    if round.period != latest.period and group.attendance is not :unknown {
+    // This may be meant for the later round, and would overwrite what's on record for this one.
+    if has_later_begun and group.attendance is not :unknown {
       fail Problem(
         "{id}'s chat in the round of {round.period.first} has its attendance, and a later round "
           + "has begun. Choose one with --round"
       )
     }
   }
-
-  chosen
 }
 
 // Returns the positions of the groups that these people are in.
@@ -54,13 +89,13 @@ pub fn groups_of(round: Round, ids: [Id]) -> List<Size> {
   ids.map(id => round.position_of_group(id))
 }
 
-// Returns the positions of the groups whose time has come, and that have no attendance yet.
+// Returns the positions of the groups whose chats are overdue.
 pub fn overdue_groups(round: Round, now: Moment) -> List<Size> {
   claim every at in result { at < round.groups.size and round.groups[at].time <= now }
 
   var overdue = List<Size>()
   for at, group in round.groups {
-    if group.attendance is :unknown and group.time <= now { overdue.push(at) }
+    if group.is_overdue(now) { overdue.push(at) }
   }
 
   overdue

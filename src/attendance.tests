@@ -1,5 +1,6 @@
 import ./drawn
 import ./helpers { at, day, group, ids, met, round_of }
+import ./rounds { Group }
 
 fn recorded(names: Str, outcome: Outcome, absent: Str = "") -> List<Attendance> {
   var round = round_of("2027-01-11", [met("a b"), group("c d e")], "f")
@@ -61,9 +62,10 @@ test "naming someone needs a day until the moment that their chat begins" {
   theirs = group("c d", each(Attendance.unknown, Attendance.missed), "2027-01-21T14:00")
   history = History { rounds: [round_of("2027-01-11", [group("a b"), theirs])] }
   early = at("2027-01-21T13:59")
-  expect choose_round(history, none, early, ids("a d")) fails Problem { message }
-    and message.starts_with("d's chat")
-  expect choose_round(history, none, early, ids("a")) == 0
-  expect choose_round(history, day("2027-01-11"), early, ids("a d")) == 0
-  expect choose_round(history, none, theirs.time, ids("a d")) == 0
+  both = Request { outcome: :met, members: ids("a d") }
+  all_met = [met("a b"), Group { ..theirs, attendance: :met(theirs.members) }]
+  expect apply(history, both, early) fails Problem { message } and message.starts_with("d's chat")
+  expect apply(history, Request { ..both, members: ids("a") }, early).groups == [met("a b"), theirs]
+  expect apply(history, Request { ..both, day: day("2027-01-11") }, early).groups == all_met
+  expect apply(history, both, theirs.time).groups == all_met
 }

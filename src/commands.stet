@@ -2,6 +2,7 @@
 // decision, saves that, and returns what's to be printed.
 import cli
 import time
+import ./attendance
 import ./audit
 import ./exclusions { Exclusions }
 import ./invitations
@@ -24,7 +25,6 @@ pub fn plan(first_day: time.Date, now: Moment) -> Output {
   people = office.read_roster()
   exclusions = office.read_exclusions(people)
   history = office.read_history()
-  proof rounds.periods_differ(history)
   round = planning.plan(people, exclusions, history.rounds, first_day, now)
   reminder = publish(history, round, people, exclusions, now)
   Output {
@@ -61,6 +61,14 @@ pub fn show_personal_history(word: Str) -> Text {
   report.personal_history(history.rounds, id) else fail Problem("{id} hasn't been in any round")
 }
 
+pub fn take_attendance(request: attendance.Request, now: Moment) -> Text {
+  _lock = office.lock()
+  history = office.read_history()
+  round = attendance.apply(history, request, now)
+  office.save_history(history.with_round(round))
+  report.describe(round)
+}
+
 pub fn mend(
   day: time.Date?,
   now: Moment,
@@ -72,7 +80,6 @@ pub fn mend(
   people = office.read_roster()
   exclusions = office.read_exclusions(people)
   history = office.read_history()
-  proof rounds.periods_differ(history)
   chosen = repair.choose_round(history, day, now)
   var round = copy history.rounds[chosen]
   for id in leaving { repair.drop_out(edit round, id, people) }
@@ -95,7 +102,6 @@ pub fn move_chat(id: Id, start: Moment, day: time.Date?, now: Moment) -> Output 
   people = office.read_roster()
   exclusions = office.read_exclusions(people)
   history = office.read_history()
-  proof rounds.periods_differ(history)
   saved = history.rounds[repair.choose_round(history, day, now)]
   moving.Move { round, group } = moving.move_chat(saved, id, start, people, exclusions, now)
 

@@ -11,7 +11,6 @@ import ./moving
 import ./office
 import ./planning
 import ./problem { Problem }
-import ./report
 import ./roster { Id, require_id }
 import ./rounds { History }
 
@@ -159,6 +158,14 @@ fn run(command: Command, now: Moment) -> Output {
         or keeps_past_chats(history, saved, now))
   }
 
+  // Without --round, taking attendance saves a chat that hasn't begun just as it was.
+  claim before office.save_history(saved) {
+    last office.read_history() returned history
+      and if command is :attendance(_, options) and options.round is none {
+        keeps_future_chats(history, saved, now)
+      }
+  }
+
   claim if command is :outbox { office.save_history never called }
   claim if command is :outbox | :sent(_) {
     office.write_invitations never called
@@ -171,7 +178,9 @@ fn run(command: Command, now: Moment) -> Output {
     :outbox => Output { report: commands.show_outbox(now) }
     :sent(file) => Output { report: commands.record_sent(file) }
     :show(which) => Output { report: commands.show(which.round) }
-    :attendance(outcome, options) => Output { report: take_attendance(outcome, options, now) }
+    :attendance(outcome, options) => Output {
+      report: commands.take_attendance(attendance_request(outcome, options), now),
+    }
     :move(id, start, which) => commands.move_chat(require_id(id), start, which.round, now)
     :drop(ids, options) =>
       commands.mend(options.round, now, leaving: require_ids(ids), not_met: options.not_met)
@@ -181,6 +190,24 @@ fn run(command: Command, now: Moment) -> Output {
     :history(some(word)) => Output { report: commands.show_personal_history(word) }
     :discard(day) => Output { report: commands.discard(day) }
   }
+}
+
+fn require_ids(words: [Text]) -> List<Id> { words.map(word => require_id(word)) }
+
+fn attendance_request(outcome: Outcome, options: Attendance) -> attendance.Request {
+  var members = List<Id>(), absent = List<Id>()
+  for named in options.named {
+    match named {
+      :group(word) => members.push(require_id(word))
+      :without(word) => absent.push(require_id(word))
+    }
+  }
+
+  if members.is_empty() and not options.rest {
+    fail Problem("name one member of each group, or add --rest")
+  }
+
+  attendance.Request { outcome, members, absent, rest: options.rest, day: options.round }
 }
 
 spec fn keeps_past_chats(before: History, after: History, now: Moment) -> Bool {
@@ -203,48 +230,4 @@ spec fn keeps_future_chats(before: History, after: History, now: Moment) -> Bool
       }
     }
   }
-}
-
-fn require_ids(words: [Text]) -> List<Id> { words.map(word => require_id(word)) }
-
-fn take_attendance(outcome: Outcome, options: Attendance, now: Moment) -> Text {
-  // Without --round, a chat that hasn't begun is saved just as it was.
-  claim before office.save_history(saved) {
-    last office.read_history() returned history
-      and (options.round is not none or keeps_future_chats(history, saved, now))
-  }
-
-  var ids = List<Id>(), absent = List<Id>()
-  for named in options.named {
-    match named {
-      :group(word) => ids.push(require_id(word))
-      :without(word) => absent.push(require_id(word))
-    }
-  }
-
-  if ids.is_empty() and not options.rest {
-    fail Problem("name one member of each group, or add --rest")
-  }
-
-  _lock = office.lock()
-  history = office.read_history()
-  proof rounds.periods_differ(history)
-  var round = history.rounds[attendance.choose_round(history, options.round, now, ids + absent)]
-  var chosen = attendance.groups_of(round, ids)
-  if options.rest { chosen.append(attendance.overdue_groups(round, now)) }
-  spec earlier = round
-  prove every id in ids { (ids + absent).has(id) }
-  prove if options.round is none {
-    every at in chosen { round.groups[at].time <= now }
-  }
-
-  attendance.record(edit round, chosen, outcome, absent)
-  prove if options.round is none {
-    every was in earlier.groups {
-      if was.time > now { round.groups.has(was) }
-    }
-  }
-
-  office.save_history(history.with_round(round))
-  report.describe(round)
 }

@@ -2,7 +2,6 @@
 import time
 import unicode
 import zone
-import ./attendance
 import ./roster { Id }
 import ./rounds { Group, Round }
 
@@ -32,7 +31,7 @@ fn status(group: Group) -> Text {
 
 // Points out chats that may have happened, but that won't count until they're recorded.
 pub fn attendance_reminder(earlier: [Round], now: Moment) -> Text {
-  waiting = earlier.filter(round => not attendance.overdue_groups(round, now).is_empty())
+  waiting = earlier.filter(round => round.groups.any(group => group.is_overdue(now)))
   if waiting.is_empty() { return "" }
   days = waiting.map(round => "{round.period.first}").join(", ")
   "Attendance is still missing for {days}, so those chats don't count as met.\n"

@@ -55,7 +55,10 @@ pub data History {
 
 pub History is Json { is_saved = true }
 
+// A chat with no attendance is upcoming until it begins. From then on it's overdue, and may or may
+// not have happened.
 pub fn Group.is_upcoming(self, now: Moment) -> Bool { @attendance is :unknown and @time > now }
+pub fn Group.is_overdue(self, now: Moment) -> Bool { @attendance is :unknown and @time <= now }
 
 pub fn Group.chat(self) -> Chat { Chat { members: @members.sorted(), time: @time } }
 
