@@ -16,19 +16,20 @@ pub data Request {
 
 // Returns the round that a request is for, with its attendance recorded.
 pub fn apply(history: History, request: Request, now: Moment) -> Round {
-  // Without a day, each chat that hasn't begun stays just as it was.
-  claim if succeeds and request.day is none {
+  // Each chat keeps its members. Without a day, one that hasn't begun stays just as it was.
+  claim if succeeds {
     any earlier in history.rounds {
       earlier.period == result.period and every was in earlier.groups {
-        if was.time > now { result.groups.has(was) }
+        (any group in result.groups { group.members == was.members })
+          and if request.day is none and was.time > now { result.groups.has(was) }
       }
     }
   }
 
-  at = choose_round(history, request.day, now)
-  var round = history.rounds[at]
+  position = choose_round(history, request.day, now)
+  var round = history.rounds[position]
   if request.day is none {
-    check_guess(round, history.rounds[at + 1..], request.members + request.absent, now)
+    check_guess(round, history.rounds[position + 1..], request.members + request.absent, now)
   }
 
   var chosen = groups_of(round, request.members)

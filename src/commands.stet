@@ -65,29 +65,21 @@ pub fn take_attendance(request: attendance.Request, now: Moment) -> Text {
   _lock = office.lock()
   history = office.read_history()
   round = attendance.apply(history, request, now)
-  office.save_history(history.with_round(round))
+  _ = save_round(history, round)
   report.describe(round)
 }
 
-pub fn mend(
-  day: time.Date?,
-  now: Moment,
-  leaving: [Id] = [],
-  returning: [Id] = [],
-  not_met: Bool = false,
-) -> Output {
+// Carries out a drop, a rejoin or a repair.
+pub fn mend(request: repair.Request, day: time.Date?, now: Moment) -> Output {
   _lock = office.lock()
   people = office.read_roster()
   exclusions = office.read_exclusions(people)
   history = office.read_history()
-  chosen = repair.choose_round(history, day, now)
-  var round = copy history.rounds[chosen]
-  for id in leaving { repair.drop_out(edit round, id, people) }
-  for id in returning { repair.rejoin(edit round, id, people) }
-  if not not_met { repair.check_past_dropouts(round, now) }
-  round = repair.repair(round, people, exclusions, history.rounds[..chosen], now)
+  at = history.choose_open(day, now)
+  saved = history.rounds[at]
+  round = repair.repair(saved, request, people, exclusions, history.rounds[..at], now)
   reminder = publish(history, round, people, exclusions, now)
-  change_output(history.rounds[chosen], round, reminder, now)
+  change_output(saved, round, reminder, now)
 }
 
 pub fn move_chat(id: Id, start: Moment, day: time.Date?, now: Moment) -> Output {
@@ -102,12 +94,13 @@ pub fn move_chat(id: Id, start: Moment, day: time.Date?, now: Moment) -> Output 
   people = office.read_roster()
   exclusions = office.read_exclusions(people)
   history = office.read_history()
-  saved = history.rounds[repair.choose_round(history, day, now)]
+  saved = history.rounds[history.choose_open(day, now)]
   moving.Move { round, group } = moving.move_chat(saved, id, start, people, exclusions, now)
 
   // The rest of the round may be waiting for a repair, so nobody else is written to.
   office.update_invitations(round, group, people, now)
-  change_output(saved, round, save_round(history, round, exclusions, now), now)
+  reminder = repairs_needed(save_round(history, round), exclusions, now)
+  change_output(saved, round, reminder, now)
 }
 
 pub fn discard(day: time.Date) -> Text {
@@ -152,15 +145,24 @@ fn publish(
   }
 
   office.write_invitations(round, people, now)
-  save_round(history, round, exclusions, now)
+  repairs_needed(save_round(history, round), exclusions, now)
 }
 
-// This comes after the messages, so a command that's cut short can simply be run again. It returns
-// a line for each round that needs a repair.
-fn save_round(take history: History, round: Round, exclusions: Exclusions, now: Moment) -> Text {
+// Saves the history with this round in it, and returns that. Any messages are written first, so a
+// command that's cut short can simply be run again.
+fn save_round(take history: History, round: Round) -> History {
+  // A round takes the place of the one with the same days. To see that no other round's chats are
+  // lost, the claims on `main.run` need to know that there's only one.
+  proof rounds.periods_differ(history)
+
   updated = history.with_round(round)
   office.save_history(updated)
-  report.repair_reminder(repair.rounds_to_repair(updated, exclusions, now))
+  updated
+}
+
+// Returns a line for each round that needs a repair.
+fn repairs_needed(history: History, exclusions: Exclusions, now: Moment) -> Text {
+  report.repair_reminder(repair.rounds_to_repair(history, exclusions, now))
 }
 
 fn change_output(before: Round, after: Round, reminder: Str, now: Moment) -> Output {

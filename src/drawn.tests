@@ -17,6 +17,9 @@ type Files { rows: Map<Text, Text> = Map(), excluded: List<(Id, Id)> = [] }
 
 type Event = drop | rejoin | exclude | forgive | edit_row | leave | attendance | move | wait
 
+// The request for a round whose dropouts are marked already, and didn't have their chats.
+pub const not_met: repair.Request = :drop([], true)
+
 // Returns a row that may have any time zone, a night shift, a very short day or days away.
 pub fn unusual_row(edit rng: random.Rng, id: Str) -> Text {
   places = ["UTC", "Europe/London", "America/New_York", "Asia/Kathmandu", "Australia/Sydney"]
@@ -80,11 +83,11 @@ fn draw_steps(seed: Int) -> List<Step> {
 
     if round.is_over(now) { break }
     (people, exclusions) = files.read()
-    after = repair.repair(round, people, exclusions, [], now) catch _ {
+    after = repair.repair(round, not_met, people, exclusions, [], now) catch _ {
       // A refused command drops nobody. The office manager takes attendance, and then repairs.
       round.dropped = steps[steps.size - 1].after.dropped
       attendance.record(edit round, attendance.overdue_groups(round, now), :met, [])
-      repair.repair(round, people, exclusions, [], now)
+      repair.repair(round, not_met, people, exclusions, [], now)
     }
 
     steps.push(Step { before: round, after, people, exclusions, now })

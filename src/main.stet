@@ -183,9 +183,9 @@ fn run(command: Command, now: Moment) -> Output {
     }
     :move(id, start, which) => commands.move_chat(require_id(id), start, which.round, now)
     :drop(ids, options) =>
-      commands.mend(options.round, now, leaving: require_ids(ids), not_met: options.not_met)
-    :rejoin(ids, which) => commands.mend(which.round, now, returning: require_ids(ids))
-    :repair(which) => commands.mend(which.round, now)
+      commands.mend(:drop(require_ids(ids), options.not_met), options.round, now)
+    :rejoin(ids, which) => commands.mend(:rejoin(require_ids(ids)), which.round, now)
+    :repair(which) => commands.mend(:repair, which.round, now)
     :history(none) => Output { report: commands.show_overview() }
     :history(some(word)) => Output { report: commands.show_personal_history(word) }
     :discard(day) => Output { report: commands.discard(day) }
@@ -195,6 +195,8 @@ fn run(command: Command, now: Moment) -> Output {
 fn require_ids(words: [Text]) -> List<Id> { words.map(word => require_id(word)) }
 
 fn attendance_request(outcome: Outcome, options: Attendance) -> attendance.Request {
+  claim if succeeds { result.day == options.round }
+
   var members = List<Id>(), absent = List<Id>()
   for named in options.named {
     match named {

@@ -151,7 +151,7 @@ test "a move in a drawn round changes one time, tells just those members, and la
 
       // With nobody left over to join it, the chat is no reason for a repair to change anything.
       if round.unmatched.is_empty() {
-        expect repair.repair(after, people, exclusions, [], now) == after
+        expect repair.repair(after, :repair, people, exclusions, [], now) == after
       }
 
       if was.time <= now { put_off += 1 }

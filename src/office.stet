@@ -36,16 +36,6 @@ pub fn read_sheet(file: cli.File) -> List<Delivery> {
 }
 
 pub fn read_history() -> History {
-  // A command saves its round in place of the one with the same days. So the claims that no other
-  // round is lost or changed need to know that there's only one.
-  claim if succeeds {
-    every a in 0..result.rounds.size {
-      every b in a + 1..result.rounds.size { result.rounds[a].period != result.rounds[b].period }
-    }
-  } by {
-    if succeeds { rounds.periods_differ(result) }
-  }
-
   saved = io.read("history.json") catch io.Error { reason: :missing, .. } { return History {} }
   json.decode_saved<History>(saved) catch e { fail Problem("history.json is damaged: {e}") }
 }

@@ -12,6 +12,104 @@ import ./rounds { Group, History, Round }
 import ./schedule { Period }
 import ./swapping
 
+// What a command asks for. Each also brings the round into line with the roster and the exclusions.
+pub type Request =
+  | drop(ids: List<Id>, not_met: Bool)  // `not_met` says that their overdue chats didn't happen.
+  | rejoin(ids: List<Id>)
+  | repair
+
+pub fn repair(
+  take round: Round,
+  request: Request,
+  people: Roster,
+  exclusions: Exclusions,
+  earlier: [Round],
+  now: Moment,
+) -> Round {
+  claim if succeeds { result.period == old round.period }
+
+  // Only a drop with `not_met` leaves a member of an overdue chat among the dropouts.
+  claim if succeeds and request is not :drop(_, true) {
+    every was in old round.groups {
+      if was.attendance is :unknown and was.time <= now {
+        every id in was.members { not result.dropped.has(id) }
+      }
+    }
+  }
+
+  match request {
+    :drop(ids, _) => for id in ids { drop_out(edit round, id, people) }
+    :rejoin(ids) => for id in ids { rejoin(edit round, id, people) }
+    :repair => {}
+  }
+
+  check_overdue_dropouts(round, request, now)
+  check_overdue_exclusions(round, exclusions, now)
+  regroup(round, people, exclusions, earlier, now)
+}
+
+fn drop_out(edit round: Round, id: Id, people: Roster) {
+  if round.group_of(id) is some(group) {
+    if group.attendance is not :unknown {
+      fail Problem("{id}'s chat has its attendance. To plan it again, first set that to unknown")
+    }
+  } else if people.find(id) is none {
+    fail Problem("{id} isn't on the roster")
+  }
+
+  round.dropped.push_unique(id)
+}
+
+fn rejoin(edit round: Round, id: Id, people: Roster) {
+  if people.find(id) is none { fail Problem("{id} isn't on the roster") }
+  round.dropped.retain(other => other != id)
+}
+
+// A dropout's chat is called off, which would erase one that has happened. So an overdue chat can
+// only lose a member to a drop which says that it didn't happen.
+fn check_overdue_dropouts(round: Round, request: Request, now: Moment) {
+  claim fails
+    == (request is not :drop(_, true) and any group in round.groups {
+      group.attendance is :unknown
+        and group.time <= now
+        and any id in group.members { round.dropped.has(id) }
+    })
+
+  if request is :drop(_, not_met) and not_met { return }
+  leavers = round.groups
+    .filter(group => group.is_overdue(now))
+    .flat_map(group => group.members.filter(id => round.dropped.has(id)))
+  if leavers.is_empty() { return }
+  names = leavers.join(", ")
+  fail Problem(
+    "in the round of {round.period.first}, the time has passed for the chat of: {names}. "
+      + "Take its attendance, or add --not-met if they didn't have that chat"
+  )
+}
+
+// An excluded pair whose chat is overdue may have met. Parting them would lose that, and their new
+// messages could give the exclusion away.
+fn check_overdue_exclusions(round: Round, exclusions: Exclusions, now: Moment) {
+  claim fails == any group in round.groups {
+    group.attendance is :unknown and group.time <= now and any a in group.members {
+      any b in group.members {
+        exclusions.forbids(a, b) and not round.dropped.has(a) and not round.dropped.has(b)
+      }
+    }
+  }
+
+  waiting = round.groups
+    .filter(group => group.is_overdue(now))
+    .map(group => group.members.filter(id => not round.dropped.has(id)))
+    .filter(staying => exclusions.forbids_any(staying))
+  if waiting.is_empty() { return }
+  names = waiting.map(staying => staying[0]).join(", ")
+  fail Problem(
+    "in the round of {round.period.first}, an excluded pair may have met already. "
+      + "First take attendance for the chat of: {names}"
+  )
+}
+
 type Repair {
   period: Period,
   dropped: [Id],
@@ -24,104 +122,8 @@ type Repair {
   groups: List<Group> = [],
 }
 
-// Returns the position of the round to repair, which can't be one that's over.
-pub fn choose_round(history: History, day: time.Date?, now: Moment) -> Size {
-  var chosen = history.choose(day)
-  if day is none {
-    open = history.rounds.filter(round => not round.is_over(now))
-    chosen = history.choose_among(open, otherwise: history.rounds[chosen])
-  }
-
-  round = history.rounds[chosen]
-  if round.is_over(now) { fail Problem("the round of {round.period.first} is over") }
-  chosen
-}
-
-// Returns the first day of each round that has an upcoming chat with an excluded pair, oldest
-// first.
-pub fn rounds_to_repair(history: History, exclusions: Exclusions, now: Moment) -> List<time.Date> {
-  claim every day: time.Date {
-    result.has(day) == any round in history.rounds {
-      round.period.first == day and invites_excluded_pair(round, exclusions, now)
-    }
-  }
-
-  history.rounds
-    .filter(round => {
-      round.groups.any(group => group.is_upcoming(now) and exclusions.forbids_any(group.members))
-    })
-    .map(round => round.period.first)
-}
-
-spec fn invites_excluded_pair(round: Round, exclusions: Exclusions, now: Moment) -> Bool {
-  any group in round.groups {
-    group.attendance is :unknown and group.time > now and any a in group.members {
-      any b in group.members { exclusions.forbids(a, b) }
-    }
-  }
-}
-
-// Marks someone as out of the round, which then needs a repair.
-pub fn drop_out(edit round: Round, id: Id, people: Roster) {
-  if round.group_of(id) is some(group) {
-    if group.attendance is not :unknown {
-      fail Problem("{id}'s chat has its attendance. To plan it again, first set that to unknown")
-    }
-  } else if people.find(id) is none {
-    fail Problem("{id} isn't on the roster")
-  }
-
-  round.dropped.push_unique(id)
-}
-
-pub fn rejoin(edit round: Round, id: Id, people: Roster) {
-  if people.find(id) is none { fail Problem("{id} isn't on the roster") }
-  round.dropped.retain(other => other != id)
-}
-
-// A dropout's chat is called off, which would erase one that has happened.
-pub fn check_past_dropouts(round: Round, now: Moment) {
-  claim fails == any group in round.groups {
-    group.attendance is :unknown
-      and group.time <= now
-      and any id in group.members { round.dropped.has(id) }
-  }
-
-  leavers = round.groups
-    .filter(group => group.attendance is :unknown and group.time <= now)
-    .flat_map(group => group.members.filter(id => round.dropped.has(id)))
-  if leavers.is_empty() { return }
-  names = leavers.join(", ")
-  fail Problem(
-    "in the round of {round.period.first}, the time has passed for the chat of: {names}. "
-      + "Take its attendance, or add --not-met if they didn't have that chat"
-  )
-}
-
-// An excluded pair whose time has passed may have met. Parting them would lose that, and their new
-// messages could give the exclusion away.
-fn check_past_chats(round: Round, exclusions: Exclusions, now: Moment) {
-  claim fails == any group in round.groups {
-    group.attendance is :unknown and group.time <= now and any a in group.members {
-      any b in group.members {
-        exclusions.forbids(a, b) and not round.dropped.has(a) and not round.dropped.has(b)
-      }
-    }
-  }
-
-  waiting = round.groups
-    .filter(group => group.attendance is :unknown and group.time <= now)
-    .map(group => group.members.filter(id => not round.dropped.has(id)))
-    .filter(staying => exclusions.forbids_any(staying))
-  if waiting.is_empty() { return }
-  names = waiting.map(staying => staying[0]).join(", ")
-  fail Problem(
-    "in the round of {round.period.first}, an excluded pair may have met already. "
-      + "First take attendance for the chat of: {names}"
-  )
-}
-
-pub fn repair(
+// Keeps what it can of each group, and then finds places for those who have none.
+fn regroup(
   take round: Round,
   people: Roster,
   exclusions: Exclusions,
@@ -131,8 +133,6 @@ pub fn repair(
   claim if succeeds {
     result.period == old round.period and result.dropped == old round.dropped
   }
-
-  check_past_chats(round, exclusions, now)
 
   var lots = planning.lots_for(round.period)
   present = planning.available(people, round.period, edit lots)
@@ -280,4 +280,28 @@ fn Repair.join_pair(edit self, person: Size) {
   trio = [@groups[at].members[0], @groups[at].members[1], id]
   @groups[at] = @reschedule(trio, @groups[at].time) else panic("they can meet")
   @groups[at].joiner = id
+}
+
+// Returns the first day of each round that has an upcoming chat with an excluded pair, oldest
+// first.
+pub fn rounds_to_repair(history: History, exclusions: Exclusions, now: Moment) -> List<time.Date> {
+  claim every day: time.Date {
+    result.has(day) == any round in history.rounds {
+      round.period.first == day and invites_excluded_pair(round, exclusions, now)
+    }
+  }
+
+  history.rounds
+    .filter(round => {
+      round.groups.any(group => group.is_upcoming(now) and exclusions.forbids_any(group.members))
+    })
+    .map(round => round.period.first)
+}
+
+spec fn invites_excluded_pair(round: Round, exclusions: Exclusions, now: Moment) -> Bool {
+  any group in round.groups {
+    group.attendance is :unknown and group.time > now and any a in group.members {
+      any b in group.members { exclusions.forbids(a, b) }
+    }
+  }
 }

@@ -16,8 +16,8 @@ fn repaired(
 ) -> Round {
   people = roster_of(lines)
   exclusions = exclusions_of(excluded, people)
-  before = Round { ..round_of("2027-01-11", groups), dropped: ids(dropped) }
-  after = repair(before, people, exclusions, [], at(now))
+  before = round_of("2027-01-11", groups)
+  after = repair(before, :drop(ids(dropped), true), people, exclusions, [], at(now))
   expect audit.approves(after, people, exclusions, at(now))
   expect audit.approves_repair(before, after, people, exclusions, at(now))
   after
@@ -105,7 +105,7 @@ test "a run of dropouts and new exclusions keeps every rule, and every pair that
     people = roster_of(lines.join(""))
     var excluded = random_exclusions(edit rng, lines.size)
     var round = planning.plan(people, exclusions_of(excluded, people), [], day("2027-01-11"), now)
-    expect repair(round, people, exclusions_of(excluded, people), [], now) == round
+    expect repair(round, :repair, people, exclusions_of(excluded, people), [], now) == round
 
     for _ in 0..min(lines.size, 4) {
       now += 1h * rng.below(90)
@@ -116,11 +116,11 @@ test "a run of dropouts and new exclusions keeps every rule, and every pair that
           and chat.time <= now
           and chat.members.has(ids(b)[0])
           and exclusions.forbids(a, b) {
-        expect repair(round, people, exclusions, [], now) fails Problem { .. }
+        expect repair(round, drawn.not_met, people, exclusions, [], now) fails Problem { .. }
         round.dropped += ids(a)
       }
 
-      after = repair(round, people, exclusions, [], now)
+      after = repair(round, drawn.not_met, people, exclusions, [], now)
       expect audit.approves(after, people, exclusions, now)
       for was in round.groups {
         if was.members.size > 2 or was.members.has(ids(a)[0]) { continue }
@@ -203,24 +203,8 @@ test "a pair stays together through any number of repairs, for as long as it can
 test "a second repair changes nothing, and a later one changes no group" {
   set_time_limit(120s)
   drawn.for_each_step(step => {
-    expect repair(step.after, step.people, step.exclusions, [], step.now) == step.after
-    later = repair(step.after, step.people, step.exclusions, [], step.now + 50h)
+    expect repair(step.after, :repair, step.people, step.exclusions, [], step.now) == step.after
+    later = repair(step.after, :repair, step.people, step.exclusions, [], step.now + 50h)
     expect later.groups == step.after.groups
   })
-}
-
-test "until a chat begins, its round can be repaired, and isn't passed over for the next" {
-  var after_last_day = 0
-  drawn.for_each_distant_plan(round => {
-    both = History { rounds: [round, round_of("2028-01-10", [])] }
-    for group in round.groups {
-      now = group.time - 1m
-      expect choose_round(History { rounds: [round] }, none, now) == 0
-      expect choose_round(both, round.period.first, now) == 0
-      expect choose_round(both, none, now) fails Problem { .. }
-      if time.date(now) > round.period.last { after_last_day += 1 }
-    }
-  })
-
-  expect after_last_day > 10
 }

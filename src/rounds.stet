@@ -178,6 +178,20 @@ pub fn History.choose(self, day: time.Date?) -> Size {
     else fail Problem("no round includes {wanted}")
 }
 
+// Returns the position of the round to change, which can't be one that's over. With no day, that's
+// the only one that's still open.
+pub fn History.choose_open(self, day: time.Date?, now: Moment) -> Size {
+  var chosen = @choose(day)
+  if day is none {
+    open = @rounds.filter(round => not round.is_over(now))
+    chosen = @choose_among(open, otherwise: @rounds[chosen])
+  }
+
+  round = @rounds[chosen]
+  if round.is_over(now) { fail Problem("the round of {round.period.first} is over") }
+  chosen
+}
+
 // Returns the position of the one likely round. If there are several, the user has to say which.
 pub fn History.choose_among(self, likely: [Round], otherwise: Round) -> Size {
   if likely.size > 1 {
