@@ -5,6 +5,7 @@ import ./free_time { FreeTime, have_time, is_free }
 import ./reasons
 import ./roster { Id, Person, Roster }
 import ./rounds { Group, Round }
+import ./schedule { Period }
 
 pub fn approves(round: Round, people: Roster, exclusions: Exclusions, now: Moment) -> Bool {
   // Nobody who's available is forgotten, passed off as away, or booked twice.
@@ -65,15 +66,27 @@ pub fn approves(round: Round, people: Roster, exclusions: Exclusions, now: Momen
     )
 }
 
+// A chat can go ahead if its members are all on the roster and at work then, on one of the round's
+// days, and none avoids another.
+pub spec fn can_meet_at(
+  members: [Id],
+  start: Moment,
+  period: Period,
+  people: Roster,
+  exclusions: Exclusions,
+) -> Bool {
+  every id in members {
+    people.find(id) is some(person)
+      and person.schedule.allows_chat(period, start)
+      and every other in members { not exclusions.forbids(id, other) }
+  }
+}
+
 // Says whether each upcoming chat can go ahead, by today's roster and exclusions.
 pub fn can_invite(round: Round, people: Roster, exclusions: Exclusions, now: Moment) -> Bool {
   claim result == every group in round.groups {
     if group.attendance is :unknown and group.time > now {
-      every id in group.members {
-        people.find(id) is some(person)
-          and person.schedule.allows_chat(round.period, group.time)
-          and every other in group.members { not exclusions.forbids(id, other) }
-      }
+      can_meet_at(group.members, group.time, round.period, people, exclusions)
     }
   }
 

@@ -7,7 +7,6 @@ import time
 import ./attendance { Outcome }
 import ./audit
 import ./commands { Output }
-import ./moving
 import ./office
 import ./planning
 import ./problem { Problem }
@@ -92,7 +91,7 @@ claim before office.write_invitations(round, people, now) {
 // A move writes them for just one chat, which has to be able to go ahead.
 claim before office.update_invitations(round, group, people, _) {
   last office.read_exclusions(people) returned exclusions
-    and moving.can_meet_at(group.members, group.time, round.period, people, exclusions)
+    and audit.can_meet_at(group.members, group.time, round.period, people, exclusions)
 }
 
 // A command that saves takes the lock, and does so before it reads the history.

@@ -1,4 +1,5 @@
 // Gives a chat the time that its members agreed on.
+import ./audit
 import ./exclusions { Exclusions }
 import ./outbox
 import ./problem { Problem }
@@ -8,21 +9,6 @@ import ./schedule { Period }
 
 // The round after a move, and the group that has the new time.
 pub data Move { round: Round, group: Group }
-
-// They're all on the roster and at work then, on one of the round's days, and none avoids another.
-pub spec fn can_meet_at(
-  members: [Id],
-  start: Moment,
-  period: Period,
-  people: Roster,
-  exclusions: Exclusions,
-) -> Bool {
-  every id in members {
-    people.find(id) is some(person)
-      and person.schedule.allows_chat(period, start)
-      and every other in members { not exclusions.forbids(id, other) }
-  }
-}
 
 // Moves this person's chat to `start`, and keeps the round's groups in order of time.
 pub fn move_chat(
@@ -38,7 +24,7 @@ pub fn move_chat(
       and was.attendance is :unknown
       and start > now
       and start.micros().floor_mod(60_000_000) == 0
-      and can_meet_at(was.members, start, round.period, people, exclusions))
+      and audit.can_meet_at(was.members, start, round.period, people, exclusions))
 
   // The chat changes in nothing but its time.
   claim if succeeds {

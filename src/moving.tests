@@ -1,5 +1,4 @@
 import random
-import ./audit
 import ./drawn
 import ./invitations
 import ./outbox

@@ -116,11 +116,7 @@ pub fn unsent(
   claim if succeeds {
     every row in result {
       if row.notice.news is :invited(chat) {
-        every id in chat.members {
-          people.find(id) is some(person)
-            and person.schedule.allows_chat(row.period, chat.time)
-            and every other in chat.members { not exclusions.forbids(id, other) }
-        }
+        audit.can_meet_at(chat.members, chat.time, row.period, people, exclusions)
       }
     }
   }
@@ -349,11 +345,7 @@ proof fn invitations_are_sound(
 
   claim every row: Unsent {
     if is_waiting(row, history, people, now) and row.notice.news is :invited(chat) {
-      every id in chat.members {
-        people.find(id) is some(person)
-          and person.schedule.allows_chat(row.period, chat.time)
-          and every other in chat.members { not exclusions.forbids(id, other) }
-      }
+      audit.can_meet_at(chat.members, chat.time, row.period, people, exclusions)
     }
   }
 }
