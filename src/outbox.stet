@@ -1,4 +1,7 @@
-// Decides who still has to be told something, and what.
+// Decides who still has to be told something, and what. The terms that its claims use are defined
+// in outbox_spec.stet, and its lemmas are in outbox_proofs.stet.
+part outbox_spec, outbox_proofs
+
 import unicode
 import ./audit
 import ./exclusions { Exclusions }
@@ -11,64 +14,6 @@ import ./schedule { Period }
 // A row of the outbox, before it's put into words.
 pub data Unsent { period: Period, notice: Notice }
 
-spec fn has_chat(round: Round, chat: Chat) -> Bool {
-  any group in round.groups {
-    group.time == chat.time and group.members.sorted() == chat.members
-  }
-}
-
-// The person is in an upcoming chat, or is unmatched in a round that isn't over.
-spec fn is_current(notice: Notice, round: Round, now: Moment) -> Bool {
-  is_due(notice, round, now) and (notice.news is :invited(_) or not round.is_over(now))
-}
-
-// The person was last invited to a time that's still to come, for a chat that's no more.
-spec fn is_misled(id: Id, round: Round, history: History, now: Moment) -> Bool {
-  history.last_sent(round.period, id) is some(sent)
-    and sent.chat is some(chat)
-    and chat.time > now
-    and not has_chat(round, chat)
-}
-
-// The person is in a group with someone whom they were last invited to meet.
-spec fn keeps_partner(id: Id, round: Round, history: History) -> Bool {
-  history.last_sent(round.period, id) is some(sent)
-    and sent.chat is some(chat)
-    and any group in round.groups {
-      group.members.has(id)
-        and any other in chat.members { other != id and group.members.has(other) }
-    }
-}
-
-spec fn is_owed(
-  notice: Notice,
-  round: Round,
-  history: History,
-  people: Roster,
-  now: Moment,
-) -> Bool {
-  person = people.find(notice.to) else return false
-  sent = history.last_sent(round.period, notice.to) else return is_current(notice, round, now)
-  has_new_email = unicode.name_key(sent.email) != unicode.name_key(person.email)
-  match notice.news {
-    :invited(chat) => is_current(notice, round, now) and (sent.chat != chat or has_new_email)
-    :unmatched => is_current(notice, round, now) and (sent.chat is not none or has_new_email)
-    :called_off | :rearranged => is_misled(notice.to, round, history, now)
-      and (notice.news is :rearranged) == keeps_partner(notice.to, round, history)
-      and not any other: Notice { other.to == notice.to and is_current(other, round, now) }
-  }
-}
-
-spec fn is_waiting(row: Unsent, history: History, people: Roster, now: Moment) -> Bool {
-  opaque
-
-  claim if result {
-    history.round_for(row.period) is not none or history.sent.has(row.period)
-  }
-
-  is_owed(row.notice, round_or_empty(history, row.period), history, people, now)
-}
-
 // Returns what's still to be sent, by round and then by id.
 pub fn unsent(
   history: History,
@@ -80,7 +25,9 @@ pub fn unsent(
     == any round in history.rounds { not audit.can_invite(round, people, exclusions, now) }
 
   claim if succeeds {
-    every row: Unsent { result.has(row) == is_waiting(row, history, people, now) }
+    every row: Unsent {
+      result.has(row) == belongs_in_outbox(row, history, people, now)
+    }
   }
 
   // Nobody on the roster is left expecting a chat that's gone.
@@ -127,17 +74,12 @@ pub fn unsent(
     fail Problem(broken.map(round => "the round of {round.period.first} needs a repair").join("; "))
   }
 
-  rows = known_periods(history).flat_map(period => unsent_for(period, history, people, now))
-  prove every row: Unsent { rows.has(row) == is_waiting(row, history, people, now) }
-  prove every period: Period, id: Id {
-    if people.find(id) is not none
-        and is_misled(id, round_or_empty(history, period), history, now) {
-      any row in rows { row.period == period and row.notice.to == id }
-    }
-  } by {
-    misled_has_row(period, id, history, people, now)
+  rows = known_periods(history).flat_map(period => rows_for_period(period, history, people, now))
+  prove every row: Unsent {
+    rows.has(row) == belongs_in_outbox(row, history, people, now)
   }
 
+  proof misled_have_rows(history, people, now)
   proof invitations_are_sound(history, people, exclusions, now)
   proof notes_are_true(history, people, now)
   rows
@@ -153,14 +95,17 @@ fn known_periods(history: History) -> List<Period> {
   periods.keys().sorted_by(period => period.first)
 }
 
-fn unsent_for(period: Period, history: History, people: Roster, now: Moment) -> List<Unsent> {
+// Returns the rows for the round that has these days, even if it was discarded.
+fn rows_for_period(period: Period, history: History, people: Roster, now: Moment) -> List<Unsent> {
   claim every row: Unsent {
-    result.has(row) == (row.period == period and is_waiting(row, history, people, now))
+    result.has(row) == (row.period == period and belongs_in_outbox(row, history, people, now))
   }
 
-  notices = unsent_in(round_or_empty(history, period), history, people, now)
+  notices = owed_notices(round_or_empty(history, period), history, people, now)
   prove every row: Unsent {
-    if row.period == period and is_waiting(row, history, people, now) { notices.has(row.notice) }
+    if row.period == period and belongs_in_outbox(row, history, people, now) {
+      notices.has(row.notice)
+    }
   }
 
   notices.map(notice => Unsent { period, notice })
@@ -174,9 +119,11 @@ fn round_or_empty(history: History, period: Period) -> Round {
   history.round_for(period) else Round { period }
 }
 
-fn unsent_in(round: Round, history: History, people: Roster, now: Moment) -> List<Notice> {
+// Returns what one round owes to people, by id: each message that's due and hasn't been sent, and a
+// note for anyone else who still expects a chat that's gone.
+fn owed_notices(round: Round, history: History, people: Roster, now: Moment) -> List<Notice> {
   claim every notice: Notice {
-    result.has(notice) == is_owed(notice, round, history, people, now)
+    result.has(notice) == round_owes(notice, round, history, people, now)
   }
 
   due = current(round, now)
@@ -184,38 +131,22 @@ fn unsent_in(round: Round, history: History, people: Roster, now: Moment) -> Lis
 
   // Any message that's due replaces the invitation, so only the others need a note.
   replaced = Set.of(due.map(notice => notice.to))
-  notes = misled(round, history, now)
-    .filter(id => not replaced.has(id) and people.find(id) is not none)
-    .map(id => Notice { to: id, news: note_for(id, round, history) })
-  prove every id: Id {
-    replaced.has(id) == any notice: Notice { notice.to == id and is_current(notice, round, now) }
-  }
-
-  prove every notice: Notice {
-    fresh.has(notice)
-      == (notice.news is :invited(_) | :unmatched and is_owed(notice, round, history, people, now))
-  }
-
-  prove every notice: Notice {
-    if notice.news is :called_off | :rearranged and is_owed(notice, round, history, people, now) {
-      misled(round, history, now).has(notice.to) and not replaced.has(notice.to)
-    }
-  }
-
-  prove every notice: Notice {
-    notes.has(notice)
-      == (notice.news is :called_off | :rearranged and is_owed(notice, round, history, people, now))
-  }
-
+  unwarned =
+    misled(round, history, now).filter(id => not replaced.has(id) and people.find(id) is not none)
+  notes = unwarned.map(id => Notice { to: id, news: note_for(id, round, history) })
+  proof messages_are_owed(fresh, round, history, people, now)
+  proof notes_are_owed(notes, unwarned, replaced, round, history, people, now)
   (fresh + notes).sorted_by(notice => notice.to[..])
 }
 
+// Returns the messages that are due, whether or not they were sent.
 fn current(round: Round, now: Moment) -> List<Notice> {
   claim every notice: Notice { result.has(notice) == is_current(notice, round, now) }
 
   if round.is_over(now) { [] } else { invitations.notices(round, now) }
 }
 
+// Returns those who were last invited to a chat that's still to come, and that the round lacks.
 fn misled(round: Round, history: History, now: Moment) -> List<Id> {
   claim every id: Id { result.has(id) == is_misled(id, round, history, now) }
 
@@ -239,113 +170,9 @@ fn note_for(id: Id, round: Round, history: History) -> News {
   if has_partner { :rearranged } else { :called_off }
 }
 
+// Says whether this person is on the roster, and hasn't had this message at their email.
 fn is_new(notice: Notice, last: read Sent?, people: Roster) -> Bool {
   person = people.find(notice.to) else return false
   sent = last else return true
   sent.chat != notice.chat() or unicode.name_key(sent.email) != unicode.name_key(person.email)
-}
-
-// Given what someone was sent, their row goes only by their own place in the round. So it can't
-// show why they have that place, or what became of anyone else.
-pub proof fn cause_is_hidden(
-  a: Round,
-  b: Round,
-  history: History,
-  people: Roster,
-  now: Moment,
-  id: Id,
-) {
-  require a.period == b.period, a.is_over(now) == b.is_over(now)
-  require every notice: Notice {
-    if notice.to == id { is_due(notice, a, now) == is_due(notice, b, now) }
-  }
-
-  require if history.last_sent(a.period, id) is some(sent) and sent.chat is some(chat) {
-    has_chat(a, chat) == has_chat(b, chat)
-  }
-
-  require keeps_partner(id, a, history) == keeps_partner(id, b, history)
-
-  claim every notice: Notice {
-    if notice.to == id {
-      is_owed(notice, a, history, people, now) == is_owed(notice, b, history, people, now)
-    }
-  }
-}
-
-// A member of an upcoming chat who was last sent another time gets a row with this one.
-pub proof fn new_time_has_row(
-  round: Round,
-  group: Group,
-  id: Id,
-  history: History,
-  people: Roster,
-  exclusions: Exclusions,
-  now: Moment,
-) {
-  require history.round_for(round.period) == round, round.groups.has(group)
-  require group.is_upcoming(now), group.members.has(id), people.find(id) is not none
-  require history.last_sent(round.period, id) is some(sent)
-    and sent.chat is some(told)
-    and told.time != group.time
-
-  spec row = Unsent {
-    period: round.period,
-    notice: Notice { to: id, news: :invited(group.chat()) },
-  }
-
-  claim if unsent(history, people, exclusions, now) returns rows { rows.has(row) }
-
-  prove is_due(row.notice, round, now)
-}
-
-proof fn misled_has_row(period: Period, id: Id, history: History, people: Roster, now: Moment) {
-  spec round = round_or_empty(history, period)
-
-  require people.find(id) is not none, is_misled(id, round, history, now)
-
-  claim any row: Unsent {
-    row.period == period and row.notice.to == id and is_waiting(row, history, people, now)
-  }
-
-  // A message that's due can't be the one that was sent. If none is due, they get the note.
-  if any notice: Notice { notice.to == id and is_current(notice, round, now) } {
-    prove every notice: Notice {
-      if notice.to == id and is_current(notice, round, now) {
-        is_waiting(Unsent { period, notice }, history, people, now)
-      }
-    }
-  } else {
-    note = Notice {
-      to: id,
-      news: if keeps_partner(id, round, history) { :rearranged } else { :called_off },
-    }
-
-    prove is_waiting(Unsent { period, notice: note }, history, people, now)
-  }
-}
-
-proof fn notes_are_true(history: History, people: Roster, now: Moment) {
-  claim every row: Unsent {
-    if is_waiting(row, history, people, now)
-        and row.notice.news is :called_off
-        and history.round_for(row.period) is some(round) {
-      not keeps_partner(row.notice.to, round, history)
-    }
-  }
-}
-
-proof fn invitations_are_sound(
-  history: History,
-  people: Roster,
-  exclusions: Exclusions,
-  now: Moment,
-) {
-  require every round in history.rounds { audit.can_invite(round, people, exclusions, now) }
-
-  claim every row: Unsent {
-    if is_waiting(row, history, people, now) and row.notice.news is :invited(chat) {
-      audit.can_meet_at(chat.members, chat.time, row.period, people, exclusions)
-    }
-  }
 }
