@@ -27,11 +27,16 @@ fn Exclusions.add(edit self, person: Str, avoided: Str) {
 
 pub fn Exclusions.pairs(self) -> List<(Text, Text)> { @pairs.keys() }
 
-// An id that isn't on the roster is refused, since a typo would let two people meet. So is an
-// unknown column, which may hold more ids.
+const layout = sheet.Layout {
+  columns: ["person", "avoid"],
+  other_columns: :refused_except(["why"]),  // Any other might hold more ids.
+  allows_line_breaks: false,
+}
+
+// An id that isn't on the roster is refused, since a typo would let two people meet.
 pub fn parse(text: Str, people: Roster) -> Exclusions {
   var exclusions = Exclusions()
-  for row in sheet.read(text, ["person", "avoid"], optional: ["why"]) {
+  for row in sheet.read(text, layout) {
     person = known_id(row, row.cells[0], people)
     avoided = known_id(row, row.cells[1], people)
     if person == avoided { fail row.problem("it names the same person twice") }

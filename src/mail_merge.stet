@@ -28,9 +28,14 @@ fn cells(row: Unsent, people: Roster) -> List<Text> {
 }
 
 // The subject and the body may have been reworded or removed, so they aren't read.
+const layout = sheet.Layout {
+  columns: ["round", "id", "time", "with", "to"],
+  other_columns: :allowed,
+  allows_line_breaks: true,
+}
+
 pub fn parse(text: Str) -> List<Delivery> {
-  sheet.read(text, ["round", "id", "time", "with", "to"], allows_line_breaks: true)
-    .map(row => parse_delivery(row))
+  sheet.read(text, layout).map(row => parse_delivery(row))
 }
 
 fn parse_delivery(row: sheet.Row) -> Delivery {

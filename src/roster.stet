@@ -17,6 +17,12 @@ pub type Roster { pub readonly people: List<Person>, positions: Map<Text, Size> 
   claim every id, at in @positions { at < @people.size and @people[at].id == id }
   claim every at, person in @people { @positions.get(person.id) == at }
 
+const layout = sheet.Layout {
+  columns: ["id", "name", "email", "team", "timezone", "hours", "days", "away"],
+  other_columns: :allowed,
+  allows_line_breaks: false,
+}
+
 const max_id_bytes = 200  // This leaves room for the rest of a file's name.
 
 fn is_id(text: Str) -> Bool {
@@ -32,9 +38,7 @@ pub fn require_id(word: Str) -> Id { parse_id(word) else fail Problem("\"{word}\
 
 pub fn parse(text: Str) -> Roster {
   var people = List<Person>(), positions = Map<Text, Size>(), emails = Set<Text>()
-  for row in sheet.read(text, [
-    "id", "name", "email", "team", "timezone", "hours", "days", "away",
-  ]) {
+  for row in sheet.read(text, layout) {
     person = parse_person(row)
     if positions.has(person.id) { fail row.problem("the id {person.id} is used twice") }
 
