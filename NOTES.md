@@ -69,7 +69,7 @@ Repairs, drops and rejoins
   only the one who joined. Each in turn gets the pair that suits them best, even if that was the
   only one open to the next. So a repair can leave someone unmatched whom a fresh plan would have
   placed.
-- A group with attendance is never changed, and its members can't drop out.
+- A group with attendance is never changed.
 - Nobody joins a group whose time has passed or is within the notice. A chat's time has passed from
   the moment that it begins.
 - A group that loses a member is remembered as called off.
@@ -102,15 +102,8 @@ Sending
   was recorded last counts, even if it was printed first.
 
 Attendance
-- With `--round`, it can be taken or corrected for any round, at any time. A chat counts if at
-  least two came.
 - A chat without attendance doesn't count as met. Its members are only kept apart when an equally
   good partner is free.
-- Without `--round`, it's for the one round that has begun and is still missing some, or else for
-  the latest that has begun. A round begins on its first day, or with its first chat if that's
-  sooner, as it may be east of UTC.
-- If that round isn't the latest to have begun, naming someone whose chat there has attendance is
-  refused, whatever the outcome, and `--round` is asked for. `--without` names someone too, here and
-  for a chat that hasn't begun.
+- A round begins on its first day, or with its first chat if that's sooner, as it may be east of
+  UTC.
 - Missing attendance doesn't hold up the next plan, which prints a reminder.
-- `discard` forgets a round that has no attendance, even if its chats' times have passed.

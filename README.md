@@ -1,75 +1,134 @@
 # Coffee pairing rounds
 
-`coffee` pairs colleagues for a half-hour chat every other week. It favors people from different
+`coffee` is a command for an office manager who introduces colleagues to each other. Every other
+week it pairs them for a half-hour chat, within their working hours. It favors people from different
 teams who have never met, then those who met longest ago, and makes a trio when the number is odd.
-It writes the invitations, remembers who has been told, moves a chat to another time, takes
-attendance, and repairs a round when someone drops out.
+It keeps apart any two who have a private exclusion. It also writes the invitations, remembers who
+has been told and who has met, and repairs a round when someone drops out.
 
-## Try it
+## An example
+Build the program, and make a copy of the office in example/, which has nine people and one
+exclusion.
 
-    stet build -o tmp/coffee
-    export PATH="$PWD/tmp:$PATH"
-    cp -r example tmp/office && cd tmp/office
+```sh
+stet build -o tmp/coffee
+export PATH="$PWD/tmp:$PATH"
+cp -r example tmp/office && cd tmp/office
+```
 
-    coffee plan                  # two weeks from the coming Monday, or give the first day
-    coffee outbox > mail.csv     # what's still to be sent, for your mail merge
-    coffee sent mail.csv         # run this once the mail has gone
-    coffee drop bob              # regroups as needed, and says who needs a new message
-    coffee rejoin bob
-    coffee repair                # run this after you edit the roster or the exclusions
-    coffee outbox > mail.csv     # now just those who have to hear of a change
-    coffee sent mail.csv
-    coffee show
+The commands below use `--now` to act as if it were January 2027, so they print the same on any
+date. In real use, leave it out.
 
-Once the chats are over, take attendance. One member stands for their group. To try this before the
-round has begun, add `--now` with a later time, such as `--now 2099-01-01T00:00:00Z`.
+First plan a round on a Friday. It covers the two weeks from the coming Monday. Fay is away, and
+Kai in Auckland shares no working hours with anyone.
 
-    coffee attendance missed cat
-    coffee attendance met dan --without dan    # Dan didn't come, so it counts only in a trio
-    coffee attendance met --rest               # every other chat whose time has come
-    coffee history
-    coffee history ann
+```console
+$ coffee plan --now 2027-01-08T09:00:00Z
+Round of 2027-01-11 to 2027-01-24
+Groups:
+  ann, eve       Mon 2027-01-18 12:00 UTC
+  bob, dan, gus  Tue 2027-01-19 14:00 UTC
+  cat, hal       Fri 2027-01-22 08:30 UTC
+Unmatched:
+  kai  has no half hour of work left in common with anyone available
+Away: fay
+Send the messages in invitations/2027-01-11
+```
 
-Give `--without` again for each absent person. Ids that stand for groups come before the first one.
-To name someone whose chat hasn't begun, whatever the outcome, you need `--round DATE`.
-`coffee attendance unknown ID` takes a record back, and `coffee discard DATE` forgets a round that
-has no attendance. If it's unclear which round you mean, you're asked for `--round DATE`. The exit
-code is 1 for a refusal or a failure, 2 for a wrong command line, and 3 if only the output was lost.
-The lines that say which rounds need a repair and which messages to send then go to standard error.
+The program sends no mail itself. `outbox` prints a sheet for your mail merge, with a row for each
+message. Once the mail has gone, record the sheet as sent.
 
-A plan, repair, drop, rejoin or move changes one round only. For each round that's left with an
-upcoming chat with an excluded pair, oldest first, it prints a line such as "The round of 2027-01-25
-needs a repair."
+```console
+$ coffee outbox --now 2027-01-08T09:00:00Z > mail.csv
+$ head -n 11 mail.csv
+round,id,time,with,to,subject,body
+2027-01-11..2027-01-24,ann,2027-01-18T12:00:00Z,eve,ann@example.com,"Coffee round, 2027-01-11 to 2027-01-24","Hello Ann Lee,
 
-A drop is refused if anyone it names has a chat in that round whose time has passed, and that has no
-attendance. Take its attendance, or add `--not-met` if they didn't have that chat.
+You're invited to a half-hour coffee chat with:
 
-A repair, drop or rejoin is refused while its round has a chat whose time has passed, that has no
-attendance, and that holds an excluded pair. Take that chat's attendance first. If the two have yet
-to meet, you can part them by dropping one with `--not-met`.
+  Eve Müller (Finance), eve@example.com
 
-A repair lists only what it changed itself, but the outbox has all that's still to be sent. If a
-repair or a move was killed or failed, run it again. Each message replaces any earlier one.
+Suggested time: Monday 18 January 2027 at 12:00 GMT, by your own clock.
+If that doesn't suit, agree on another time by 2027-01-24.
 
-## Moving a chat
-When a chat's members agree on another time, record it, even if the old time has passed:
+This replaces any earlier message about this round."
+$ coffee sent mail.csv
+Recorded as sent: 8
+```
 
-    coffee move ann 2027-01-14T15:00:00Z
-    coffee move dan 2027-01-15T15:10:00+01:00 --round 2027-01-11
+When the chats are over, take attendance. One member stands for their group. Here Cat and Hal missed
+their chat, and the rest met, except that Gus didn't come. The next plan takes account of that.
 
-One member stands for their group. The time is written as for `--now`, and needs no hour's notice.
-The command rewrites those members' messages, and prints the round and who needs a new message. From
-then on it's a chat like any other at that time. A move is refused if:
+```console
+$ coffee attendance missed cat --now 2027-01-23T09:00:00Z
+Round of 2027-01-11 to 2027-01-24
+Groups:
+  ann, eve       Mon 2027-01-18 12:00 UTC
+  bob, dan, gus  Tue 2027-01-19 14:00 UTC
+  cat, hal       Fri 2027-01-22 08:30 UTC  missed
+Unmatched:
+  kai  has no half hour of work left in common with anyone available
+Away: fay
+$ coffee attendance met --rest --without gus --now 2027-01-23T09:00:00Z
+Round of 2027-01-11 to 2027-01-24
+Groups:
+  ann, eve       Mon 2027-01-18 12:00 UTC  met
+  bob, dan, gus  Tue 2027-01-19 14:00 UTC  met without gus
+  cat, hal       Fri 2027-01-22 08:30 UTC  missed
+Unmatched:
+  kai  has no half hour of work left in common with anyone available
+Away: fay
+$ coffee history bob
+2027-01-11  met dan
+```
 
-- The person has no group in the round, or the chat has attendance.
-- The new time isn't later than now, isn't a whole minute, or is outside the round.
-- A member is off the roster, or is away or outside their working hours for any of the half hour.
-- The chat holds an excluded pair.
+## The files
+The files are in the folder where you run `coffee`. Only the invitations are meant for colleagues to
+see.
 
-The round's days and the days away go by each member's own clock, and a night shift belongs to the
-day that it begins on. A chat in a round that's over can't be moved.
+**roster.csv** needs all of these columns, and may have others:
 
-## Sending
+| Column | Example | |
+|-|-|-|
+| id | `ann` | Letters, digits, `.`, `_` and `-`. The history goes by it, so don't change or reuse one |
+| name, email | `Ann Lee`, `ann@example.com` | |
+| team | `Design` | Blank for none |
+| timezone | `Europe/London` | |
+| hours | `09:00-17:00` | By their own 24-hour clock. `22:00-06:00` is a night shift |
+| days | `mon-wed fri` | Blank for Monday to Friday |
+| away | `2027-01-11 2027-02-01..2027-02-12` | Blank for never, or `yes` until further notice |
+
+Hours whose end is earlier on the clock than their start may span 14 hours at most, so `18:00-08:00`
+is accepted and `9:00-5:00` is refused. Hours within one day have no limit, and `1:00-5:00` still
+means the small hours. A night shift belongs to the day that it begins on, for `days` and `away`.
+
+**exclusions.csv** has the columns `person` and `avoid`, with an id in each, and may have `why`,
+whose words have no effect. Any other heading is refused, so give each exclusion a row of its own.
+An exclusion holds both ways. The file has to exist, even if it has only its first line. After you
+add one, repair each round that isn't over.
+
+In both files, a cell that holds a line break is refused, with the line where its row begins. A `"`
+typed as a ditto mark can make such a cell, out of the rows below it.
+
+**history.json** and **invitations/** are written by the program. A plan or a repair replaces that
+round's whole folder of invitations, so keep nothing of your own there. It has a file for each
+message, apart from notes that a chat is off or was rearranged, and is left empty if there's nobody
+to write to.
+
+## The commands
+`coffee --help` lists them all. A round lasts 14 days, and `--round DATE` names one by any of its
+days. If it's unclear which round you mean, you're asked for that. A chat with no attendance is
+*upcoming* until it begins, and *overdue* from then on.
+
+The exit code is 1 for a refusal or a failure, 2 for a wrong command line, and 3 if only the output
+was lost. The lines that say which rounds need a repair and which messages to send then go to
+standard error.
+
+### plan
+`coffee plan` plans a round from the coming Monday, and `coffee plan DATE` from that day. It prints
+the groups, and gives a reason for each person who is unmatched.
+
+### outbox and sent
 After a plan, repair, drop, rejoin, move or discard, run `coffee outbox > mail.csv`, do a mail merge
 with the columns `to`, `subject` and `body`, and then run `coffee sent mail.csv`. The outbox changes
 nothing. Its rows go by round and then by id, and someone on the roster has one if:
@@ -96,136 +155,125 @@ and round, the later counts. It needs just these columns, and one bad cell refus
 | with | `bob cat` | The partners' ids |
 | to | `ann@example.com` | |
 
-## The files
-They're in the folder that you run it in. Only the invitations are meant for colleagues to see.
+### attendance
+`coffee attendance met ann cat` records that Ann's group and Cat's group met. Use `missed` for a
+chat that didn't happen, and `unknown` to take a record back. `--rest` adds every overdue chat.
 
-**roster.csv** needs all of these columns, and may have others:
+`--without ID` names a member who didn't come, and a chat counts if at least two came. Give it again
+for each absent person. Ids that stand for groups come before the first one.
 
-| Column | Example | |
-|-|-|-|
-| id | `ann` | Letters, digits, `.`, `_` and `-`. The history goes by it, so don't change or reuse one |
-| name, email | `Ann Lee`, `ann@example.com` | |
-| team | `Design` | Blank for none |
-| timezone | `Europe/London` | |
-| hours | `09:00-17:00` | By their own 24-hour clock. `22:00-06:00` is a night shift |
-| days | `mon-wed fri` | Blank for Monday to Friday |
-| away | `2027-01-11 2027-02-01..2027-02-12` | Blank for never, or `yes` until further notice |
+Without `--round`, attendance is for the one round that has begun and is still missing some, or else
+for the latest that has begun. With it, you can take or correct attendance for any round, at any
+time. Whatever the outcome, you need it to name someone, even after `--without`, in two cases:
 
-Hours whose end is earlier on the clock than their start may span 14 hours at most, so `18:00-08:00`
-is accepted and `9:00-5:00` is refused. Hours within one day have no limit, and `1:00-5:00` still
-means the small hours.
+- Their chat hasn't begun.
+- Their chat has its attendance already, and a later round has begun.
 
-**exclusions.csv** has the columns `person` and `avoid`, with an id in each, and may have `why`,
-whose words have no effect. Any other heading is refused, so give each exclusion a row of its own.
-An exclusion holds both ways. The file has to exist, even if it has only its first line. After you
-add one, repair each round that isn't over.
+### repair
+Run `coffee repair` after you edit the roster or the exclusions. It regroups people as needed,
+and changes no group if there's nothing to mend. It then lists those who need a new message,
+because their group or time changed or they're newly unmatched. That list has only what this repair
+changed, whatever was sent, while the outbox has all that's still to be sent.
 
-In both files, a cell that holds a line break is refused, with the line where its row begins. A `"`
-typed as a ditto mark can make such a cell, out of the rows below it.
+A repair is refused while its round has an overdue chat that holds an excluded pair. Take that
+chat's attendance first. If the two have yet to meet, part them by dropping one with `--not-met`.
 
-**history.json** and **invitations/** are written by the program. A plan or a repair replaces that
-round's whole folder of invitations, so keep nothing of your own there. It has a file for each
-message, apart from notes that a chat is off or was rearranged, and is left empty if there's nobody
-to write to.
+A plan, repair, drop, rejoin or move changes one round only. For each round that's left with an
+upcoming chat with an excluded pair, oldest first, it prints a line such as "The round of 2027-01-25
+needs a repair." If a repair or a move was killed or failed, run it again. Each message replaces any
+earlier one.
 
-## What's proved, and what's tested
+### drop and rejoin
+`coffee drop bob cat` takes people out of a round, and `coffee rejoin bob` brings them back. Each
+also repairs the round, so it's refused too if an overdue chat still holds an excluded pair.
+
+A drop is refused if anyone it names has an overdue chat in that round. Take its attendance, or add
+`--not-met` if they didn't have that chat. Someone whose chat has its attendance can't drop out.
+
+### move
+When a chat's members agree on another time, record it, even if the old time has passed. In
+`coffee move ann 2027-01-14T15:00:00Z`, Ann stands for her group. The time may have an offset such
+as `+01:00`, and needs no hour's notice. The command rewrites only those members' messages, mends
+nothing else, and prints the round and who needs a new message. From then on it's a chat like any
+other at that time. A move is refused if:
+
+- The person has no group in the round, or the chat has attendance.
+- The new time isn't later than now, isn't a whole minute, or is outside the round.
+- A member is off the roster, or is away or outside their working hours for any of the half hour.
+- The chat holds an excluded pair.
+
+The round's days and the days away go by each member's own clock, and not by UTC. A chat in a round
+that's over can't be moved.
+
+### show and history
+`coffee show` prints the latest round, or the one that `--round` names. `coffee history` prints each
+round's totals, and `coffee history ann` prints what happened to one person.
+
+### discard
+`coffee discard DATE` forgets a round and removes its messages. It's refused if the round has any
+attendance, but not because a chat is overdue.
+
+## What's proved, and what's only tested
 The proofs cover what the program decides. The steps around each decision are only tested: reading
-the files and the command line, finding the round or group that you mean, telling when a round is
-over, asking for the decision with the right data, and writing or printing its answer in the right
-words and order. The time zones' rules are taken on trust.
+the files and the command line, finding the round that you mean, telling when a round is over, and
+putting the answer into words. The time zones' rules are taken on trust.
 
-**Checked on every plan, repair, drop and rejoin,** which stops if a check fails:
-- Everyone who's available and hasn't dropped out is in exactly one group, or unmatched.
-- Nobody on the roster who has dropped out is in a group.
-- Everyone who's unmatched is available, and their reason is true, as src/reasons.stet defines it.
-  A later move or roster edit can make it out of date.
-- No group that's still without attendance holds an excluded pair.
-- Each upcoming chat is within a shift of each member, and that shift doesn't begin on a day away.
-- A repair keeps all attendance, and every pair that can still meet, even if a third has joined it.
-  The pair may get a new time.
-- A repair leaves a chat whose time has passed as it was, unless one of its members has dropped out.
+Some rules are *checked on every run*. A plan, repair, drop or rejoin tests its round against them,
+and stops if one is broken. It's proved that a round that passes keeps those rules, and that these
+commands write no invitation until it has passed. That a valid command does pass is only tested.
 
-It's proved that a round that passes these checks keeps those rules, and that these commands write
-no invitation until it has passed. That a valid command does pass is only tested.
+**The rules in SPEC.md:**
+- *Every available person is in exactly one group, or on an explained unmatched list.* This is
+  checked on every run, for all who haven't dropped out, and so is the truth of each reason. A later
+  move or roster edit can put a reason out of date.
+- *Excluded pairs never meet, even in a trio.* This is checked on every run, for each group that has
+  no attendance. It's proved that neither a move nor the outbox invites such a pair.
+- *A missed meeting doesn't count as having met.* It's proved that a missed chat, or someone marked
+  absent, is never recorded as met, and that two people count as having met only if the history says
+  that both came. How that steers the next plan is only tested.
+- *No invitation reveals an exclusion.* It's proved that, for a given roster and dates, a person's
+  file depends only on their partners and time, or on their being unmatched. That a row of the
+  outbox has the same words is only tested. Colleagues might still guess from the groups, as when
+  two who were parted learn that both have new partners.
 
-**Proved of attendance and repairs:**
-- Two people count as having met if, and only if, the history says that both came to the same chat.
-  How that steers the next plan is only tested.
-- A missed chat, or someone marked absent, is never recorded as met.
+**Also checked on every run:**
+- Each upcoming chat is within its members' working hours, and not on a day when one is away.
+- A repair keeps all attendance, and every pair that can still meet, though its time may change.
+  It leaves a chat whose time has passed as it was, unless a member has dropped out.
+
+**Also proved:**
 - Without `--round`, taking attendance changes no chat that hasn't begun.
-- Apart from `drop --not-met` and `discard`, no command saves a history in which a chat whose time
-  has passed is gone, or has other members. For a repair, drop or rejoin, that relies on the checks
-  above.
-- A past chat holds up a repair if, and only if, it has no attendance and either holds an excluded
-  pair of whom neither has dropped out, or would lose a dropout without `--not-met`.
-- The rounds that are found to need a repair are exactly those that have an upcoming chat with an
-  excluded pair.
+- Only `drop --not-met` and `discard` can remove a chat whose time has passed, or change its
+  members. For a repair, drop or rejoin, that relies on the checks above.
+- Once its round is found, a move is refused in exactly the cases listed under "move". Otherwise it
+  changes that chat's time, and nothing else in the round but the order of its groups.
+- Unless it's refused, the outbox has a row in exactly the two cases under "outbox and sent". So
+  anyone on the roster who was last invited to a time that's still to come has that very chat, or
+  has a row. That no row is repeated is only tested.
+- Recording a sheet changes no round and no message, and no other command changes what was sent.
+- A command that's refused has written neither the history nor any message. For a wrong command line
+  or a file that can't be read, that's only tested. A write that fails isn't a refusal, and may
+  leave some messages changed.
 
-**Proved of messages:**
-- There's one message for each place in an upcoming chat or on the unmatched list, and no other.
-- For a given roster and dates, a person's message depends only on their partners and time, or on
-  their being unmatched. So its words can't show why they're unmatched, what caused a repair, or who
-  joined a trio. Colleagues might still guess from the groups, as when two who were parted learn
-  that both have new partners.
-- Those listed for a new message are exactly the ones who are newly unmatched, or whose upcoming
-  chat is new or has other members or another time, whatever the cause.
-
-**Proved of moves:**
-- Once its round is found, a move is refused in exactly the cases listed under "Moving a chat". It
-  writes no invitation for an excluded pair, or for a time when a member isn't at work.
-- A move gives that person's chat the new time, and changes nothing else in the round but the order
-  of its groups.
-- Straight after a move, the outbox has the new time for each member who was last sent another,
-  unless the outbox is refused. If that row is still unsent when the chat begins or gets its
-  attendance, and the old time is still to come, it becomes a note, as in case 2 under "Sending".
-
-**Proved of sending:**
-- The outbox has a row in exactly the two cases under "Sending". So anyone on the roster who was
-  last invited to a time that's still to come has that very chat, or has a row. That no row is
-  repeated is only tested.
-- Once the files are read, the outbox is refused if, and only if, an upcoming chat holds an excluded
-  pair, or someone who's off the roster or not at work then. No row invites anyone to such a chat.
-- Nobody gets the note that a chat is off while they're in a group, in that round, with someone from
-  it. The notes' words are only tested.
-- Which row someone gets depends on what they were sent, their own place in the round and whether
-  it's over, and never on why they have that place.
-- Recording a sheet remembers each person's last row for a round, and changes no round and no
-  message. No other command changes what was sent.
-
-**Proved of saving:**
-- A command that's refused hasn't written the history or any message. For a wrong command line or
-  a missing roster, that's only tested. A write that fails isn't a refusal, and may leave some
-  messages changed.
-- Putting a round in the history changes no other round. That each command saves its round that way
-  is only tested.
-- A command that saves takes the lock before it reads the history. That it holds the lock to the end
-  is only tested.
+`stet prove --list-claims` prints the claims in full.
 
 **Only tested:**
-- Every person and exclusion that's listed counts, or the file is refused. This is tried on drawn
-  files with extra columns and stray quotes.
 - A plan places as many people as possible, gives priority to those who sat out, and uses as few
   trios as that takes. This is compared with trying every grouping, for up to 11 people.
-- No single swap would improve a plan, whether it's between two groups, or with someone who sits out
-  and has equal priority. It may still not be the best plan there is.
-- A repair with nothing to mend changes no group. This is tried after each step of 400 drawn rounds,
-  with dropouts, moves, new exclusions, roster edits, night shifts and changes of the clocks.
-- A move rewrites its own members' messages and no others, and a repair with nothing to mend keeps
-  the new time.
+- No single swap would improve a plan, though it may still not be the best plan there is.
+- A repair with nothing to mend changes no group.
+- Every person and exclusion that's listed counts, or the file is refused.
 - A message names the right partners, and gives the time by the reader's clock.
-- A plan, repair, drop or rejoin is saved however few messages it leaves. The round's folder then
-  has one for each member of an upcoming chat and each unmatched person, and nothing else.
-- If a command's output is lost, standard error says which rounds need a repair and which messages
-  to send.
-- A chat can be repaired until it begins, and its attendance then goes to no earlier round, even if
-  it falls outside the round's days in UTC.
-- Without `--round`, no attendance is overwritten in a round before the latest to have begun.
-- An id for a group is refused after `--without`, and so is a night shift of more than 14 hours.
-- A row has the same words as the person's file, and recording a whole sheet empties the outbox.
-  The rows are compared with a plain model over the drawn rounds, with sheets recorded late and in
-  part.
-- The history survives a kill, a power cut, a failing disk, and two commands at once, `sent` and
-  `move` among them.
+- The history survives a kill, a power cut, a failing disk, and two commands at once.
 
 Planning takes under a second for 2,000 people, and about 12 seconds and 500 MB for 10,000.
 `outbox`, `sent` and `move` take under a second for 10,000.
+
+## Working on it
+Start with src/main.stet, which reads the command line, and src/commands.stet, which has each
+command's steps. Every other module there begins by saying what it's for, and most have their tests
+beside them. src/end_to_end/ tests each command on a simulated machine, and the scripts in test/ run
+the built program, on the example above among others. NOTES.md has the rules that must always hold,
+and the finer ones that this page leaves out.
+
+Check a change with `stet prove --thorough`, and then `stet test --thorough --scripts`.
